@@ -1,0 +1,116 @@
+// The referee. The physics proposes where someone should be after a tick, and this decides where
+// they do end up. So no shove, however hard, can put anyone through the glass.
+import ./gap { Build }
+import ./plan {
+  Bearing, Door, Spot, centimeter, degree, full_turn, quarter_turn, swing, wing_length,
+}
+
+// However flat someone is squashed, their middle stays about this far from a wing.
+const core = 8 * centimeter
+const radian = 572_958
+
+// The angle that `core` takes up, at a distance from the axle.
+fn clearance(distance: Size) -> Int {
+  claim 2 * degree <= result <= 30 * degree
+
+  core * radian / distance.clamp(2 * core, wing_length)
+}
+
+pub fn is_clear_of_wings(door: Door, spot: Spot) -> Bool {
+  not spot.is_in_drum() or 2 * degree <= door.past_wing(spot.bearing) <= quarter_turn - 2 * degree
+}
+
+// Whether a move starts on one side of a wing, and ends on the other side once the wing has turned.
+// The wings are numbered on round the circle without end, so that north is no special case.
+spec fn passes_wing(door: Door, wing: Int, from: Bearing, to: Bearing) -> Bool {
+  start = door.angle + wing * quarter_turn
+  (from < start) != (from + swing(from, to) < start + door.turn)
+}
+
+pub spec fn passes_a_wing(door: Door, from: Bearing, to: Bearing) -> Bool {
+  any wing: Int { passes_wing(door, wing, from, to) }
+}
+
+// Of all the wings, only the two on either side of someone can be passed first.
+proof fn only_the_nearest_wings_matter(door: Door, from: Bearing, to: Bearing) {
+  claim passes_a_wing(door, from, to)
+    != (0 <= door.past_wing(from) + swing(from, to) - door.turn < quarter_turn)
+
+  last_wing = (from - door.angle).floor_div(quarter_turn)
+  prove passes_wing(door, last_wing, from, to)
+    == (door.past_wing(from) + swing(from, to) < door.turn)
+  prove passes_wing(door, last_wing + 1, from, to)
+    == (door.past_wing(from) + swing(from, to) >= door.turn + quarter_turn)
+}
+
+// Whether a move starts and ends in line with one mouth.
+pub fn is_through_a_mouth(from: Spot, to: Spot) -> Bool {
+  mouth = from.side().mouth()
+  mouth.has(from.bearing) and mouth.has(to.bearing)
+}
+
+// The bearing nearest to the wish that's still between the same two wings, once they've turned.
+fn between_wings(door: Door, from: Bearing, wish: Spot) -> Bearing {
+  claim door.turned().compartment_at(result) == door.compartment_at(from)
+  claim 2 * degree <= door.turned().past_wing(result) <= quarter_turn - 2 * degree
+
+  last_wing = from - door.past_wing(from) + door.turn
+  room = clearance(wish.distance)
+  bearing = from + swing(from, wish.bearing)
+  bearing.clamp(last_wing + room, last_wing + quarter_turn - room).floor_mod(full_turn)
+}
+
+// Where someone ends up who tries to move to `wish` while the door makes one tick's turn.
+pub fn settle(door: Door, build: Build, from: Spot, wish: Spot) -> Spot {
+  claim is_clear_of_wings(door.turned(), result)
+
+  // Nobody crosses a wing, whether they're riding, stepping in or stepping out.
+  claim if from.is_in_drum() or result.is_in_drum() {
+    not passes_a_wing(door, from.bearing, result.bearing)
+  }
+
+  // Nobody steps in, or is pushed in, unless the opening looks wide enough to them.
+  claim if not from.is_in_drum() and result.is_in_drum() {
+    gap.width_seen(door, from) >= gap.width_needed(build, door.turn)
+  }
+
+  // The mouths are the only way into or out of the drum, and the drum is the only way across.
+  claim if from.is_in_drum() != result.is_in_drum() { is_through_a_mouth(from, result) }
+  claim if from.is_in_drum() == result.is_in_drum() {
+    door.turned().place_of(result) == door.place_of(from)
+  }
+
+  // The referee doesn't interfere with a move that breaks no rule.
+  claim if is_fair(door, build, from, wish) { result == wish }
+
+  bearing = between_wings(door, from.bearing, wish)
+  proof only_the_nearest_wings_matter(door, from.bearing, bearing)
+  proof only_the_nearest_wings_matter(door, from.bearing, wish.bearing)
+  scooped = Spot { distance: wish.distance, bearing }
+  if from.is_in_drum() {
+    if wish.is_in_drum() or is_through_a_mouth(from, scooped) { return scooped }
+    return Spot { distance: from.distance, bearing }
+  }
+
+  if wish.is_in_drum() {
+    may_enter = is_through_a_mouth(from, scooped) and gap.looks_wide_enough(door, from, build)
+    return if may_enter { scooped } else { from }
+  }
+
+  if wish.side() == from.side() { wish } else { from }
+}
+
+spec fn is_fair(door: Door, build: Build, from: Spot, to: Spot) -> Bool {
+  avoids_wings = not passes_a_wing(door, from.bearing, to.bearing)
+    and clearance(to.distance)
+      <= door.turned().past_wing(to.bearing)
+      <= quarter_turn - clearance(to.distance)
+
+  match (from.is_in_drum(), to.is_in_drum()) {
+    (false, false) => from.side() == to.side()
+    (true, true) => avoids_wings
+    (true, false) => avoids_wings and is_through_a_mouth(from, to)
+    (false, true) =>
+      avoids_wings and is_through_a_mouth(from, to) and gap.looks_wide_enough(door, from, build)
+  }
+}
