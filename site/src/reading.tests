@@ -1,0 +1,19 @@
+// Helpers that read the page back, for the page tests.
+import test_tabs { BrowserTab, css }
+
+// All the numbers in a text, such as a transform or a path.
+pub fn numbers_in(text: Str) -> List<F64> {
+  text.replace("(", " ").replace(")", " ").split(' ').list().filter_map(word => word.to_float())
+}
+
+pub fn numbers_of(tab: BrowserTab, selector: Str, attribute: Str) -> List<F64> {
+  numbers_in(tab.attribute(css(selector), attribute) else panic("there's no such attribute"))
+}
+
+pub fn door_degrees(tab: BrowserTab) -> F64 { numbers_of(tab, ".wings", "transform")[0] }
+
+// The speed that the page shows, as a negative number if it says counterclockwise.
+pub fn rpm(tab: BrowserTab) -> F64 {
+  speed = numbers_in(tab.texts(css(".speed strong"))[0])[0]
+  if tab.texts(css(".speed small")) == ["counterclockwise"] { -speed } else { speed }
+}

@@ -1,0 +1,15 @@
+footer {
+  display: grid;
+  grid-template-columns: 1fr auto 1fr;
+  align-items: center;
+  gap: 0.5rem 1rem;
+  padding: 0.7rem var(--gutter);
+}
+
+[role=group] { display: flex; gap: 0.5rem }
+.door-buttons button { min-height: 2.75rem; padding-inline: 1.1rem; border-radius: 2rem }
+.brake[aria-pressed=true] { background: #b8322f; border-color: #ff9c8f; color: white }
+
+.speed { display: grid; margin: 0; line-height: 1.2; white-space: nowrap }
+.speed strong { font-size: 1.2rem; font-variant-numeric: tabular-nums }
+.speed small { color: var(--faint) }

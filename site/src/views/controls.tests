@@ -1,0 +1,41 @@
+import test_tabs { css, open_tab, wait }
+import ../reading { door_degrees, rpm }
+
+with test_tabs
+
+test "a fling turns the wings the way that it says, at the speed that's shown" {
+  tab = open_tab("/")
+  expect tab.texts(css(".speed")) == ["0.0 rpm still"]
+  tab.click("Fling clockwise")
+  wait(200ms)
+  expect 14.0 < rpm(tab) <= 15.0
+
+  // At 14 rpm, the door turns 42 degrees in half a second.
+  before = door_degrees(tab)
+  wait(500ms)
+  expect (door_degrees(tab) - before).is_near(42.0, 2.0)
+}
+
+test "the door can be reversed and braked, and a fling takes the brake off" {
+  tab = open_tab("/")
+  tab.click("Fling counterclockwise")
+  wait(200ms)
+  expect rpm(tab) < -14.0
+  tab.click("Reverse")
+  wait(300ms)
+  expect rpm(tab) > 13.0
+  tab.click("Brake")
+  wait(300ms)
+  expect rpm(tab) == 0.0 and tab.attribute("Brake", "aria-pressed") == "true"
+  tab.click("Fling clockwise")
+  expect tab.attribute("Brake", "aria-pressed") == "false"
+}
+
+test "the keys do what the buttons do" {
+  tab = open_tab("/")
+  for (key, expected) in [("left", -15.0), ("right", 15.0), ("r", -14.0), ("b", 0.0)] {
+    tab.press(key)
+    wait(250ms)
+    expect rpm(tab).is_near(expected, 1.0)
+  }
+}

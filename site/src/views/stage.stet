@@ -1,0 +1,17 @@
+// The view from overhead.
+import ../hotel
+import ./door
+
+pub view Stage() {
+  <div class="stage">
+    <svg
+      id="stage"
+      viewBox="-620 -320 1240 640"
+      role="img"
+      aria-label="A hotel's revolving door, from above"
+    >
+      <door.Mat angle={hotel.scene.floor.door.angle}/>
+      <door.Glass angle={hotel.scene.floor.door.angle}/>
+    </svg>
+  </div>
+}
