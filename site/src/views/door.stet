@@ -45,8 +45,8 @@ pub view Glass(angle: Bearing) {
   </g>
   for n in 0..2 {
     <g class="drum" transform="rotate({n * 180})">
-      <path class="frame" d={shapes.curve(wall, drum_radius + 2.0)}/>
-      <path class="pane" d={shapes.curve(wall, drum_radius + 2.0)}/>
+      <path class="frame" d={shapes.curve(wall, drum_radius)}/>
+      <path class="pane" d={shapes.curve(wall, drum_radius)}/>
     </g>
   }
 }

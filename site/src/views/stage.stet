@@ -1,6 +1,7 @@
 // The view from overhead.
 import ../hotel
 import ./door
+import ./scenery
 
 pub view Stage() {
   <div class="stage">
@@ -10,8 +11,11 @@ pub view Stage() {
       role="img"
       aria-label="A hotel's revolving door, from above"
     >
+      <scenery.Street/>
+      <scenery.Lobby/>
       <door.Mat angle={hotel.scene.floor.door.angle}/>
       <door.Glass angle={hotel.scene.floor.door.angle}/>
+      <scenery.Facade/>
     </svg>
   </div>
 }
