@@ -1,15 +1,68 @@
 // The whole simulation, which knows nothing about the page.
-import ../rules/floor { Floor }
+import random
+import ../rules/floor { Floor, Walker }
 import ../rules/plan
+import ./cast { GroupSize }
 import ./flywheel { Flywheel }
+import ./person { Person }
+import ./space { Vector }
+import ./touch { Wings }
 
-pub type World { pub readonly floor: Floor, pub flywheel: Flywheel }
+// `people` is in the same order as the floor's walkers.
+pub type World {
+  pub readonly floor: Floor,
+  pub readonly people: List<Person> = [],
+  pub flywheel: Flywheel = Flywheel(),
+}
 
-pub fn World.new() -> World {
-  World { floor: Floor(45 * plan.degree), flywheel: Flywheel() }
+// A group that has just got off the coach. The same seed always gives the same group.
+pub fn World.new(size: GroupSize, seed: Int) -> World {
+  var rng = random.new(seed)
+  var world = World { floor: Floor(45 * plan.degree) }
+  for who, profile in cast.make_group(size, edit rng) {
+    person = Person(profile, starting_position(who, size))
+    world.floor.add(Walker { build: profile.build, spot: person.spot })
+    world.people.push(person)
+  }
+
+  world
+}
+
+// The line winds back and forth behind the guide, so that companions start side by side.
+fn starting_position(who: Int, size: GroupSize) -> Vector {
+  if who == cast.guide { return Vector { x: -250.0 } }
+  row_size = (size - 1).ceil_div(4)
+  (row, seat) = ((who - 1) / row_size, (who - 1) % row_size)
+  across = (F64(seat) - F64(row_size - 1) / 2.0) * 64.0
+  Vector { x: -318.0 - F64(row) * 64.0, y: if row % 2 == 0 { across } else { -across } }
 }
 
 pub fn World.tick(edit self) {
-  @flywheel.tick(0.0)
-  @floor.tick(@flywheel.turn(), [])
+  @flywheel.tick(@people.sum(person => person.body.torque_on_door()))
+  @move_everyone()
+  @find_touches()
+}
+
+// The physics only proposes these moves. The floor decides what happens.
+fn World.move_everyone(edit self) {
+  wishes = @people.map(person => space.spot_of(person.body.next_position(person.effort())))
+  @floor.tick(@flywheel.turn(), wishes)
+  for who, edit person in @people {
+    person.arrive(@floor.walkers[who].spot, @floor.place_of(who))
+  }
+}
+
+fn World.find_touches(edit self) {
+  wings = Wings.of(@floor.door)
+  for who in 0..@people.size {
+    person = @people[who]
+    var touches = touch.surfaces_near(person.position(), person.body.reach(), wings)
+    for neighbor, other in @people {
+      if neighbor != who and person.body.touch_of(other.body) is some(contact) {
+        touches.push(contact)
+      }
+    }
+
+    @people[who].body.feel(touches)
+  }
 }

@@ -1,0 +1,46 @@
+// One member of the group, and what the ride is doing to them.
+import math { pi }
+import ../rules/plan { Place, Spot }
+import ./body { Body }
+import ./cast { Profile }
+import ./space { Vector, angle_between, tick_seconds }
+
+// The share of the way to a new heading that someone turns in a second.
+const turning_rate = 9.0
+
+// `spot` and `place` are copies of what the floor has decided. `wanted` is the velocity that the
+// legs are trying for, and `gait` counts the centimeters that they've tried to walk.
+pub data Person {
+  profile: Profile,
+  body: Body,
+  spot: Spot,
+  place: Place,
+  wanted: Vector = Vector {},
+  facing: F64 = pi / 2.0,
+  gait: F64 = 0.0,
+}
+
+pub fn Person.new(take profile: Profile, position: Vector) -> Person {
+  spot = space.spot_of(position)
+  body = Body { radius: F64(profile.build.girth) / 2.0, position }
+  Person { profile, body, spot, place: :floor(spot.side()) }
+}
+
+pub fn Person.position(self) -> Vector { @body.position }
+
+pub fn Person.arrive(edit self, spot: Spot, place: Place) {
+  @body.move_to(space.position_of(spot))
+  @spot = spot
+  @place = place
+}
+
+// People look where they're going, or at `interest` once they've all but stopped.
+pub fn Person.walk(edit self, wanted: Vector, interest: Vector) {
+  @wanted = wanted
+  @gait += wanted.length() * tick_seconds
+  gaze = wanted + (interest - @position()).with_length(30.0)
+  @facing += angle_between(@facing, gaze.bearing()) * turning_rate * tick_seconds
+}
+
+// The force that the legs exert, to get to the wanted velocity.
+pub fn Person.effort(self) -> Vector { (@wanted - @body.velocity) * (4.5 * @body.mass()) }
