@@ -16,6 +16,21 @@
 .compartment-2 { --compartment: #7fe0c3 }
 .compartment-3 { --compartment: #a9b8ff }
 
+/* The first coat is the guide's. */
+.coat-0 { --coat: #fffaf0 }
+.coat-1 { --coat: #ff7a6b }
+.coat-2 { --coat: #4fc3f0 }
+.coat-3 { --coat: #ffc933 }
+.coat-4 { --coat: #b48cf2 }
+.coat-5 { --coat: #6fd67c }
+.coat-6 { --coat: #ff8fc7 }
+.coat-7 { --coat: #ff9d3c }
+.coat-8 { --coat: #3ed6c2 }
+.coat-9 { --coat: #7591ff }
+.coat-10 { --coat: #c8e04e }
+.coat-11 { --coat: #e06ad4 }
+[class*="coat-"] { --seam: color-mix(in oklab, var(--coat) 55%, #2a1630) }
+
 main {
   display: grid;
   grid-template: auto minmax(13rem, 1fr) auto / minmax(0, 1fr);

@@ -91,12 +91,12 @@ pub fn Body.extent(self, direction: Vector) -> F64 {
   @room_along(direction, @radius * (1.0 + @bulge.dot(doubled(direction))))
 }
 
-// How much of `length` fits along a unit vector.
-pub fn Body.room_along(self, direction: Vector, length: F64) -> F64 {
+// How much of `length` fits along a unit vector, if it has to end `margin` short of every touch.
+pub fn Body.room_along(self, direction: Vector, length: F64, margin: F64 = 0.0) -> F64 {
   var fits = length
   for touch in @touches {
     slope = touch.direction.dot(direction)
-    if slope > 0.0 { fits = min(fits, max(touch.room, 0.0) / slope) }
+    if slope > 0.0 { fits = min(fits, max(touch.room - margin, 0.0) / slope) }
   }
 
   fits

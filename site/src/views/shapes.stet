@@ -12,3 +12,16 @@ pub fn curve(arc: Arc, radius: F64) -> Text {
   to = Vector.toward(space.radians(arc.to)) * radius
   "M {point(from)} A {radius} {radius} 0 0 1 {point(to)}"
 }
+
+// A smooth, closed shape, which rounds off the corners of a polygon and so stays within its hull.
+pub fn blob(corners: [Vector]) -> Text {
+  var path = "M {point((corners[corners.size - 1] + corners[0]) / 2.0)}"
+  for i, corner in corners {
+    path.add(" Q {point(corner)} {point((corner + corners[(i + 1) % corners.size]) / 2.0)}")
+  }
+
+  path + " Z"
+}
+
+// A dot at each point, for a stroke that has round caps.
+pub fn dots(points: [Vector]) -> Text { points.map(at => "M {point(at)} h 0").join(" ") }

@@ -1,6 +1,7 @@
 // The view from overhead.
 import ../hotel
 import ./door
+import ./people
 import ./scenery
 
 pub view Stage() {
@@ -14,6 +15,7 @@ pub view Stage() {
       <scenery.Street/>
       <scenery.Lobby/>
       <door.Mat angle={hotel.scene.floor.door.angle}/>
+      <people.Crowd people={hotel.scene.people}/>
       <door.Glass angle={hotel.scene.floor.door.angle}/>
       <scenery.Facade/>
     </svg>
