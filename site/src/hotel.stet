@@ -6,7 +6,7 @@ import ./sim/world { World }
 // A hidden tab gets no frames, so a longer gap than this isn't made up.
 const longest_frame_seconds = 0.1
 
-pub var scene = World(22, 1)
+pub var scene = World(21, 1)
 
 task run_clock {
   var last_frame = await Window.next_frame()

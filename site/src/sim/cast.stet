@@ -5,7 +5,7 @@ import ../rules/gap { Build }
 // The guide is always the first of the group.
 pub const guide = 0
 
-pub type GroupSize = Int where 1 <= it <= 36
+pub type GroupSize = Int where 1 <= it <= 33
 
 pub type Headwear = hair | bun | cap | sun_hat
 
@@ -42,7 +42,7 @@ pub fn make_group(size: GroupSize, edit rng: Rng) -> List<Profile> {
 fn the_guide() -> Profile {
   Profile {
     name: "Marguerite",
-    build: Build { girth: 60, pace: 165, nerve: 90 },
+    build: Build { girth: 64, pace: 150, nerve: 90 },
     looks: Looks { coat: 0, skin: 1, hair: 0, headwear: :bun },
     party: 0,
   }
@@ -59,9 +59,9 @@ fn party_members(party: Int) -> List<Bool> {
 
 fn random_build(is_child: Bool, edit rng: Rng) -> Build {
   if is_child {
-    Build { girth: 36 + rng.below(5), pace: 150 + rng.below(51), nerve: 40 + rng.below(61) }
+    Build { girth: 39 + rng.below(5), pace: 140 + rng.below(51), nerve: 40 + rng.below(61) }
   } else {
-    Build { girth: 48 + rng.below(17), pace: 95 + rng.below(86), nerve: rng.below(101) }
+    Build { girth: 53 + rng.below(14), pace: 85 + rng.below(81), nerve: rng.below(101) }
   }
 }
 

@@ -3,8 +3,8 @@ import math { tau }
 import ../rules/plan { Turn }
 import ./space { tick_seconds }
 
-// This is about the inertia of nine adults riding in the door.
-const inertia = 150_000.0
+// This is about the inertia of thirteen adults riding in the door.
+const inertia = 220_000.0
 
 const top_spin = tau
 const fling_spin = tau * 15.0 / 60.0

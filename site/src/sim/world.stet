@@ -6,12 +6,15 @@ import ./cast { GroupSize }
 import ./flywheel { Flywheel }
 import ./person { Person }
 import ./space { Vector }
+import ./steering { Goal, Traffic }
 import ./touch { Wings }
+import ./tour { Tour }
 
 // `people` is in the same order as the floor's walkers.
 pub type World {
   pub readonly floor: Floor,
   pub readonly people: List<Person> = [],
+  pub readonly tour: Tour = Tour(:inside),
   pub flywheel: Flywheel = Flywheel(),
 }
 
@@ -30,22 +33,35 @@ pub fn World.new(size: GroupSize, seed: Int) -> World {
 
 // The line winds back and forth behind the guide, so that companions start side by side.
 fn starting_position(who: Int, size: GroupSize) -> Vector {
-  if who == cast.guide { return Vector { x: -250.0 } }
+  if who == cast.guide { return Vector { x: -245.0 } }
   row_size = (size - 1).ceil_div(4)
   (row, seat) = ((who - 1) / row_size, (who - 1) % row_size)
-  across = (F64(seat) - F64(row_size - 1) / 2.0) * 64.0
-  Vector { x: -318.0 - F64(row) * 64.0, y: if row % 2 == 0 { across } else { -across } }
+  across = (F64(seat) - F64(row_size - 1) / 2.0) * 66.0
+  Vector { x: -313.0 - F64(row) * 66.0, y: if row % 2 == 0 { across } else { -across } }
 }
 
 pub fn World.tick(edit self) {
   @flywheel.tick(@people.sum(person => person.body.torque_on_door()))
   @move_everyone()
   @find_touches()
+  @tour.tick(@people)
 }
+
+pub fn World.goal_of(self, who: Int) -> Goal { @tour.goal_for(who, @people) }
 
 // The physics only proposes these moves. The floor decides what happens.
 fn World.move_everyone(edit self) {
-  wishes = @people.map(person => space.spot_of(person.body.next_position(person.effort())))
+  riders = @floor.headcount().compartments
+  traffic = Traffic { door: @floor.door, wheel: @flywheel, riders }
+  var wishes = List<plan.Spot>()
+  for who in 0..@people.size {
+    goal = @goal_of(who)
+    edit person = @people[who]
+    person.walk(steering.wanted_velocity(person, goal, traffic), goal.target)
+    force = person.effort() + steering.heels_force(person, goal, traffic)
+    wishes.push(space.spot_of(person.body.next_position(force)))
+  }
+
   @floor.tick(@flywheel.turn(), wishes)
   for who, edit person in @people {
     person.arrive(@floor.walkers[who].spot, @floor.place_of(who))

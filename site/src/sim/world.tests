@@ -1,8 +1,35 @@
+import ./playing { run_for, run_until }
+
 test "a group of any size starts outside, with different names and room to breathe" {
-  size = each(1..=36)
+  size = each(1..=33)
   var world = World(size, size)
   world.tick()
   expect world.floor.headcount().outside == size and world.people.size == size
   expect Set.of(world.people.map(person => person.profile.name)).size == size
   expect world.people.all(person => person.body.squash() < 0.01)
+}
+
+test "left alone, the group pushes the door round, gets in, and is led back out" {
+  size = each(1, 9, 21, 33)
+  var world = World(size, each(1, 2, 3))
+  expect run_until(edit world, 5, now => now.flywheel.spin < -0.1)
+  expect run_until(edit world, 120, now => now.floor.headcount().inside == size)
+  expect run_until(edit world, 120, now => now.floor.headcount().outside == size)
+}
+
+test "nobody gets past a braked door, however long they lean on it" {
+  var world = World(21, 1)
+  world.flywheel.toggle_brake()
+  run_for(edit world, 20)
+  expect world.floor.door.angle == 45 * plan.degree
+  expect world.floor.headcount().inside == 0 and world.floor.headcount().compartments[2] > 2
+}
+
+test "nobody dares a door at full speed" {
+  var world = World(21, 1)
+  for _ in 0..10 * plan.ticks_per_second {
+    world.flywheel.fling(:clockwise)
+    world.tick()
+    expect world.floor.headcount().outside == 21
+  }
 }

@@ -10,10 +10,14 @@ test "a fling turns the wings the way that it says, at the speed that's shown" {
   wait(200ms)
   expect 14.0 < rpm(tab) <= 15.0
 
-  // At 14 rpm, the door turns 42 degrees in half a second.
-  before = door_degrees(tab)
-  wait(500ms)
-  expect (door_degrees(tab) - before).is_near(42.0, 2.0)
+  // One rpm is 0.3 degrees in 50 ms. The speed drops when a wing meets the guide.
+  var expected = door_degrees(tab)
+  for _ in 0..10 {
+    expected += rpm(tab) * 0.3
+    wait(50ms)
+  }
+
+  expect door_degrees(tab).is_near(expected, 2.0)
 }
 
 test "the door can be reversed and braked, and a fling takes the brake off" {

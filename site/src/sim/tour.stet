@@ -1,0 +1,39 @@
+// The guide's plans. Once she has everyone on one side, she remembers something on the other.
+import ../rules/plan { Side }
+import ./cast
+import ./person { Person }
+import ./space { Vector, tick_seconds }
+import ./steering { Goal }
+
+const meeting_distance = 430.0
+const seconds_to_count_heads = 4.0
+
+// The room that tourists leave round their guide.
+const respectful_spacing = 88.0
+
+pub type Tour { pub readonly meeting_point: Vector, seconds_together: F64 = 0.0 }
+
+pub fn Tour.new(side: Side) -> Tour {
+  Tour { meeting_point: space.out_from_axle(side, meeting_distance) }
+}
+
+pub fn Tour.side(self) -> Side {
+  if @meeting_point.x > 0.0 { :inside } else { :outside }
+}
+
+pub fn Tour.stragglers(self, people: [Person]) -> Size {
+  people.count(person => person.place != :floor(@side()))
+}
+
+pub fn Tour.tick(edit self, people: [Person]) {
+  @seconds_together = if @stragglers(people) == 0 { @seconds_together + tick_seconds } else { 0.0 }
+  if @seconds_together > seconds_to_count_heads { self = Tour(@side().opposite()) }
+}
+
+// Tourists make for the side where their guide is, or where she's going if she's in the door.
+pub fn Tour.goal_for(self, who: Int, people: [Person]) -> Goal {
+  if who == cast.guide { return Goal { side: @side(), target: @meeting_point } }
+  guide = people[cast.guide]
+  side = if guide.place is :floor(hers) { hers } else { @side() }
+  Goal { side, target: guide.position(), spacing: respectful_spacing }
+}
