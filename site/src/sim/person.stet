@@ -9,7 +9,8 @@ import ./space { Vector, angle_between, tick_seconds }
 const turning_rate = 9.0
 
 // `spot` and `place` are copies of what the floor has decided. `wanted` is the velocity that the
-// legs are trying for, and `gait` counts the centimeters that they've tried to walk.
+// legs are trying for, and `gait` counts the centimeters that they've tried to walk. `ridden` is
+// the angle that they've gone round since stepping in, and `furthest` is the most that it has been.
 pub data Person {
   profile: Profile,
   body: Body,
@@ -18,6 +19,8 @@ pub data Person {
   wanted: Vector = Vector {},
   facing: F64 = pi / 2.0,
   gait: F64 = 0.0,
+  ridden: Int = 0,
+  furthest: Int = 0,
 }
 
 pub fn Person.new(take profile: Profile, position: Vector) -> Person {
@@ -30,9 +33,14 @@ pub fn Person.position(self) -> Vector { @body.position }
 
 pub fn Person.arrive(edit self, spot: Spot, place: Place) {
   @body.move_to(space.position_of(spot))
+  @ridden = if spot.is_in_drum() { @ridden + plan.swing(@spot.bearing, spot.bearing) } else { 0 }
+  @furthest = if spot.is_in_drum() { max(@furthest, @ridden.abs()) } else { 0 }
   @spot = spot
   @place = place
 }
+
+// How often this ride has gone right past the far mouth, which takes three quarters of a turn.
+pub fn Person.extra_laps(self) -> Int { (@furthest + plan.quarter_turn) / plan.full_turn }
 
 // People look where they're going, or at `interest` once they've all but stopped.
 pub fn Person.walk(edit self, wanted: Vector, interest: Vector) {

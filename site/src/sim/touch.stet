@@ -56,3 +56,30 @@ fn nearest_on_drum(position: Vector) -> Vector {
   if on_circle.x.abs() < drum_end.x { return on_circle }
   Vector { x: drum_end.x.copysign(position.x), y: drum_end.y.copysign(position.y) }
 }
+
+// Whether a wing or a wall comes between two points.
+pub fn is_blocked(a: Vector, b: Vector, wings: Wings) -> Bool {
+  wings.directions.any(
+    wing => meeting(a, b, wing) is some(distance) and 0.0 <= distance <= drum_radius
+  )
+    or (meeting(a, b, Vector { y: 1.0 }) is some(along) and along.abs() >= drum_radius)
+    or meets_curved_glass(a, b)
+}
+
+// Where the segment from a to b meets the line through the axle, as a distance along `direction`.
+fn meeting(a: Vector, b: Vector, direction: Vector) -> F64? {
+  (from, to) = (direction.cross(a), direction.cross(b))
+  if (from < 0.0) == (to < 0.0) { return none }
+  (a + (b - a) * (from / (from - to))).dot(direction)
+}
+
+fn meets_curved_glass(a: Vector, b: Vector) -> Bool {
+  direction = (b - a).with_length(1.0)
+  miss = direction.cross(a).abs()
+  if miss >= drum_radius { return false }
+
+  (middle, half_chord) = (-a.dot(direction), (drum_radius * drum_radius - miss * miss).sqrt())
+  [middle - half_chord, middle + half_chord].any(along => {
+    0.0 <= along <= a.distance_to(b) and (a + direction * along).x.abs() < drum_end.x
+  })
+}

@@ -21,3 +21,16 @@ test "the hotel's wall and the edges of the floor are felt" {
   expect rooms_at(-30.0, 280.0) == [16.0, 10.0]
   expect rooms_at(550.0, 0.0) == [-5.0]
 }
+
+fn is_blocked_across(y: F64, from_x: F64, to_x: F64) -> Bool {
+  is_blocked(Vector { x: from_x, y }, Vector { x: to_x, y }, Wings.of(door_at(45)))
+}
+
+test "an arm can reach through a mouth, but not through a wing, the curved glass or the wall" {
+  expect not is_blocked_across(0.0, 150.0, 250.0)
+  expect not is_blocked_across(100.0, -50.0, 50.0)
+  expect not is_blocked_across(180.0, 150.0, 250.0)
+  expect is_blocked_across(100.0, 50.0, 150.0)
+  expect is_blocked_across(180.0, 50.0, 150.0)
+  expect is_blocked_across(each(-250.0, 250.0), -50.0, 50.0)
+}

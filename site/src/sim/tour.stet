@@ -6,7 +6,8 @@ import ./space { Vector, tick_seconds }
 import ./steering { Goal }
 
 const meeting_distance = 430.0
-const seconds_to_count_heads = 4.0
+const seconds_to_count_heads = 3.0
+const seconds_to_find_companions = 8.0
 
 // The room that tourists leave round their guide.
 const respectful_spacing = 88.0
@@ -25,9 +26,10 @@ pub fn Tour.stragglers(self, people: [Person]) -> Size {
   people.count(person => person.place != :floor(@side()))
 }
 
-pub fn Tour.tick(edit self, people: [Person]) {
+pub fn Tour.tick(edit self, people: [Person], are_hands_joined: Bool) {
   @seconds_together = if @stragglers(people) == 0 { @seconds_together + tick_seconds } else { 0.0 }
-  if @seconds_together > seconds_to_count_heads { self = Tour(@side().opposite()) }
+  pause = if are_hands_joined { seconds_to_count_heads } else { seconds_to_find_companions }
+  if @seconds_together > pause { self = Tour(@side().opposite()) }
 }
 
 // Tourists make for the side where their guide is, or where she's going if she's in the door.

@@ -4,16 +4,21 @@ import ../rules/floor { Floor, Walker }
 import ../rules/plan
 import ./cast { GroupSize }
 import ./flywheel { Flywheel }
+import ./pair { Pair }
 import ./person { Person }
 import ./space { Vector }
 import ./steering { Goal, Traffic }
 import ./touch { Wings }
 import ./tour { Tour }
 
+pub data Tally { lost_grips: Int = 0, reunions: Int = 0, extra_laps: Int = 0 }
+
 // `people` is in the same order as the floor's walkers.
 pub type World {
   pub readonly floor: Floor,
   pub readonly people: List<Person> = [],
+  pub readonly pairs: List<Pair> = [],
+  pub readonly tally: Tally = Tally {},
   pub readonly tour: Tour = Tour(:inside),
   pub flywheel: Flywheel = Flywheel(),
 }
@@ -28,6 +33,7 @@ pub fn World.new(size: GroupSize, seed: Int) -> World {
     world.people.push(person)
   }
 
+  world.pairs = pair.pairs_among(world.people)
   world
 }
 
@@ -44,10 +50,24 @@ pub fn World.tick(edit self) {
   @flywheel.tick(@people.sum(person => person.body.torque_on_door()))
   @move_everyone()
   @find_touches()
-  @tour.tick(@people)
+  @update_hands()
+  @tour.tick(@people, @pairs.all(companions => companions.bond is :holding))
 }
 
-pub fn World.goal_of(self, who: Int) -> Goal { @tour.goal_for(who, @people) }
+// The companion whom someone is looking for.
+pub fn World.sought_by(self, who: Int) -> Int? {
+  for companions in @pairs {
+    if companions.sought_by(who, @people) is some(lost) { return lost }
+  }
+
+  none
+}
+
+pub fn World.goal_of(self, who: Int) -> Goal {
+  usual = @tour.goal_for(who, @people)
+  lost = @sought_by(who) else return usual
+  pair.search_goal(@people[who], @people[lost], usual)
+}
 
 // The physics only proposes these moves. The floor decides what happens.
 fn World.move_everyone(edit self) {
@@ -56,15 +76,20 @@ fn World.move_everyone(edit self) {
   var wishes = List<plan.Spot>()
   for who in 0..@people.size {
     goal = @goal_of(who)
+    var force = Vector {}
+    for companions in @pairs { force += companions.pull_on(who, @people) }
+
     edit person = @people[who]
     person.walk(steering.wanted_velocity(person, goal, traffic), goal.target)
-    force = person.effort() + steering.heels_force(person, goal, traffic)
+    force += person.effort() + steering.heels_force(person, goal, traffic)
     wishes.push(space.spot_of(person.body.next_position(force)))
   }
 
   @floor.tick(@flywheel.turn(), wishes)
   for who, edit person in @people {
+    laps_before = person.extra_laps()
     person.arrive(@floor.walkers[who].spot, @floor.place_of(who))
+    if person.extra_laps() > laps_before { @tally.extra_laps += 1 }
   }
 }
 
@@ -80,5 +105,16 @@ fn World.find_touches(edit self) {
     }
 
     @people[who].body.feel(touches)
+  }
+}
+
+fn World.update_hands(edit self) {
+  wings = Wings.of(@floor.door)
+  for edit companions in @pairs {
+    change = companions.tick(@people, wings) else continue
+    match change {
+      :lost_grip => @tally.lost_grips += 1
+      :reunited => @tally.reunions += 1
+    }
   }
 }

@@ -33,3 +33,15 @@ test "nobody dares a door at full speed" {
     expect world.floor.headcount().outside == 21
   }
 }
+
+test "someone who has lost a companion rides round again, and in the end they're all reunited" {
+  var world = World(21, each(1, 2, 3))
+  expect run_until(edit world, 90, now => {
+    now.pairs.any(two => two.bond is :parted(seeker, _) and now.people[seeker].extra_laps() > 0)
+  })
+
+  expect world.tally.extra_laps > 0
+  expect world.tally.lost_grips - world.tally.reunions
+    == world.pairs.count(two => two.bond is not :holding)
+  expect run_until(edit world, 90, now => now.pairs.all(two => two.bond is :holding))
+}
