@@ -1,0 +1,95 @@
+// Plays roughly with the whole simulation, and checks the rules by ordinary geometry, which shares
+// nothing with the referee's bearings.
+import ../rules/plan { ticks_per_second }
+import ../views/figure
+import ./flywheel { Direction }
+import ./person { Person }
+import ./playing { run_until }
+import ./space { Vector }
+import ./world { World }
+
+type Prank = fling(Direction) | reverse | brake | yank(i8) | let_go | watch
+
+fn play(edit scene: World, prank: Prank) {
+  match prank {
+    :fling(direction) => scene.flywheel.fling(direction)
+    :reverse => scene.flywheel.reverse()
+    :brake => scene.flywheel.toggle_brake()
+    :yank(_) => scene.flywheel.grab()
+    :let_go => scene.flywheel.let_go()
+    :watch => {}
+  }
+
+  for _ in 0..if prank is :watch { 2 * ticks_per_second } else { ticks_per_second / 2 } {
+    if prank is :yank(pull) { scene.flywheel.drag(F64(pull) / 100.0) }
+    (people_before, wings_before) = (copy scene.people, wings_of(scene))
+    scene.tick()
+    for who, person in scene.people {
+      check_move(people_before[who].position(), wings_before, person.position(), wings_of(scene))
+      check_drawing(person, wings_of(scene))
+    }
+
+    check_arms(scene)
+  }
+}
+
+fn wings_of(scene: World) -> [Vector; 2] {
+  first = Vector.toward(space.radians(scene.floor.door.angle))
+  [first, first.to_right()]
+}
+
+// Two opposite wings make one straight pane, four meters long.
+fn check_move(from: Vector, panes_before: [Vector; 2], to: Vector, panes: [Vector; 2]) {
+  for n in 0..2 {
+    (was, now) = (panes_before[n].cross(from), panes[n].cross(to))
+    if was * now >= 0.0 { continue }
+    share = was / (was - now)
+    expect (panes_before[n].dot(from) * (1.0 - share) + panes[n].dot(to) * share).abs() > 199.5
+  }
+}
+
+fn check_drawing(person: Person, panes: [Vector; 2]) {
+  here = person.position()
+  expect here.x.abs() < 600.0 and here.y.abs() < 320.0
+  for point in figure.outline(person.body) { check_move(here, panes, here + point, panes) }
+  for side in [-1.0, 1.0] {
+    check_move(here, panes, here + figure.hand(person, side), panes)
+    check_move(here, panes, here + figure.foot(person, side), panes)
+  }
+}
+
+fn check_arms(scene: World) {
+  panes = wings_of(scene)
+  for two in scene.pairs {
+    if two.bond is not :holding { continue }
+    check_move(
+      scene.people[two.first].position(),
+      panes,
+      scene.people[two.second].position(),
+      panes,
+    )
+  }
+}
+
+test "whatever is done to the door, no part of anyone crosses a wing" (
+  seed: u8,
+  pranks: [Prank; 8],
+) {
+  set_time_limit(120s)
+  var scene = World(9, seed)
+  play(edit scene, :watch)
+  for prank in pranks { play(edit scene, prank) }
+}
+
+test "the largest group survives being thrashed at full speed, and still gets in" {
+  set_time_limit(120s)
+  var scene = World(33, each(1, 2))
+  thrashing: List<Prank> = [
+    :watch, :watch, :yank(127), :yank(127), :reverse, :reverse, :brake, :watch, :brake,
+  ]
+  for _ in 0..3 {
+    for prank in thrashing { play(edit scene, prank) }
+  }
+
+  expect run_until(edit scene, 120, now => now.floor.headcount().inside == 33)
+}
