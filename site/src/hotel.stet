@@ -7,6 +7,7 @@ import ./sim/world { World }
 const longest_frame_seconds = 0.1
 
 pub var scene = World(21, 1)
+pub var has_played = false
 
 task run_clock {
   var last_frame = await Window.next_frame()
@@ -24,6 +25,17 @@ task run_clock {
   }
 }
 
-pub fn fling(direction: Direction) { @scene.flywheel.fling(direction) }
+pub fn fling(direction: Direction) {
+  @scene.flywheel.fling(direction)
+  @has_played = true
+}
+
+pub fn drag(angle: F64) {
+  @scene.flywheel.drag(angle)
+  @has_played = true
+}
+
+pub fn grab() { @scene.flywheel.grab() }
+pub fn let_go() { @scene.flywheel.let_go() }
 pub fn reverse() { @scene.flywheel.reverse() }
 pub fn toggle_brake() { @scene.flywheel.toggle_brake() }

@@ -64,10 +64,13 @@ pub fn Flywheel.toggle_brake(edit self) {
   @drive = if @is_braked() { :free } else { :braked }
 }
 
-pub fn Flywheel.grab(edit self) { @drive = :held(0.0) }
+// Only a drag takes the brake off, and a touch doesn't.
+pub fn Flywheel.grab(edit self) {
+  if not @is_braked() { @drive = :held(0.0) }
+}
 
 pub fn Flywheel.drag(edit self, angle: F64) {
-  :held(lead) = @drive else return
+  lead = if @drive is :held(so_far) { so_far } else { 0.0 }
   longest_lead = top_spin / spin_per_lead
   @drive = :held((lead + angle).clamp(-longest_lead, longest_lead))
 }

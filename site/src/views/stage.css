@@ -1,2 +1,19 @@
 .stage { position: relative; border-block: 2px solid var(--brass) }
-#stage { position: absolute; inset: 0; width: 100%; height: 100%; user-select: none }
+
+#stage {
+  position: absolute;
+  inset: 0;
+  width: 100%;
+  height: 100%;
+  touch-action: none;
+  -webkit-user-select: none;
+  user-select: none;
+}
+
+.handle { fill: transparent; cursor: grab }
+.grabbing, .grabbing .handle { cursor: grabbing }
+
+.hint { pointer-events: none }
+.hint rect { fill: var(--night); stroke: var(--brass); stroke-width: 2 }
+.hint text { fill: var(--cream); font-size: 19px; font-weight: 600; text-anchor: middle }
+.hint path { fill: none; stroke: #e0463c; stroke-width: 6; stroke-linecap: round; stroke-linejoin: round }

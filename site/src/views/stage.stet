@@ -1,23 +1,57 @@
 // The view from overhead.
 import ../hotel
+import ../pointer
+import ../sim/space { drum_radius }
+import ./camera { Camera }
 import ./door
 import ./people
 import ./scenery
+
+var shot = camera_for_window()
+
+fn camera_for_window() -> Camera {
+  (width, height) = Window.size()
+  Camera.for_window(width, height)
+}
+
+task follow_window {
+  loop {
+    await Window.wait_for(["resize"])
+    @shot = camera_for_window()
+  }
+}
 
 pub view Stage() {
   <div class="stage">
     <svg
       id="stage"
-      viewBox="-620 -320 1240 640"
+      class.grabbing={pointer.is_holding_door}
+      viewBox={@shot.view_box()}
       role="img"
-      aria-label="A hotel's revolving door, from above"
+      aria-label="A tour group at a hotel's revolving door, seen from above"
+      on.pointerdown={if event.button == 0 { pointer.down(event.id, @shot.to_world(event)) }}
+      on.pointermove={pointer.move(event.id, @shot.to_world(event))}
+      on.pointerup={pointer.up(event.id)}
+      on.pointercancel={pointer.cancel()}
     >
-      <scenery.Street/>
-      <scenery.Lobby/>
-      <door.Mat angle={hotel.scene.floor.door.angle}/>
-      <people.Crowd people={hotel.scene.people}/>
-      <door.Glass angle={hotel.scene.floor.door.angle}/>
-      <scenery.Facade/>
+      <g transform="rotate({@shot.degrees})">
+        <scenery.Street/>
+        <scenery.Lobby/>
+        <door.Mat angle={hotel.scene.floor.door.angle}/>
+        <people.Crowd people={hotel.scene.people}/>
+        <door.Glass angle={hotel.scene.floor.door.angle}/>
+        <scenery.Facade/>
+        <circle class="handle" r={drum_radius}/>
+      </g>
+      if not hotel.has_played { <Hint/> }
     </svg>
   </div>
+}
+
+view Hint() {
+  <g class="hint">
+    <path d="M 104 -214 A 238 238 0 0 0 -104 -214 m 9 -18 l -9 18 l 20 3"/>
+    <rect x="-124" y="-294" width="248" height="38" rx="19"/>
+    <text y="-268">"Drag the door to spin it"</text>
+  </g>
 }

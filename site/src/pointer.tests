@@ -1,0 +1,74 @@
+import test_tabs { BrowserTab, css, open_tab, wait }
+import ./reading { door_degrees, rpm }
+
+with test_tabs
+
+fn press_at(tab: BrowserTab, x: F64, y: F64) {
+  tab.point_at(css("#stage"), x, y)
+  tab.pointer_down()
+}
+
+fn flick(tab: BrowserTab, from_x: F64, to_x: F64, y: F64) {
+  press_at(tab, from_x, y)
+  tab.point_at(css("#stage"), to_x, y)
+  tab.pointer_up()
+}
+
+test "a flick across the top spins the door that way, in a wide window or a tall one" {
+  tab = open_tab("/")
+  tab.resize(each(1280, 390), 800)
+  expect tab.is_visible("Drag the door to spin it")
+  flick(tab, -60.0, 60.0, -150.0)
+  wait(400ms)
+  expect rpm(tab) > 30.0
+  expect not tab.is_visible("Drag the door to spin it")
+  flick(tab, 60.0, -60.0, -150.0)
+  wait(800ms)
+  expect rpm(tab) < -30.0
+}
+
+test "a slow drag takes the brake off, and the wing follows the hand" {
+  tab = open_tab("/")
+  tab.click("Brake")
+  press_at(tab, 106.0, -106.0)
+  for degrees in 48..=105 by 3 {
+    hand = Vector.toward(F64(degrees).to_radians()) * 150.0
+    tab.point_at(css("#stage"), hand.x, hand.y)
+    wait(30ms)
+  }
+
+  wait(500ms)
+  expect door_degrees(tab).is_near(105.0, 4.0)
+}
+
+test "a hand that's held still stops the door" {
+  tab = open_tab("/")
+  for _ in 0..4 { tab.press("right") }
+  wait(500ms)
+  press_at(tab, 0.0, -150.0)
+  wait(600ms)
+  expect rpm(tab).abs() < 1.0
+}
+
+test "a tap on the door leaves the brake on, and a drag from the street does nothing" {
+  tab = open_tab("/")
+  tab.click("Brake")
+  flick(tab, 0.0, 2.0, -150.0)
+  flick(tab, -300.0, 100.0, -150.0)
+  wait(300ms)
+  expect door_degrees(tab) == 45.0 and tab.attribute("Brake", "aria-pressed") == "true"
+}
+
+test "a second finger can't take the door, and an interrupted touch lets go of it" {
+  (tab, stage) = (open_tab("/"), css("#stage"))
+  tab.finger_down(stage, 0.0, -150.0)
+  tab.finger_down(stage, -60.0, 150.0, finger: 2)
+  tab.finger_move(stage, 60.0, 150.0, finger: 2)
+  tab.finger_up(finger: 2)
+  wait(200ms)
+  expect rpm(tab) == 0.0 and tab.count(css(".grabbing")) == 1
+
+  tab.cancel_touch()
+  wait(4s)
+  expect rpm(tab) < -2.0 and tab.count(css(".grabbing")) == 0
+}

@@ -1,0 +1,20 @@
+// How the world is fitted to the stage. In a tall window it's turned, so that the lobby is on top.
+import ../sim/space { Vector }
+
+pub table Camera | width: F64 | height: F64 | degrees: Int {
+  wide           | 1240.0     | 640.0       | 0
+  tall           | 620.0      | 1130.0      | -90
+}
+
+pub fn Camera.for_window(width: Int, height: Int) -> Camera {
+  if height > width { :tall } else { :wide }
+}
+
+pub fn Camera.view_box(self) -> Text { "{-@width / 2.0} {-@height / 2.0} {@width} {@height}" }
+
+// The point of the world that's under a pointer. The view box is centered, and scaled to fit.
+pub fn Camera.to_world(self, event: PointerEvent) -> Vector {
+  scale = min(event.width / @width, event.height / @height)
+  seen = Vector { x: event.x - event.width / 2.0, y: event.y - event.height / 2.0 } / scale
+  if self == :tall { seen.to_right() } else { seen }
+}
