@@ -1,5 +1,6 @@
 // Helpers that read the page back, for the page tests.
 import test_tabs { BrowserTab, css }
+import ./sim/space { Vector }
 
 // All the numbers in a text, such as a transform or a path.
 pub fn numbers_in(text: Str) -> List<F64> {
@@ -16,4 +17,9 @@ pub fn door_degrees(tab: BrowserTab) -> F64 { numbers_of(tab, ".wings", "transfo
 pub fn rpm(tab: BrowserTab) -> F64 {
   speed = numbers_in(tab.texts(css(".speed strong"))[0])[0]
   if tab.texts(css(".speed small")) == ["counterclockwise"] { -speed } else { speed }
+}
+
+pub fn position_of(tab: BrowserTab, who: Int) -> Vector {
+  drawn_at = numbers_of(tab, "#person-{who}", "transform")
+  Vector { x: drawn_at[0], y: drawn_at[1] }
 }

@@ -8,6 +8,10 @@ import ./space { Vector, angle_between, tick_seconds }
 // The share of the way to a new heading that someone turns in a second.
 const turning_rate = 9.0
 
+// Going round faster than this, in radians a second, makes people dizzy.
+const comfortable_spin = 1.6
+const worst_dizziness = 5.0
+
 // `spot` and `place` are copies of what the floor has decided. `wanted` is the velocity that the
 // legs are trying for, and `gait` counts the centimeters that they've tried to walk. `ridden` is
 // the angle that they've gone round since stepping in, and `furthest` is the most that it has been.
@@ -21,6 +25,8 @@ pub data Person {
   gait: F64 = 0.0,
   ridden: Int = 0,
   furthest: Int = 0,
+  dizziness: F64 = 0.0,
+  seconds_of_joy: F64 = 0.0,
 }
 
 pub fn Person.new(take profile: Profile, position: Vector) -> Person {
@@ -42,11 +48,27 @@ pub fn Person.arrive(edit self, spot: Spot, place: Place) {
 // How often this ride has gone right past the far mouth, which takes three quarters of a turn.
 pub fn Person.extra_laps(self) -> Int { (@furthest + plan.quarter_turn) / plan.full_turn }
 
+pub fn Person.is_dizzy(self) -> Bool { @dizziness > 1.0 }
+
+// Dizziness builds up on a fast ride, and it wears off, as joy does.
+pub fn Person.update_feelings(edit self, door_spin: F64) {
+  excess = if @spot.is_in_drum() { door_spin.abs() - comfortable_spin } else { 0.0 }
+  change = if excess > 0.0 { excess * 3.0 } else { -1.0 }
+  @dizziness = (@dizziness + change * tick_seconds).clamp(0.0, worst_dizziness)
+  @seconds_of_joy = max(0.0, @seconds_of_joy - tick_seconds)
+}
+
+// The dizzy weave from side to side as they recover.
+fn Person.stagger(self) -> Vector {
+  if not @is_dizzy() or @spot.is_in_drum() { return Vector {} }
+  Vector.toward(@dizziness * 4.0 + F64(@profile.build.pace)) * 110.0
+}
+
 // People look where they're going, or at `interest` once they've all but stopped.
 pub fn Person.walk(edit self, wanted: Vector, interest: Vector) {
-  @wanted = wanted
-  @gait += wanted.length() * tick_seconds
-  gaze = wanted + (interest - @position()).with_length(30.0)
+  @wanted = wanted + @stagger()
+  @gait += @wanted.length() * tick_seconds
+  gaze = @wanted + (interest - @position()).with_length(30.0)
   @facing += angle_between(@facing, gaze.bearing()) * turning_rate * tick_seconds
 }
 

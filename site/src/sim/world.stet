@@ -63,6 +63,11 @@ pub fn World.sought_by(self, who: Int) -> Int? {
   none
 }
 
+// The companions whose hands someone is holding.
+pub fn World.held_by(self, who: Int) -> List<Int> {
+  @pairs.filter_map(two => if two.bond is :holding { two.partner_of(who) } else { none })
+}
+
 pub fn World.goal_of(self, who: Int) -> Goal {
   usual = @tour.goal_for(who, @people)
   lost = @sought_by(who) else return usual
@@ -89,6 +94,7 @@ fn World.move_everyone(edit self) {
   for who, edit person in @people {
     laps_before = person.extra_laps()
     person.arrive(@floor.walkers[who].spot, @floor.place_of(who))
+    person.update_feelings(@flywheel.spin)
     if person.extra_laps() > laps_before { @tally.extra_laps += 1 }
   }
 }
@@ -114,7 +120,10 @@ fn World.update_hands(edit self) {
     change = companions.tick(@people, wings) else continue
     match change {
       :lost_grip => @tally.lost_grips += 1
-      :reunited => @tally.reunions += 1
+      :reunited => {
+        @tally.reunions += 1
+        for who in [companions.first, companions.second] { @people[who].seconds_of_joy = 1.6 }
+      }
     }
   }
 }

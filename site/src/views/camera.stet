@@ -12,6 +12,10 @@ pub fn Camera.for_window(width: Int, height: Int) -> Camera {
 
 pub fn Camera.view_box(self) -> Text { "{-@width / 2.0} {-@height / 2.0} {@width} {@height}" }
 
+pub fn Camera.to_screen(self, point: Vector) -> Vector {
+  if self == :tall { -point.to_right() } else { point }
+}
+
 // The point of the world that's under a pointer. The view box is centered, and scaled to fit.
 pub fn Camera.to_world(self, event: PointerEvent) -> Vector {
   scale = min(event.width / @width, event.height / @height)

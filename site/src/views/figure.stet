@@ -41,6 +41,14 @@ pub fn foot(person: Person, side: F64) -> Vector {
   limb(person, side * 0.42, 0.72 + 0.38 * side * swing(person))
 }
 
+// The hands that aren't busy holding on to someone at one of these positions.
+pub fn free_hands(person: Person, companions: [Vector]) -> List<Vector> {
+  ahead = Vector.toward(person.facing)
+  busy_sides = companions.map(there => 1.0.copysign(ahead.cross(there - person.position())))
+  if busy_sides.size > 1 { return [] }
+  [-1.0, 1.0].filter(side => not busy_sides.has(side)).map(side => hand(person, side))
+}
+
 pub fn hand(person: Person, side: F64) -> Vector {
   limb(person, side * 1.4 + 0.3 * swing(person), 1.04)
 }

@@ -1,17 +1,23 @@
 path { stroke-linecap: round; stroke-linejoin: round }
 
 .body { fill: var(--coat); stroke: var(--seam); stroke-width: 2.5 }
+.arms { stroke: color-mix(in oklab, var(--coat), var(--seam) 35%) }
 .feet { stroke: #34262c; stroke-width: 11 }
 .hands { stroke: var(--skin); stroke-width: 11 }
 
 .face { fill: var(--skin); stroke: #0003 }
 .eye-whites { stroke: white; stroke-width: 9.5 }
-.pupils { stroke: #231a22; stroke-width: 4.8 }
+.pupils { fill: none; stroke: #231a22; stroke-width: 4.8 }
+.mood-worried .eye-whites, .mood-dizzy .eye-whites { stroke-width: 12 }
+.mood-worried .pupils { stroke-width: 3.6 }
+.mood-delighted .pupils, .mood-squashed .pupils { stroke-width: 2 }
+.mood-dizzy .pupils { stroke-width: 1.3 }
+
 .hair { fill: var(--hair) }
 .bun, .parting { stroke: #fff4; stroke-width: 1.2 }
 .parting { fill: none }
-.cap { fill: #fffaf0; stroke: var(--seam) }
-.peak { fill: var(--seam) }
+.cap { fill: var(--seam); stroke: var(--coat) }
+.peak { fill: var(--coat); stroke: var(--seam) }
 .straw { fill: #f7e3a8; stroke: #b99650 }
 .crown { stroke: var(--seam); stroke-width: 2.5 }
 

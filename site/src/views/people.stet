@@ -1,6 +1,10 @@
 // The tourists, from above.
 import ../sim/cast { Looks }
+import ../sim/mood { Mood, mood_of }
+import ../sim/pair
 import ../sim/person { Person }
+import ../sim/space { Vector }
+import ../sim/world { World }
 import ./figure { Oval }
 import ./shapes
 
@@ -11,11 +15,47 @@ pub fn coat_number(looks: Looks) -> Int {
   if looks.coat == 0 { 0 } else { 1 + (looks.coat - 1) % 11 }
 }
 
-pub view Crowd(people: [Person]) {
-  for who, person in people key who { <Tourist who={who} person={person}/> }
+pub view Crowd(scene: World) {
+  holding = scene.pairs.filter(two => two.bond is :holding)
+
+  for two in holding key two.first {
+    <Arms first={scene.people[two.first]} second={scene.people[two.second]}/>
+  }
+  for who in 0..scene.people.size { <Tourist scene={scene} who={who}/> }
+  for two in holding key two.first {
+    <Clasp first={scene.people[two.first]} second={scene.people[two.second]}/>
+  }
 }
 
-view Tourist(who: Int, person: Person) {
+// Arms get thinner as they stretch.
+view Arms(first: Person, second: Person) {
+  strain = max(pair.gap_between(first, second), 0.0) / pair.breaking_gap
+
+  <path
+    class="arms coat-{coat_number(first.profile.looks)}"
+    stroke-width={(14.0 - 9.0 * strain).to_fixed(1)}
+    d="M {shapes.point(first.position())} L {shapes.point(second.position())}"
+  />
+}
+
+view Clasp(first: Person, second: Person) {
+  offset = second.position() - first.position()
+  middle =
+    first.position() + offset * (first.body.radius / (first.body.radius + second.body.radius))
+
+  <path
+    class="hands skin-{first.profile.looks.skin % 5}"
+    d={shapes.dots([middle - offset.with_length(3.0)])}
+  />
+  <path
+    class="hands skin-{second.profile.looks.skin % 5}"
+    d={shapes.dots([middle + offset.with_length(3.0)])}
+  />
+}
+
+view Tourist(scene: World, who: Int) {
+  person = scene.people[who]
+  companions = scene.held_by(who).map(other => scene.people[other].position())
   skin = figure.outline(person.body)
 
   <g
@@ -24,10 +64,10 @@ view Tourist(who: Int, person: Person) {
     transform="translate({shapes.point(person.position())})"
   >
     <path class="feet" d={shapes.dots([figure.foot(person, -1.0), figure.foot(person, 1.0)])}/>
-    <path class="hands" d={shapes.dots([figure.hand(person, -1.0), figure.hand(person, 1.0)])}/>
+    <path class="hands" d={shapes.dots(figure.free_hands(person, companions))}/>
     <path class="body" d={shapes.blob(skin)}/>
     <g transform={head_transform(figure.head(person.body, skin), person.facing)}>
-      <Head looks={person.profile.looks}/>
+      <Head looks={person.profile.looks} feeling={mood_of(scene, who)}/>
     </g>
   </g>
 }
@@ -38,17 +78,26 @@ fn head_transform(oval: Oval, facing: F64) -> Text {
     + " rotate({shapes.degrees(facing - oval.tilt)})"
 }
 
-view Head(looks: Looks) {
-  <g class="hair-{looks.hair % 5}">
+// The lines that are drawn on the whites of the eyes.
+table eyes(feeling: Mood) -> Str {
+  :calm      => "M -5.6 -9.4 h 0 M 5.6 -9.4 h 0"
+  :worried   => "M -6 -8 h 0 M 6 -8 h 0"
+  :delighted => "M -9 -9.5 q 3 5 6 0 M 3 -9.5 q 3 5 6 0"
+  :squashed  => "M -8.5 -10.5 l 5 2.5 l -5 2.5 M 8.5 -10.5 l -5 2.5 l 5 2.5"
+  :dizzy     => "M -6 -8 a 1 1 0 0 1 2 0 a 2.4 2.4 0 0 1 -4.8 0 a 3.4 3.4 0 0 1 5 -3 M 6 -8 a 1 1 0 0 1 2 0 a 2.4 2.4 0 0 1 -4.8 0 a 3.4 3.4 0 0 1 5 -3"
+}
+
+view Head(looks: Looks, feeling: Mood) {
+  <g class="hair-{looks.hair % 5} mood-{feeling.name}">
     <circle class="face" cy="-2" r="17"/>
     <path class="eye-whites" d="M -6 -8 h 0 M 6 -8 h 0"/>
-    <path class="pupils" d="M -5.6 -9.4 h 0 M 5.6 -9.4 h 0"/>
+    <path class="pupils" d={eyes(feeling)}/>
     <path class="hair" d="M -17.5 -4 A 17.6 17.6 0 1 0 17.5 -4 Q 10 -1 4 2 Q -6 -1 -17.5 -4 Z"/>
     match looks.headwear {
       :hair => <path class="parting" d="M 4 2 Q 5 7 2 11"/>
       :bun => <circle class="hair bun" cy="12" r="7"/>
       :cap => {
-        <path class="cap" d="M -15 3 A 15 14 0 0 0 15 3 Z"/>
+        <path class="cap" d="M -15 3 A 15 14 0 0 0 15 3 Z M -11 4 L 9 14 M 11 4 L -9 14"/>
         <path class="peak" d="M -15 3 Q 0 -9 15 3 Q 0 6 -15 3 Z"/>
       }
       :sun_hat => {

@@ -3,6 +3,7 @@ import ../hotel
 import ../pointer
 import ../sim/space { drum_radius }
 import ./camera { Camera }
+import ./captions { Captions }
 import ./door
 import ./people
 import ./scenery
@@ -38,11 +39,12 @@ pub view Stage() {
         <scenery.Street/>
         <scenery.Lobby/>
         <door.Mat angle={hotel.scene.floor.door.angle}/>
-        <people.Crowd people={hotel.scene.people}/>
+        <people.Crowd scene={hotel.scene}/>
         <door.Glass angle={hotel.scene.floor.door.angle}/>
         <scenery.Facade/>
         <circle class="handle" r={drum_radius}/>
       </g>
+      <Captions scene={hotel.scene} shot={@shot}/>
       if not hotel.has_played { <Hint/> }
     </svg>
   </div>

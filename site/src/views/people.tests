@@ -1,0 +1,32 @@
+import test_tabs { becomes_true, css, open_tab, wait }
+import ../reading { numbers_of, position_of }
+
+with test_tabs
+
+test "the group starts hand in hand, with arms that run from one companion to the other" {
+  tab = open_tab("/")
+
+  // The 20 tourists are five couples, three families of three, and two who are alone, but the
+  // last family is cut down to two.
+  expect tab.count(css(".person")) == 21 and tab.count(css(".arms")) == 10
+  (first, second) = (position_of(tab, 1), position_of(tab, 2))
+  expect numbers_of(tab, ".arms.coat-1", "d") == [first.x, first.y, second.x, second.y]
+}
+
+test "the flag stays with the guide" {
+  tab = open_tab("/")
+  wait(2s)
+  flag = numbers_of(tab, ".flag", "transform")
+  expect Vector { x: flag[0], y: flag[1] + 24.0 }.distance_to(position_of(tab, 0)) < 0.2
+}
+
+test "a wild ride makes people dizzy, and it wears off" {
+  tab = open_tab("/")
+  tab.set_frame_rate(10)
+  wait(4s)
+  expect tab.count(css(".mood-dizzy")) == 0
+  for _ in 0..4 { tab.press("left") }
+  expect becomes_true(2s, () => tab.count(css(".mood-dizzy")) > 3)
+  tab.click("Brake")
+  expect becomes_true(6s, () => tab.count(css(".mood-dizzy")) == 0)
+}
