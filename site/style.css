@@ -53,3 +53,13 @@ hgroup p { margin: 0; color: var(--faint); font-size: 0.875rem }
 button { touch-action: manipulation }
 button.primary { background: var(--brass); color: var(--night) }
 button.primary:hover { background: #f3cd7c }
+
+@media (max-width: 56rem) {
+  main > header { grid-template-columns: auto auto; gap: 0.2rem 1rem; padding-block: 0.4rem }
+  h1 { font-size: 1.35rem }
+  hgroup p { display: none }
+}
+
+@media (max-width: 40rem) {
+  main > header { grid-template-columns: 1fr; text-align: center }
+}

@@ -1,4 +1,6 @@
+import ./hotel
 import ./views/controls
+import ./views/counts
 import ./views/stage { Stage }
 
 view Page() {
@@ -8,6 +10,8 @@ view Page() {
         <h1>"The Revolving Door"</h1>
         <p>"They only want to get back to their guide."</p>
       </hgroup>
+      <counts.Sum count={hotel.scene.floor.headcount()} group_size={hotel.scene.people.size}/>
+      <counts.Mishaps tally={hotel.scene.tally}/>
     </header>
     <Stage/>
     <controls.Controls/>

@@ -23,3 +23,7 @@ pub fn position_of(tab: BrowserTab, who: Int) -> Vector {
   drawn_at = numbers_of(tab, "#person-{who}", "transform")
   Vector { x: drawn_at[0], y: drawn_at[1] }
 }
+
+pub fn numbers_shown(tab: BrowserTab, selector: Str) -> List<Int> {
+  tab.texts(css(selector)).map(text => text.to_int() else panic("it isn't a whole number"))
+}

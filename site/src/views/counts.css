@@ -1,0 +1,34 @@
+dl { display: flex; gap: 1.5rem; margin: 0; font-variant-numeric: tabular-nums; white-space: nowrap }
+dl > div { position: relative; display: flex; flex-direction: column-reverse; align-items: center }
+dt { color: var(--faint); font-size: 0.8rem; font-weight: 400 }
+dd { margin: 0; font-size: 1.6rem; font-weight: 700; line-height: 2rem }
+
+.plus::before, .equals::before {
+  position: absolute;
+  top: 0;
+  left: -1.5rem;
+  width: 1.5rem;
+  color: var(--faint);
+  font-size: 1.2rem;
+  line-height: 2rem;
+  text-align: center;
+}
+
+.plus::before { content: "+" }
+.equals::before { content: "=" }
+#total { color: var(--brass) }
+
+.riders { display: flex; gap: 3px; font-size: 1.15rem }
+.riders span { width: min(2.7rem, 9.5vw); border-radius: 0.5rem; background: var(--compartment); color: var(--night); text-align: center }
+.riders small { color: inherit; font-size: 0.65rem }
+.riders .vacant { background: color-mix(in oklab, var(--compartment) 16%, var(--night)); color: var(--compartment) }
+
+.mishaps { justify-self: end; gap: 1.1rem }
+.mishaps dd { font-size: 1.15rem }
+
+@media (max-width: 56rem) {
+  .headcount { justify-self: center }
+  .mishaps { grid-column: 1 / -1; justify-self: center }
+  .mishaps > div { flex-direction: row; gap: 0.35rem }
+  .mishaps dd { font-size: 0.8rem; line-height: 1 }
+}

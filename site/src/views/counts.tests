@@ -1,0 +1,60 @@
+import test_tabs { BrowserTab, css, open_tab, wait }
+import ../reading { door_degrees, numbers_shown, position_of }
+
+with test_tabs
+
+// Counts the picture, in the headcount's order: outside, compartments A to D, and inside. It's
+// none if someone is too near the threshold to tell, since positions are drawn to a millimeter.
+fn count_by_eye(tab: BrowserTab) -> List<Int>? {
+  var counts = List.filled(6, 0)
+  first_wing = door_degrees(tab)
+  for who in 0..21 {
+    at = position_of(tab, who)
+    if at.x.hypot(at.y).is_near(200.0, 0.1) { return none }
+    quarter = (at.x.atan2(-at.y).to_degrees() - first_wing).floor_mod(360.0) / 90.0
+    place = if at.x.hypot(at.y) < 200.0 {
+      1 + quarter.floor().to_int_clamped()
+    } else if at.x < 0.0 {
+      0
+    } else {
+      5
+    }
+
+    counts[place] += 1
+  }
+
+  counts
+}
+
+test "the headcount matches the picture, and adds up to the whole group" {
+  tab = open_tab("/")
+  tab.set_frame_rate(10)
+  expect numbers_shown(tab, "#outside, .riders b, #inside, #total") == [21, 0, 0, 0, 0, 0, 21]
+  expect tab.texts(css(".riders small")) == tab.texts(css(".mat text"))
+
+  var compared = 0
+  for second in 0..14 {
+    if second == 9 { tab.press("right") }
+    wait(1s)
+    shown = numbers_shown(tab, "#outside, .riders b, #inside")
+    expect shown.sum() == 21
+    counted = count_by_eye(tab) else continue
+    expect shown == counted
+    compared += 1
+  }
+
+  expect compared >= 12
+}
+
+test "the grips lost and the reunions account for the arms that are missing" {
+  tab = open_tab("/")
+  tab.set_frame_rate(10)
+  expect tab.texts(css(".mishaps div")) == ["grips lost 0", "reunions 0", "extra laps 0"]
+  for _ in 0..20 {
+    wait(1s)
+    tally = numbers_shown(tab, ".mishaps dd")
+    expect tab.count(css(".arms")) == 10 - tally[0] + tally[1]
+  }
+
+  expect numbers_shown(tab, ".mishaps dd").all(count => count > 0)
+}
