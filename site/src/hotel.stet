@@ -1,6 +1,6 @@
 // The page's state: the world, the clock that runs it, and what the controls do to it.
 import ./sim/flywheel { Direction }
-import ./sim/space { tick_seconds }
+import ./sim/space { Vector, tick_seconds }
 import ./sim/world { World }
 
 // A hidden tab gets no frames, so a longer gap than this isn't made up.
@@ -34,6 +34,9 @@ pub fn drag(angle: F64) {
   @scene.flywheel.drag(angle)
   @has_played = true
 }
+
+pub fn tap(point: Vector) { @scene.send_guide_to(point) }
+pub fn send_guide_across() { @scene.send_guide_across() }
 
 pub fn grab() { @scene.flywheel.grab() }
 pub fn let_go() { @scene.flywheel.let_go() }

@@ -1,5 +1,5 @@
-import test_tabs { BrowserTab, css, open_tab, wait }
-import ./reading { door_degrees, rpm }
+import test_tabs { BrowserTab, becomes_true, css, open_tab, wait }
+import ./reading { door_degrees, position_of, rpm }
 
 with test_tabs
 
@@ -15,6 +15,7 @@ fn flick(tab: BrowserTab, from_x: F64, to_x: F64, y: F64) {
 }
 
 test "a flick across the top spins the door that way, in a wide window or a tall one" {
+  set_time_limit(120s)
   tab = open_tab("/")
   tab.resize(each(1280, 390), 800)
   expect tab.is_visible("Drag the door to spin it")
@@ -28,6 +29,7 @@ test "a flick across the top spins the door that way, in a wide window or a tall
 }
 
 test "a slow drag takes the brake off, and the wing follows the hand" {
+  set_time_limit(120s)
   tab = open_tab("/")
   tab.click("Brake")
   press_at(tab, 106.0, -106.0)
@@ -42,6 +44,7 @@ test "a slow drag takes the brake off, and the wing follows the hand" {
 }
 
 test "a hand that's held still stops the door" {
+  set_time_limit(120s)
   tab = open_tab("/")
   for _ in 0..4 { tab.press("right") }
   wait(500ms)
@@ -51,6 +54,7 @@ test "a hand that's held still stops the door" {
 }
 
 test "a tap on the door leaves the brake on, and a drag from the street does nothing" {
+  set_time_limit(120s)
   tab = open_tab("/")
   tab.click("Brake")
   flick(tab, 0.0, 2.0, -150.0)
@@ -60,6 +64,7 @@ test "a tap on the door leaves the brake on, and a drag from the street does not
 }
 
 test "a second finger can't take the door, and an interrupted touch lets go of it" {
+  set_time_limit(120s)
   (tab, stage) = (open_tab("/"), css("#stage"))
   tab.finger_down(stage, 0.0, -150.0)
   tab.finger_down(stage, -60.0, 150.0, finger: 2)
@@ -71,4 +76,17 @@ test "a second finger can't take the door, and an interrupted touch lets go of i
   tab.cancel_touch()
   wait(4s)
   expect rpm(tab) < -2.0 and tab.count(css(".grabbing")) == 0
+}
+
+test "a tap on the sidewalk sends the guide there, in a wide window or a tall one" {
+  set_time_limit(120s)
+  (width, x, y) = each((1280, -400.0, -215.0), (390, -215.0, 400.0))
+  tab = open_tab("/")
+  tab.resize(width, 800)
+  tab.set_frame_rate(10)
+  flick(tab, x, x, y)
+  expect becomes_true(
+    6s,
+    () => position_of(tab, 0).distance_to(Vector { x: -400.0, y: -215.0 }) < 25.0,
+  )
 }

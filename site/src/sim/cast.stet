@@ -13,7 +13,8 @@ pub type Headwear = hair | bun | cap | sun_hat
 pub data Looks { coat: Size, skin: Size, hair: Size, headwear: Headwear }
 
 // People who travel together have the same `party`, and are next to each other in the group.
-pub data Profile { name: Text, build: Build, looks: Looks, party: Int }
+// `vigor` is how hard the legs push to get up to speed.
+pub data Profile { name: Text, build: Build, looks: Looks, party: Int, vigor: F64 = 4.5 }
 
 const names: List<Text> = [
   "Ada", "Bao", "Cosmo", "Dot", "Emeka", "Fern", "Gus", "Hana", "Ivo", "Juno", "Kofi", "Lulu",
@@ -45,6 +46,7 @@ fn the_guide() -> Profile {
     build: Build { girth: 64, pace: 150, nerve: 90 },
     looks: Looks { coat: 0, skin: 1, hair: 0, headwear: :bun },
     party: 0,
+    vigor: 8.0,  // She has had years of practice at getting through a crowd.
   }
 }
 

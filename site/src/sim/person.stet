@@ -73,4 +73,6 @@ pub fn Person.walk(edit self, wanted: Vector, interest: Vector) {
 }
 
 // The force that the legs exert, to get to the wanted velocity.
-pub fn Person.effort(self) -> Vector { (@wanted - @body.velocity) * (4.5 * @body.mass()) }
+pub fn Person.effort(self) -> Vector {
+  (@wanted - @body.velocity) * (@profile.vigor * @body.mass())
+}

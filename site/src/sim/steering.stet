@@ -8,6 +8,8 @@ import ./space { Vector, angle_between, drum_radius }
 
 const half_mouth: F64 = space.radians(plan.half_mouth)
 
+const golden_angle = 2.4
+
 // Riders keep about this far from the axle, where a push does some good.
 const riding_distance = 128.0
 
@@ -58,7 +60,13 @@ pub fn heels_force(person: Person, goal: Goal, traffic: Traffic) -> Vector {
 fn way_to(person: Person, goal: Goal) -> Vector {
   offset = goal.target - person.position()
   excess = offset.length() - goal.spacing
-  offset.with_length(excess / if excess < 0.0 { 30.0 } else { 40.0 + 3.0 * goal.spacing })
+  approach =
+    offset.with_length(excess / if excess < 0.0 { 30.0 } else { 40.0 + 3.0 * goal.spacing })
+  if goal.spacing == 0.0 { return approach }
+
+  // Each party edges toward a side of its own, so that the group makes a ring and not a heap.
+  detour = angle_between(offset.bearing(), F64(person.profile.party) * golden_angle)
+  approach - offset.to_right().with_length(detour.clamp(-1.0, 1.0) * 0.35)
 }
 
 // People who have got through step aside, to leave room for the rest.

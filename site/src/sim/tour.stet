@@ -18,16 +18,21 @@ pub fn Tour.new(side: Side) -> Tour {
   Tour { meeting_point: space.out_from_axle(side, meeting_distance) }
 }
 
+// She won't gather the group in the doorway, or jam it into a corner.
+pub fn Tour.meeting_near(point: Vector) -> Tour {
+  x = point.x.abs().clamp(360.0, 480.0).copysign(point.x)
+  Tour { meeting_point: Vector { x, y: point.y.clamp(-220.0, 220.0) } }
+}
+
 pub fn Tour.side(self) -> Side {
   if @meeting_point.x > 0.0 { :inside } else { :outside }
 }
 
-pub fn Tour.stragglers(self, people: [Person]) -> Size {
-  people.count(person => person.place != :floor(@side()))
-}
-
 pub fn Tour.tick(edit self, people: [Person], are_hands_joined: Bool) {
-  @seconds_together = if @stragglers(people) == 0 { @seconds_together + tick_seconds } else { 0.0 }
+  is_gathered = people[cast.guide].position().distance_to(@meeting_point) < 50.0
+    and people.all(person => person.place == :floor(@side()))
+
+  @seconds_together = if is_gathered { @seconds_together + tick_seconds } else { 0.0 }
   pause = if are_hands_joined { seconds_to_count_heads } else { seconds_to_find_companions }
   if @seconds_together > pause { self = Tour(@side().opposite()) }
 }

@@ -54,6 +54,9 @@ pub fn World.tick(edit self) {
   @tour.tick(@people, @pairs.all(companions => companions.bond is :holding))
 }
 
+pub fn World.send_guide_to(edit self, point: Vector) { @tour = Tour.meeting_near(point) }
+pub fn World.send_guide_across(edit self) { @tour = Tour(@tour.side().opposite()) }
+
 // The companion whom someone is looking for.
 pub fn World.sought_by(self, who: Int) -> Int? {
   for companions in @pairs {

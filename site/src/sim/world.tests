@@ -45,3 +45,24 @@ test "someone who has lost a companion rides round again, and in the end they're
     == world.pairs.count(two => two.bond is not :holding)
   expect run_until(edit world, 90, now => now.pairs.all(two => two.bond is :holding))
 }
+
+test "the guide gets to where she's sent before she counts heads and moves on" {
+  var world = World(21, 1)
+  for _ in 0..each(0, 20, 100) { world.tick() }
+  corner = Vector { x: -400.0, y: -215.0 }
+  world.send_guide_to(corner)
+  expect run_until(
+    edit world,
+    6,
+    now => now.people[cast.guide].position().distance_to(corner) < 25.0,
+  )
+  run_for(edit world, 2)
+  expect world.tour.meeting_point == corner
+}
+
+test "wherever the guide is sent, even the largest group can gather there" {
+  var world = World(33, 4)
+  world.send_guide_to(Vector { x: each(1.0, 5000.0), y: each(0.0, -5000.0) })
+  expect run_until(edit world, 120, now => now.floor.headcount().inside == 33)
+  expect run_until(edit world, 60, now => now.tour.side() == :outside)
+}

@@ -13,3 +13,16 @@ footer {
 .speed { display: grid; margin: 0; line-height: 1.2; white-space: nowrap }
 .speed strong { font-size: 1.2rem; font-variant-numeric: tabular-nums }
 .speed small { color: var(--faint) }
+
+.tour-buttons { justify-self: end; gap: 0 }
+
+/* The words are still there for a screen reader. */
+@media (max-width: 78rem) {
+  .words { position: absolute; width: 1px; overflow: hidden; clip-path: inset(50%) }
+}
+
+@media (max-width: 50rem) {
+  footer { grid-template-columns: 1fr auto; row-gap: 0.25rem; padding-block: 0.4rem }
+  .door-buttons { grid-area: 2 / 1 / 3 / 3; gap: 0.3rem }
+  .door-buttons button { flex: auto; gap: 0.25rem; padding-inline: 0.3rem }
+}

@@ -4,13 +4,14 @@ import widgets/shortcuts { Command }
 import ../hotel
 import ../sim/flywheel { Flywheel }
 
-type Action = fling_counterclockwise | fling_clockwise | brake | reverse
+type Action = fling_counterclockwise | fling_clockwise | brake | reverse | send_guide
 
 const commands: List<Command<Action>> = [
   Command { id: :fling_counterclockwise, label: "Fling counterclockwise", keys: "left" },
   Command { id: :fling_clockwise, label: "Fling clockwise", keys: "right" },
   Command { id: :brake, label: "Put the brake on, or take it off", keys: "b" },
   Command { id: :reverse, label: "Reverse the door", keys: "r" },
+  Command { id: :send_guide, label: "Send the guide across", keys: "g" },
 ]
 
 var listener = shortcuts.Listener()
@@ -22,6 +23,7 @@ pub fn press_key(event: KeyEvent) {
     :fling_clockwise => hotel.fling(:clockwise)
     :brake => hotel.toggle_brake()
     :reverse => hotel.reverse()
+    :send_guide => hotel.send_guide_across()
   }
 }
 
@@ -46,6 +48,14 @@ pub view Controls() {
       <button on.click={hotel.reverse()}><Icon name={icons.arrow_left_right}/>"Reverse"</button>
       <button class="primary" aria-label="Fling clockwise" on.click={hotel.fling(:clockwise)}>
         <Icon name={icons.rotate_cw}/>"Fling"
+      </button>
+    </div>
+    <div class="tour-buttons" role="group" aria-label="The tour">
+      <button class="ghost" on.click={hotel.send_guide_across()}>
+        <Icon name={icons.flag_triangle_right}/>
+        <span class="words">
+          if hotel.scene.tour.side() == :inside { "Send guide out" } else { "Send guide in" }
+        </span>
       </button>
     </div>
   </footer>

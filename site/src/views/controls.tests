@@ -1,5 +1,5 @@
 import test_tabs { css, open_tab, wait }
-import ../reading { door_degrees, rpm }
+import ../reading { door_degrees, numbers_of, position_of, rpm }
 
 with test_tabs
 
@@ -42,4 +42,17 @@ test "the keys do what the buttons do" {
     wait(250ms)
     expect rpm(tab).is_near(expected, 1.0)
   }
+}
+
+test "the guide can be sent out again, and the group turns back with her" {
+  tab = open_tab("/")
+  tab.set_frame_rate(10)
+  wait(7s)
+  expect position_of(tab, 0).x > 200.0
+  tab.click("Send guide out")
+  expect numbers_of(tab, ".meeting-point", "transform") == [-430.0, 0.0]
+  expect test_tabs.becomes_true(40s, () => tab.texts(css("#outside")) == ["21"])
+  expect tab.is_visible("Send guide in")
+  tab.press("g")
+  expect numbers_of(tab, ".meeting-point", "transform") == [430.0, 0.0]
 }

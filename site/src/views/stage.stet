@@ -7,6 +7,7 @@ import ./captions { Captions }
 import ./door
 import ./people
 import ./scenery
+import ./shapes
 
 var shot = camera_for_window()
 
@@ -39,6 +40,12 @@ pub view Stage() {
         <scenery.Street/>
         <scenery.Lobby/>
         <door.Mat angle={hotel.scene.floor.door.angle}/>
+        <g
+          class="meeting-point"
+          transform="translate({shapes.point(hotel.scene.tour.meeting_point)})"
+        >
+          <circle r="20"/>
+        </g>
         <people.Crowd scene={hotel.scene}/>
         <door.Glass angle={hotel.scene.floor.door.angle}/>
         <scenery.Facade/>
