@@ -12,7 +12,11 @@ const seconds_to_find_companions = 8.0
 // The room that tourists leave round their guide.
 const respectful_spacing = 88.0
 
-pub type Tour { pub readonly meeting_point: Vector, seconds_together: F64 = 0.0 }
+pub type Tour {
+  pub readonly meeting_point: Vector,
+  pub readonly is_ready_to_leave: Bool = false,
+  seconds_together: F64 = 0.0,
+}
 
 pub fn Tour.new(side: Side) -> Tour {
   Tour { meeting_point: space.out_from_axle(side, meeting_distance) }
@@ -34,7 +38,7 @@ pub fn Tour.tick(edit self, people: [Person], are_hands_joined: Bool) {
 
   @seconds_together = if is_gathered { @seconds_together + tick_seconds } else { 0.0 }
   pause = if are_hands_joined { seconds_to_count_heads } else { seconds_to_find_companions }
-  if @seconds_together > pause { self = Tour(@side().opposite()) }
+  @is_ready_to_leave = @seconds_together > pause
 }
 
 // Tourists make for the side where their guide is, or where she's going if she's in the door.

@@ -3,6 +3,7 @@ import random
 import ../rules/floor { Floor, Walker }
 import ../rules/plan
 import ./cast { GroupSize }
+import ./chatter { Chatter }
 import ./flywheel { Flywheel }
 import ./pair { Pair }
 import ./person { Person }
@@ -16,6 +17,7 @@ pub data Tally { lost_grips: Int = 0, reunions: Int = 0, extra_laps: Int = 0 }
 // `people` is in the same order as the floor's walkers.
 pub type World {
   pub readonly floor: Floor,
+  pub readonly chatter: Chatter,
   pub readonly people: List<Person> = [],
   pub readonly pairs: List<Pair> = [],
   pub readonly tally: Tally = Tally {},
@@ -26,7 +28,7 @@ pub type World {
 // A group that has just got off the coach. The same seed always gives the same group.
 pub fn World.new(size: GroupSize, seed: Int) -> World {
   var rng = random.new(seed)
-  var world = World { floor: Floor(45 * plan.degree) }
+  var world = World { floor: Floor(45 * plan.degree), chatter: Chatter(seed) }
   for who, profile in cast.make_group(size, edit rng) {
     person = Person(profile, starting_position(who, size))
     world.floor.add(Walker { build: profile.build, spot: person.spot })
@@ -34,6 +36,7 @@ pub fn World.new(size: GroupSize, seed: Int) -> World {
   }
 
   world.pairs = pair.pairs_among(world.people)
+  world.chatter.say(cast.guide, :lead_on(:inside), world.people)
   world
 }
 
@@ -48,14 +51,18 @@ fn starting_position(who: Int, size: GroupSize) -> Vector {
 
 pub fn World.tick(edit self) {
   @flywheel.tick(@people.sum(person => person.body.torque_on_door()))
-  @move_everyone()
+  wishes = @choose_steps()
+  @floor.tick(@flywheel.turn(), wishes)
+  @follow_floor()
   @find_touches()
   @update_hands()
   @tour.tick(@people, @pairs.all(companions => companions.bond is :holding))
+  if @tour.is_ready_to_leave { @send_guide_across() }
+  @chatter.tick(@people, @flywheel.rpm(), @tour.side())
 }
 
-pub fn World.send_guide_to(edit self, point: Vector) { @tour = Tour.meeting_near(point) }
-pub fn World.send_guide_across(edit self) { @tour = Tour(@tour.side().opposite()) }
+pub fn World.send_guide_to(edit self, point: Vector) { @follow_plan(Tour.meeting_near(point)) }
+pub fn World.send_guide_across(edit self) { @follow_plan(Tour(@tour.side().opposite())) }
 
 // The companion whom someone is looking for.
 pub fn World.sought_by(self, who: Int) -> Int? {
@@ -78,7 +85,7 @@ pub fn World.goal_of(self, who: Int) -> Goal {
 }
 
 // The physics only proposes these moves. The floor decides what happens.
-fn World.move_everyone(edit self) {
+fn World.choose_steps(edit self) -> List<plan.Spot> {
   riders = @floor.headcount().compartments
   traffic = Traffic { door: @floor.door, wheel: @flywheel, riders }
   var wishes = List<plan.Spot>()
@@ -93,12 +100,19 @@ fn World.move_everyone(edit self) {
     wishes.push(space.spot_of(person.body.next_position(force)))
   }
 
-  @floor.tick(@flywheel.turn(), wishes)
-  for who, edit person in @people {
+  wishes
+}
+
+fn World.follow_floor(edit self) {
+  for who in 0..@people.size {
+    edit person = @people[who]
     laps_before = person.extra_laps()
     person.arrive(@floor.walkers[who].spot, @floor.place_of(who))
     person.update_feelings(@flywheel.spin)
-    if person.extra_laps() > laps_before { @tally.extra_laps += 1 }
+    if person.extra_laps() > laps_before {
+      @tally.extra_laps += 1
+      @chatter.say(who, :extra_lap, @people)
+    }
   }
 }
 
@@ -119,14 +133,24 @@ fn World.find_touches(edit self) {
 
 fn World.update_hands(edit self) {
   wings = Wings.of(@floor.door)
-  for edit companions in @pairs {
-    change = companions.tick(@people, wings) else continue
+  for n in 0..@pairs.size {
+    change = @pairs[n].tick(@people, wings) else continue
+    (first, second) = (@pairs[n].first, @pairs[n].second)
     match change {
-      :lost_grip => @tally.lost_grips += 1
+      :lost_grip => {
+        @tally.lost_grips += 1
+        @chatter.say(first, :lost(@people[second].profile.name), @people)
+      }
       :reunited => {
         @tally.reunions += 1
-        for who in [companions.first, companions.second] { @people[who].seconds_of_joy = 1.6 }
+        for who in [first, second] { @people[who].seconds_of_joy = 1.6 }
+        @chatter.say(second, :found(@people[first].profile.name), @people)
       }
     }
   }
+}
+
+fn World.follow_plan(edit self, take next: Tour) {
+  if next.side() != @tour.side() { @chatter.say(cast.guide, :lead_on(next.side()), @people) }
+  @tour = next
 }

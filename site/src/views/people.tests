@@ -30,3 +30,12 @@ test "a wild ride makes people dizzy, and it wears off" {
   tab.click("Brake")
   expect becomes_true(6s, () => tab.count(css(".mood-dizzy")) == 0)
 }
+
+test "the guide calls out when she sets off, and the bubble then goes" {
+  tab = open_tab("/")
+  tab.set_frame_rate(10)
+  [call] = tab.texts(css(".bubble")) else panic("there isn't just one bubble")
+  expect ["This way, everyone!", "Follow the flag!", "In we go. Stay together!"].has(call)
+  wait(3s)
+  expect not tab.texts(css(".bubble")).has(call)
+}

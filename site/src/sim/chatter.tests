@@ -1,0 +1,26 @@
+import ./space { Vector }
+
+fn people_at(xs: [F64]) -> List<Person> {
+  var rng = random.new(1)
+  profile = cast.make_group(1, edit rng)[0]
+  xs.map(x => Person(profile, Vector { x, y: 250.0 }))
+}
+
+test "neighbors don't talk over each other, and only three speak at once, but the guide cuts in" {
+  people = people_at([-500.0, -450.0, -200.0, 100.0, 400.0])
+  var chatter = Chatter(1)
+  for who in 0..5 { chatter.say(who, :lost("Ada"), people) }
+  expect chatter.remarks.map(remark => remark.who) == [0, 2, 3]
+  expect chatter.remarks.all(remark => remark.words.contains("Ada"))
+
+  chatter.say(cast.guide, :lead_on(:outside), people)
+  expect chatter.remarks.size == 1 and lines_about(:lead_on(:outside)).has(chatter.remarks[0].words)
+}
+
+test "remarks fade, and people who are comfortable have nothing to add" {
+  people = people_at([300.0, 400.0])
+  var chatter = Chatter(1)
+  chatter.say(1, :extra_lap, people)
+  for _ in 0..1200 { chatter.tick(people, 60.0, :inside) }
+  expect chatter.remarks.is_empty()
+}
