@@ -1,4 +1,5 @@
 // The page's state: the world, the clock that runs it, and what the controls do to it.
+import ./sim/cast { GroupSize }
 import ./sim/flywheel { Direction }
 import ./sim/space { Vector, tick_seconds }
 import ./sim/world { World }
@@ -6,10 +7,20 @@ import ./sim/world { World }
 // A hidden tab gets no frames, so a longer gap than this isn't made up.
 const longest_frame_seconds = 0.1
 
-pub var scene = World(21, 1)
+pub table Booking | label: Str  | size: GroupSize {
+  minibus         | "A minibus" | 9
+  coach           | "A coach"   | 21
+  cruise          | "A cruise"  | 33
+}
+
+// Every visit begins with the same group, and later ones are random.
+pub var scene = World(Booking.coach.size, 1)
+pub var is_paused = Window.matches_media("(prefers-reduced-motion: reduce)")
 pub var has_played = false
 
 task run_clock {
+  run while not @is_paused
+
   var last_frame = await Window.next_frame()
 
   // Starting half a tick in stops a frame's jitter from tipping it over a tick's edge.
@@ -25,14 +36,29 @@ task run_clock {
   }
 }
 
+pub fn toggle_pause() { @is_paused = not @is_paused }
+
+pub fn book(booking: Booking) { @scene = World(booking.size, Random.below(1_000_000)) }
+
+// Someone who turns the door wants to see it move.
+fn start_playing() {
+  @has_played = true
+  @is_paused = false
+}
+
 pub fn fling(direction: Direction) {
   @scene.flywheel.fling(direction)
-  @has_played = true
+  start_playing()
 }
 
 pub fn drag(angle: F64) {
   @scene.flywheel.drag(angle)
-  @has_played = true
+  start_playing()
+}
+
+pub fn reverse() {
+  @scene.flywheel.reverse()
+  start_playing()
 }
 
 pub fn tap(point: Vector) { @scene.send_guide_to(point) }
@@ -40,5 +66,4 @@ pub fn send_guide_across() { @scene.send_guide_across() }
 
 pub fn grab() { @scene.flywheel.grab() }
 pub fn let_go() { @scene.flywheel.let_go() }
-pub fn reverse() { @scene.flywheel.reverse() }
 pub fn toggle_brake() { @scene.flywheel.toggle_brake() }

@@ -1,10 +1,13 @@
 // The buttons under the stage, and their keys.
 import icons { Icon }
+import widgets/menus
 import widgets/shortcuts { Command }
-import ../hotel
+import widgets/tooltips
+import ../hotel { Booking }
 import ../sim/flywheel { Flywheel }
+import ./help { Help }
 
-type Action = fling_counterclockwise | fling_clockwise | brake | reverse | send_guide
+type Action = fling_counterclockwise | fling_clockwise | brake | reverse | send_guide | pause | help
 
 const commands: List<Command<Action>> = [
   Command { id: :fling_counterclockwise, label: "Fling counterclockwise", keys: "left" },
@@ -12,9 +15,12 @@ const commands: List<Command<Action>> = [
   Command { id: :brake, label: "Put the brake on, or take it off", keys: "b" },
   Command { id: :reverse, label: "Reverse the door", keys: "r" },
   Command { id: :send_guide, label: "Send the guide across", keys: "g" },
+  Command { id: :pause, label: "Pause or play", keys: "p" },
+  Command { id: :help, label: "Show this help", keys: "?" },
 ]
 
 var listener = shortcuts.Listener()
+var shows_help = false
 
 pub fn press_key(event: KeyEvent) {
   pressed = @listener.press(event, commands) else return
@@ -24,41 +30,81 @@ pub fn press_key(event: KeyEvent) {
     :brake => hotel.toggle_brake()
     :reverse => hotel.reverse()
     :send_guide => hotel.send_guide_across()
+    :pause => hotel.toggle_pause()
+    :help => @shows_help = true
   }
 }
 
 pub view Controls() {
   <footer>
     <Speed door={hotel.scene.flywheel}/>
-    <div class="door-buttons" role="group" aria-label="The door">
-      <button
-        class="primary"
-        aria-label="Fling counterclockwise"
-        on.click={hotel.fling(:counterclockwise)}
-      >
-        <Icon name={icons.rotate_ccw}/>"Fling"
-      </button>
-      <button
-        class="brake"
-        aria-pressed={hotel.scene.flywheel.is_braked()}
-        on.click={hotel.toggle_brake()}
-      >
-        <Icon name={icons.hand}/>"Brake"
-      </button>
-      <button on.click={hotel.reverse()}><Icon name={icons.arrow_left_right}/>"Reverse"</button>
-      <button class="primary" aria-label="Fling clockwise" on.click={hotel.fling(:clockwise)}>
-        <Icon name={icons.rotate_cw}/>"Fling"
-      </button>
-    </div>
-    <div class="tour-buttons" role="group" aria-label="The tour">
-      <button class="ghost" on.click={hotel.send_guide_across()}>
-        <Icon name={icons.flag_triangle_right}/>
-        <span class="words">
-          if hotel.scene.tour.side() == :inside { "Send guide out" } else { "Send guide in" }
-        </span>
-      </button>
-    </div>
+    <DoorButtons/>
+    <TourButtons/>
   </footer>
+  <tooltips.Tooltips/>
+  if @shows_help {
+    <Help on.close={@shows_help = false}><shortcuts.Sheet commands={commands}/></Help>
+  }
+}
+
+view DoorButtons() {
+  <div class="door-buttons" role="group" aria-label="The door">
+    <button
+      class="primary"
+      aria-label="Fling counterclockwise"
+      on.click={hotel.fling(:counterclockwise)}
+    >
+      <Icon name={icons.rotate_ccw}/>"Fling"
+    </button>
+    <button
+      class="brake"
+      aria-pressed={hotel.scene.flywheel.is_braked()}
+      on.click={hotel.toggle_brake()}
+    >
+      <Icon name={icons.hand}/>"Brake"
+    </button>
+    <button on.click={hotel.reverse()}><Icon name={icons.arrow_left_right}/>"Reverse"</button>
+    <button class="primary" aria-label="Fling clockwise" on.click={hotel.fling(:clockwise)}>
+      <Icon name={icons.rotate_cw}/>"Fling"
+    </button>
+  </div>
+}
+
+view TourButtons() {
+  live errand = if hotel.scene.tour.side() == :inside { "Send guide out" } else { "Send guide in" }
+  live pause_label = if hotel.is_paused { "Play" } else { "Pause" }
+
+  <div class="tour-buttons" role="group" aria-label="The tour">
+    <button class="ghost" data-tip="The group will follow her" on.click={hotel.send_guide_across()}>
+      <Icon name={icons.flag_triangle_right}/><span class="words">{@errand}</span>
+    </button>
+    <menus.Menu class="ghost">
+      view label() {
+        <Icon name={icons.bus}/><span class="words">"New group"</span>
+      }
+      for booking in Booking.all {
+        <menus.MenuItem on.click={hotel.book(booking)}>
+          "{booking.label} of {booking.size}"
+        </menus.MenuItem>
+      }
+    </menus.Menu>
+    <button
+      class={if hotel.is_paused { "primary icon" } else { "ghost icon" }}
+      aria-label={@pause_label}
+      data-tip={@pause_label}
+      on.click={hotel.toggle_pause()}
+    >
+      <Icon name={if hotel.is_paused { icons.play } else { icons.pause }}/>
+    </button>
+    <button
+      class="ghost icon"
+      aria-label="Help"
+      data-tip="How to play"
+      on.click={@shows_help = true}
+    >
+      <Icon name={icons.circle_question_mark}/>
+    </button>
+  </div>
 }
 
 view Speed(door: Flywheel) {

@@ -56,3 +56,48 @@ test "the guide can be sent out again, and the group turns back with her" {
   tab.press("g")
   expect numbers_of(tab, ".meeting-point", "transform") == [430.0, 0.0]
 }
+
+test "a pause stops everything and isn't made up afterward, and a fling ends it" {
+  tab = open_tab("/")
+  tab.click("Pause")
+  start = position_of(tab, 0)
+  wait(30s)
+  expect position_of(tab, 0) == start
+  tab.click("Play")
+  wait(200ms)
+  expect 1.0 < position_of(tab, 0).distance_to(start) < 30.0
+
+  tab.press("p")
+  expect tab.is_visible("Play")
+  tab.click("Fling clockwise")
+  expect tab.is_visible("Pause")
+}
+
+test "the page starts paused for someone who wants less motion" {
+  set_time_limit(120s)
+  tab = test_tabs.open_blank_tab()
+  tab.set_reduced_motion(true)
+  tab.visit("/")
+  expect tab.is_visible("Play")
+}
+
+test "a new group has the size that its button says, and starts afresh" {
+  tab = open_tab("/")
+  tab.set_frame_rate(10)
+  for (label, size) in [("A cruise of 33", 33), ("A minibus of 9", 9), ("A coach of 21", 21)] {
+    wait(4s)
+    tab.click("New group")
+    tab.click(label)
+    expect tab.count(css(".person")) == size
+    expect reading.numbers_shown(tab, "#outside, #total, .mishaps dd") == [size, size, 0, 0, 0]
+  }
+}
+
+test "the help lists the keys, which do nothing until it's closed" {
+  tab = open_tab("/")
+  tab.click("Help")
+  expect tab.has_text(css("dialog"), "Reverse the door")
+  tab.press("b")
+  tab.click("Back to the door")
+  expect tab.count(css("dialog")) == 0 and tab.attribute("Brake", "aria-pressed") == "false"
+}
