@@ -17,6 +17,7 @@ pub table Booking | label: Str  | size: GroupSize {
 pub var scene = World(Booking.coach.size, 1)
 pub var is_paused = Window.matches_media("(prefers-reduced-motion: reduce)")
 pub var has_played = false
+pub var followed: Int? = none
 
 task run_clock {
   run while not @is_paused
@@ -38,7 +39,16 @@ task run_clock {
 
 pub fn toggle_pause() { @is_paused = not @is_paused }
 
-pub fn book(booking: Booking) { @scene = World(booking.size, Random.below(1_000_000)) }
+pub fn book(booking: Booking) {
+  @scene = World(booking.size, Random.below(1_000_000))
+  stop_following()
+}
+
+pub fn follow_next() {
+  @followed = if @followed is some(who) { (who + 1) % @scene.people.size } else { 0 }
+}
+
+pub fn stop_following() { @followed = none }
 
 // Someone who turns the door wants to see it move.
 fn start_playing() {
@@ -61,7 +71,14 @@ pub fn reverse() {
   start_playing()
 }
 
-pub fn tap(point: Vector) { @scene.send_guide_to(point) }
+pub fn tap(point: Vector, is_on_door: Bool) {
+  if @scene.person_at(point) is some(who) {
+    @followed = who
+  } else if not is_on_door {
+    @scene.send_guide_to(point)
+  }
+}
+
 pub fn send_guide_across() { @scene.send_guide_across() }
 
 pub fn grab() { @scene.flywheel.grab() }

@@ -40,7 +40,7 @@ pub fn move(pointer_id: Int, point: Vector) {
 pub fn up(pointer_id: Int) {
   last = @press else return
   if last.pointer_id != pointer_id { return }
-  if not last.has_moved and not last.is_on_door { hotel.tap(last.point) }
+  if not last.has_moved { hotel.tap(last.point, last.is_on_door) }
   cancel()
 }
 

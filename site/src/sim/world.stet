@@ -64,6 +64,13 @@ pub fn World.tick(edit self) {
 pub fn World.send_guide_to(edit self, point: Vector) { @follow_plan(Tour.meeting_near(point)) }
 pub fn World.send_guide_across(edit self) { @follow_plan(Tour(@tour.side().opposite())) }
 
+// Whoever is at a point, or within a fingertip of it.
+pub fn World.person_at(self, point: Vector) -> Int? {
+  gaps = @people.map(person => person.position().distance_to(point) - person.body.radius)
+  nearest = try gaps.min()
+  if nearest < 10.0 { gaps.find(nearest) } else { none }
+}
+
 // The companion whom someone is looking for.
 pub fn World.sought_by(self, who: Int) -> Int? {
   for companions in @pairs {

@@ -7,7 +7,15 @@ import ../hotel { Booking }
 import ../sim/flywheel { Flywheel }
 import ./help { Help }
 
-type Action = fling_counterclockwise | fling_clockwise | brake | reverse | send_guide | pause | help
+type Action =
+  | fling_counterclockwise
+  | fling_clockwise
+  | brake
+  | reverse
+  | send_guide
+  | meet
+  | pause
+  | help
 
 const commands: List<Command<Action>> = [
   Command { id: :fling_counterclockwise, label: "Fling counterclockwise", keys: "left" },
@@ -15,6 +23,7 @@ const commands: List<Command<Action>> = [
   Command { id: :brake, label: "Put the brake on, or take it off", keys: "b" },
   Command { id: :reverse, label: "Reverse the door", keys: "r" },
   Command { id: :send_guide, label: "Send the guide across", keys: "g" },
+  Command { id: :meet, label: "Meet the next person", keys: "m" },
   Command { id: :pause, label: "Pause or play", keys: "p" },
   Command { id: :help, label: "Show this help", keys: "?" },
 ]
@@ -30,6 +39,7 @@ pub fn press_key(event: KeyEvent) {
     :brake => hotel.toggle_brake()
     :reverse => hotel.reverse()
     :send_guide => hotel.send_guide_across()
+    :meet => hotel.follow_next()
     :pause => hotel.toggle_pause()
     :help => @shows_help = true
   }
@@ -88,6 +98,14 @@ view TourButtons() {
         </menus.MenuItem>
       }
     </menus.Menu>
+    <button
+      class="ghost icon"
+      aria-label="Meet someone"
+      data-tip="Meet the next person"
+      on.click={hotel.follow_next()}
+    >
+      <Icon name={icons.user_search}/>
+    </button>
     <button
       class={if hotel.is_paused { "primary icon" } else { "ghost icon" }}
       aria-label={@pause_label}

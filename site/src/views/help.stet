@@ -7,7 +7,8 @@ pub view Help(children: view(), on.close) {
       <h2 tabindex="-1" autofocus>"How to play"</h2>
       <p>
         "Drag the door to turn it, flick it to send it spinning, or hold it still to stop it. "
-        "Tap the floor to send the guide there. She's the one with the flag."
+        "Tap the floor to send the guide there. She's the one with the flag. "
+        "Tap a tourist to see how they size up the door."
       </p>
       <p>
         "Tourists only step in when the opening looks wide enough for their speed and nerve. "

@@ -4,6 +4,7 @@ import ../pointer
 import ../sim/space { drum_radius }
 import ./camera { Camera }
 import ./captions { Captions }
+import ./card { Card, Spotlight }
 import ./door
 import ./people
 import ./scenery
@@ -49,11 +50,17 @@ pub view Stage() {
         <people.Crowd scene={hotel.scene}/>
         <door.Glass angle={hotel.scene.floor.door.angle}/>
         <scenery.Facade/>
+        if hotel.followed is some(who) {
+          <Spotlight person={hotel.scene.people[who]} door={hotel.scene.floor.door}/>
+        }
         <circle class="handle" r={drum_radius}/>
       </g>
       <Captions scene={hotel.scene} shot={@shot}/>
       if not hotel.has_played { <Hint/> }
     </svg>
+    if hotel.followed is some(who) {
+      <Card scene={hotel.scene} who={who} on.close={hotel.stop_following()}/>
+    }
   </div>
 }
 

@@ -1,0 +1,25 @@
+// Says what someone is up to.
+import ./cast
+import ./world { World }
+
+pub fn story_of(scene: World, who: Int) -> Text {
+  is_riding = scene.people[who].spot.is_in_drum()
+  if scene.sought_by(who) is some(lost) {
+    name = scene.people[lost].profile.name
+    return if is_riding { "Riding round to find {name}." } else { "Looking for {name}." }
+  }
+
+  held = scene.held_by(who).map(other => scene.people[other].profile.name)
+  company = if held.is_empty() { "" } else { ", holding on to " + held.join(" and ") }
+  "{errand(scene, who)}{company}."
+}
+
+fn errand(scene: World, who: Int) -> Text {
+  side = scene.goal_of(who).side
+  has_arrived = scene.people[who].place is :floor(here) and side == here
+  if has_arrived {
+    return if who == cast.guide { "Gathering the group" } else { "Keeping near the guide" }
+  }
+
+  if side == :inside { "Making for the lobby" } else { "Making for the street" }
+}

@@ -1,0 +1,50 @@
+import test_tabs { css, open_tab, wait }
+import ../reading { numbers_in, numbers_of, position_of, rpm }
+
+with test_tabs
+
+test "the card's verdict follows from its own figures and the door's speed" {
+  tab = open_tab("/")
+  tab.click("Meet someone")
+  expect tab.texts(css(".tourist h2, .build"))
+    == ["Marguerite", "64 cm wide · 150 cm/s · 90% nerve"]
+  expect tab.texts(css(".verdict")) == ["Sees 293 cm, needs 71 cm. Wide enough."]
+  expect (numbers_of(tab, ".seen", "width")[0], numbers_of(tab, ".needed", "d")[0]) == (293.0, 71.0)
+
+  // The street's mouth runs 42 degrees each way from due west.
+  arc = "M -148.6 133.8 A 200 200 0 0 1 -148.6 -133.8"
+  expect tab.attribute(css(".opening.dares"), "d") == arc
+
+  for _ in 0..4 { tab.press("left") }
+  wait(500ms)
+
+  // The tips go 20.94 cm a second for each rpm, and her stride takes 0.4 seconds.
+  needed = numbers_in(tab.texts(css(".verdict"))[0])[1]
+  expect needed.is_near(71.0 - rpm(tab) * 20.94 * 0.4, 2.0)
+  expect tab.has_text(css(".verdict"), "Too narrow.") and tab.count(css(".dares")) == 0
+}
+
+test "meeting people goes round the whole group, and a smaller group closes the card" {
+  tab = open_tab("/")
+  for _ in 0..22 { tab.press("m") }
+  expect tab.texts(css(".tourist h2")) == ["Marguerite"]
+  for _ in 0..20 { tab.press("m") }
+  expect numbers_of(tab, ".halo", "transform") == numbers_of(tab, "#person-20", "transform")
+  tab.click("New group")
+  tab.click("A minibus of 9")
+  expect tab.count(css(".tourist, .halo")) == 0 and tab.count(css(".person")) == 9
+}
+
+test "a tap on a tourist follows them, and doesn't send the guide" {
+  set_time_limit(120s)
+  tab = open_tab("/")
+  tab.click("Pause")
+  there = position_of(tab, 9)
+  tab.point_at(css("#stage"), there.x + 10.0, there.y)
+  tab.pointer_down()
+  tab.pointer_up()
+  expect tab.texts(css(".tourist h2")) == [World(21, 1).people[9].profile.name]
+  expect tab.is_visible("Send guide out") and tab.is_visible("Play")
+  tab.click("Stop following")
+  expect tab.count(css(".tourist, .halo")) == 0
+}
