@@ -8,6 +8,10 @@ import ./space { tick_seconds }
 const most_remarks = 3
 const seconds_shown = 2.4
 
+// Nobody starts to speak within earshot of a speaker, and at close range two bubbles would overlap.
+const earshot = 210.0
+const close_range = 110.0
+
 pub type Topic =
   | lost(name: Text)
   | found(name: Text)
@@ -49,28 +53,48 @@ fn lines_about(topic: Topic) -> List<Text> {
 
 pub fn Chatter.new(seed: Int) -> Chatter { Chatter { rng: random.new(seed) } }
 
-// The guide talks over everyone else.
+// The guide talks over everyone else, and a reunion cuts short any calling out nearby.
 pub fn Chatter.say(edit self, who: Int, topic: Topic, people: [Person]) {
   if topic is :lead_on(_) { @remarks.clear() }
+  if topic is :found(_) {
+    @remarks.retain(
+      remark => remark.who == cast.guide
+        or not are_within(close_range, people[remark.who], people[who])
+    )
+  }
+
   is_drowned_out = @remarks.size >= most_remarks
-    or @remarks.any(remark => are_side_by_side(people[remark.who], people[who]))
+    or @remarks.any(remark => are_within(earshot, people[remark.who], people[who]))
 
   if is_drowned_out { return }
   lines = lines_about(topic)
   @remarks.push(Remark { who, words: lines[@rng.below(lines.size)] })
 }
 
-fn are_side_by_side(a: Person, b: Person) -> Bool { a.position().distance_to(b.position()) < 210.0 }
+fn are_within(range: F64, a: Person, b: Person) -> Bool {
+  a.position().distance_to(b.position()) < range
+}
 
 // About twice a second, someone gets the chance to complain.
 pub fn Chatter.tick(edit self, people: [Person], rpm: F64, guide_side: Side) {
   for edit remark in @remarks { remark.seconds += tick_seconds }
   @remarks.retain(remark => remark.seconds < seconds_shown)
+  @drop_overlaps(people)
   if not @rng.chance(2.0 * tick_seconds) { return }
 
   who = @rng.below(people.size)
   if who != cast.guide and complaint(people[who], rpm, guide_side) is some(topic) {
     @say(who, topic, people)
+  }
+}
+
+// Of two speakers who are thrown together, the later one carries on.
+fn Chatter.drop_overlaps(edit self, people: [Person]) {
+  for n in reverse 0..@remarks.size {
+    speaker = people[@remarks[n].who]
+    if @remarks[n + 1..].any(later => are_within(close_range, speaker, people[later.who])) {
+      _ = @remarks.remove(n)
+    }
   }
 }
 

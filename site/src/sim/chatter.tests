@@ -17,6 +17,17 @@ test "neighbors don't talk over each other, and only three speak at once, but th
   expect chatter.remarks.size == 1 and lines_about(:lead_on(:outside)).has(chatter.remarks[0].words)
 }
 
+test "a remark ends early if its speaker is found, or bumps into a later speaker" {
+  (apart, together) = (people_at([-500.0, 100.0, 400.0]), people_at([-500.0, 340.0, 400.0]))
+  var chatter = Chatter(1)
+  chatter.say(1, :lost("Ada"), apart)
+  chatter.say(2, :dizzy, apart)
+  chatter.tick(together, 0.0, :inside)
+  expect chatter.remarks.map(remark => remark.who) == [2]
+  chatter.say(1, :found("Ada"), together)
+  expect chatter.remarks.map(remark => remark.who) == [1]
+}
+
 test "remarks fade, and people who are comfortable have nothing to add" {
   people = people_at([300.0, 400.0])
   var chatter = Chatter(1)
