@@ -33,6 +33,7 @@ var shows_help = false
 
 pub fn press_key(event: KeyEvent) {
   pressed = @listener.press(event, commands) else return
+  if event.repeat and pressed is not :fling_counterclockwise | :fling_clockwise { return }
   match pressed {
     :fling_counterclockwise => hotel.fling(:counterclockwise)
     :fling_clockwise => hotel.fling(:clockwise)

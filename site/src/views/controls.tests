@@ -101,3 +101,15 @@ test "the help lists the keys, which do nothing until it's closed" {
   tab.click("Back to the door")
   expect tab.count(css("dialog")) == 0 and tab.attribute("Brake", "aria-pressed") == "false"
 }
+
+test "holding a key down doesn't flip the brake on and off, but does keep flinging" {
+  tab = open_tab("/")
+  tab.key_down("b")
+  tab.key_repeat("b")
+  tab.key_up("b")
+  expect tab.attribute("Brake", "aria-pressed") == "true"
+  tab.key_down("right")
+  tab.key_repeat("right")
+  wait(250ms)
+  expect rpm(tab).is_near(30.0, 1.0)
+}
