@@ -16,7 +16,7 @@
 .compartment-2 { --compartment: #7fe0c3 }
 .compartment-3 { --compartment: #a9b8ff }
 
-/* The first coat is the guide's. */
+/* The first coat is the guide's, and there's one for each party of the largest group. */
 .coat-0 { --coat: #fffaf0 }
 .coat-1 { --coat: #ff7a6b }
 .coat-2 { --coat: #4fc3f0 }
@@ -29,6 +29,11 @@
 .coat-9 { --coat: #7591ff }
 .coat-10 { --coat: #c8e04e }
 .coat-11 { --coat: #e06ad4 }
+.coat-12 { --coat: #9db4c7 }
+.coat-13 { --coat: #e8404f }
+.coat-14 { --coat: #b5ecff }
+.coat-15 { --coat: #c9a27a }
+.coat-16 { --coat: #3fa65a }
 [class*="coat-"] { --seam: color-mix(in oklab, var(--coat) 55%, #2a1630) }
 
 main {
@@ -55,11 +60,11 @@ button.primary { background: var(--brass); color: var(--night) }
 button.primary:hover { background: #f3cd7c }
 
 @media (max-width: 56rem) {
-  main > header { grid-template-columns: auto auto; gap: 0.2rem 1rem; padding-block: 0.4rem }
+  main > header { gap: 0.2rem 1rem; padding-block: 0.4rem }
   h1 { font-size: 1.35rem }
   hgroup p { display: none }
 }
 
-@media (max-width: 40rem) {
+@media (max-width: 50rem) {
   main > header { grid-template-columns: 1fr; text-align: center }
 }

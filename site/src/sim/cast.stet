@@ -9,8 +9,10 @@ pub type GroupSize = Int where 1 <= it <= 33
 
 pub type Headwear = hair | bun | cap | sun_hat
 
-// The numbers pick colors from the page's palettes.
-pub data Looks { coat: Size, skin: Size, hair: Size, headwear: Headwear }
+// The page has this many colors for skin, and as many for hair.
+const shades = 5
+
+pub data Looks { skin: Size, hair: Size, headwear: Headwear }
 
 // People who travel together have the same `party`, and are next to each other in the group.
 // `vigor` is how hard the legs push to get up to speed.
@@ -32,7 +34,7 @@ pub fn make_group(size: GroupSize, edit rng: Rng) -> List<Profile> {
     for is_child in party_members(party) {
       if group.size == size { break }
       build = random_build(is_child, edit rng)
-      looks = random_looks(party, edit rng)
+      looks = random_looks(edit rng)
       group.push(Profile { name: shuffled[group.size - 1], build, looks, party })
     }
   }
@@ -44,7 +46,7 @@ fn the_guide() -> Profile {
   Profile {
     name: "Marguerite",
     build: Build { girth: 64, pace: 150, nerve: 90 },
-    looks: Looks { coat: 0, skin: 1, hair: 0, headwear: :bun },
+    looks: Looks { skin: 1, hair: 0, headwear: :bun },
     party: 0,
     vigor: 8.0,  // She has had years of practice at getting through a crowd.
   }
@@ -67,8 +69,7 @@ fn random_build(is_child: Bool, edit rng: Rng) -> Build {
   }
 }
 
-// A party wears matching coats, which shows who belongs with whom.
-fn random_looks(party: Size, edit rng: Rng) -> Looks {
+fn random_looks(edit rng: Rng) -> Looks {
   headwear = Headwear.all[rng.below(Headwear.all.size)]
-  Looks { coat: party, skin: rng.below(100), hair: rng.below(100), headwear }
+  Looks { skin: rng.below(shades), hair: rng.below(shades), headwear }
 }

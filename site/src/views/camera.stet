@@ -1,9 +1,9 @@
 // How the world is fitted to the stage. In a tall window it's turned, so that the lobby is on top.
 import ../sim/space { Vector }
 
-pub table Camera | width: F64 | height: F64 | degrees: Int {
-  wide           | 1240.0     | 640.0       | 0
-  tall           | 620.0      | 1130.0      | -90
+pub table Camera | width: F64 | height: F64 | degrees: Int | text_zoom: F64 {
+  wide           | 1240.0     | 640.0       | 0            | 1.0
+  tall           | 620.0      | 1130.0      | -90          | 1.3
 }
 
 pub fn Camera.for_window(width: Int, height: Int) -> Camera {

@@ -42,11 +42,11 @@ fn above(person: Person, shot: Camera) -> Text { "translate({shapes.point(crown(
 view Bubble(words: Str, tip: Vector, shot: Camera) {
   text_width = 6.0 + F64(words.size) * 8.6
   half = text_width / 2.0 + 12.0
-  limit = shot.width / 2.0 - half - 4.0
-  x = tip.x.clamp(-limit, limit) - tip.x
-  anchor = Vector { x: tip.x, y: max(tip.y, 50.0 - shot.height / 2.0) }
+  limit = shot.width / 2.0 - half * shot.text_zoom - 4.0
+  x = (tip.x.clamp(-limit, limit) - tip.x) / shot.text_zoom
+  anchor = Vector { x: tip.x, y: max(tip.y, 50.0 * shot.text_zoom - shot.height / 2.0) }
 
-  <g transform="translate({shapes.point(anchor)})">
+  <g transform="translate({shapes.point(anchor)}) scale({shot.text_zoom})">
     <g class="bubble">
       <rect x={x - half} y="-42" width={2.0 * half} height="32" rx="14"/>
       <path d="M -7 -11.5 L 0 0 L 7 -11.5"/>

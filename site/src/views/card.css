@@ -5,12 +5,14 @@
   padding: 0.55rem 0.85rem;
   border: 2px solid var(--coat);
   border-radius: 0.9rem;
-  background: #12202aee;
+  background: var(--night);
   font-size: 0.85rem;
   line-height: 1.35;
 }
 
-.makes-way { inset: 0.6rem 0.6rem auto auto }
+@media (orientation: portrait), (max-height: 40rem) {
+  .makes-way { inset: 0.6rem 0.6rem auto auto }
+}
 
 h2 { margin: 0; color: var(--coat); font-size: 1.35rem }
 p { margin: 0 }

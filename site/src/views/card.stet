@@ -7,19 +7,18 @@ import ../sim/space { drum_radius }
 import ../sim/story { story_of }
 import ../sim/world { World }
 import ./door as door_view
-import ./people { coat_number }
 import ./shapes
 
 // The gauge is as long as this many centimeters, which is a little more than a whole mouth.
 const gauge_length = 300
 
-// The card moves over to the lobby while the person is in the street, so as not to cover them.
+// On a small stage, the card moves over to the lobby while the person is in the street.
 pub view Card(scene: World, who: Int, on.close) {
   person = scene.people[who]
   build = person.profile.build
 
   <section
-    class="tourist coat-{coat_number(person.profile.looks)}"
+    class="tourist coat-{person.profile.party}"
     class.makes-way={person.place == :floor(:outside)}
     aria-label="About {person.profile.name}"
   >

@@ -1,5 +1,5 @@
 dl { display: flex; gap: 1.5rem; margin: 0; font-variant-numeric: tabular-nums; white-space: nowrap }
-dl > div { position: relative; display: flex; flex-direction: column-reverse; align-items: center }
+dl > div { position: relative; display: flex; flex-direction: column-reverse; align-items: center; min-width: 2.6rem }
 dt { color: var(--faint); font-size: 0.8rem; font-weight: 400 }
 dd { margin: 0; font-size: 1.6rem; font-weight: 700; line-height: 2rem }
 
@@ -20,14 +20,15 @@ dd { margin: 0; font-size: 1.6rem; font-weight: 700; line-height: 2rem }
 
 .riders { display: flex; gap: 3px; font-size: 1.15rem }
 .riders span { width: min(2.7rem, 9.5vw); border-radius: 0.5rem; background: var(--compartment); color: var(--night); text-align: center }
-.riders small { color: inherit; font-size: 0.65rem }
+.riders small { color: inherit; font-size: 0.65rem; line-height: 1 }
 .riders .vacant { background: color-mix(in oklab, var(--compartment) 16%, var(--night)); color: var(--compartment) }
 
 .mishaps { justify-self: end; gap: 1.1rem }
 .mishaps dd { font-size: 1.15rem }
 
-@media (max-width: 56rem) {
-  .headcount { justify-self: center }
+@media (max-width: 50rem) {
+  .headcount { justify-self: center; gap: 1rem }
+  .plus::before, .equals::before { left: -1rem; width: 1rem }
   .mishaps { grid-column: 1 / -1; justify-self: center }
   .mishaps > div { flex-direction: row; gap: 0.35rem }
   .mishaps dd { font-size: 0.8rem; line-height: 1 }

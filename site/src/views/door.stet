@@ -1,5 +1,5 @@
 // The door is drawn in two layers, so that people can go between them.
-import ../rules/plan { Arc, Bearing, Compartment, half_mouth, quarter_turn }
+import ../rules/plan { Arc, Bearing, Compartment, Door, half_mouth, quarter_turn }
 import ../sim/space { drum_radius }
 import ./shapes
 
@@ -14,13 +14,11 @@ fn rotation(angle: Bearing) -> Text { "rotate({shapes.degrees(space.radians(angl
 
 // The mat turns with the wings, and has a color and a letter for each compartment.
 pub view Mat(angle: Bearing) {
-  sector = shapes.curve(Arc { from: 0, to: quarter_turn }, drum_radius) + " L 0 0 Z"
-
   <circle class="threshold" r={drum_radius + 3.0}/>
   <g class="mat" transform={rotation(angle)}>
     for n in 0..4 {
       <g class="compartment-{n}" transform="rotate({n * 90})">
-        <path d={sector}/>
+        <path d={sector(Arc { from: 0, to: quarter_turn })}/>
         <text transform="rotate(45)" y="-112">{letter(n)}</text>
       </g>
     }
@@ -28,6 +26,24 @@ pub view Mat(angle: Bearing) {
   <circle class="inlay" r={drum_radius - 16.0}/>
   <circle class="inlay" r="56"/>
 }
+
+// A fast wing leaves a blur behind it, made of where it was a few ticks ago.
+pub view Blur(door: Door) {
+  <g class="blur" transform={rotation(door.angle)}>
+    for ticks in [3, 6, 10] { <path d={swept_by_wings(-door.turn * ticks)}/> }
+  </g>
+}
+
+fn swept_by_wings(angle: Int) -> Text {
+  List
+    .filled_by(4, n => {
+      wing = n * quarter_turn
+      sector(Arc { from: wing + min(angle, 0), to: wing + max(angle, 0) })
+    })
+    .join(" ")
+}
+
+fn sector(arc: Arc) -> Text { shapes.curve(arc, drum_radius) + " L 0 0 Z" }
 
 pub view Glass(angle: Bearing) {
   wall = Arc { from: half_mouth - quarter_turn, to: quarter_turn - half_mouth }

@@ -1,5 +1,6 @@
 path { stroke-linecap: round; stroke-linejoin: round }
 
+.shadows { fill: #0003 }
 .body { fill: var(--coat); stroke: var(--seam); stroke-width: 2.5 }
 .arms { stroke: color-mix(in oklab, var(--coat), var(--seam) 35%) }
 .feet { stroke: #34262c; stroke-width: 11 }

@@ -11,13 +11,10 @@ import ./shapes
 // A head is drawn facing north, in a circle of this radius.
 const head_radius = 20.0
 
-pub fn coat_number(looks: Looks) -> Int {
-  if looks.coat == 0 { 0 } else { 1 + (looks.coat - 1) % 11 }
-}
-
 pub view Crowd(scene: World) {
   holding = scene.pairs.filter(two => two.bond is :holding)
 
+  <path class="shadows" d={scene.people.map(person => shadow(person)).join(" ")}/>
   for two in holding key two.first {
     <Arms first={scene.people[two.first]} second={scene.people[two.second]}/>
   }
@@ -27,12 +24,16 @@ pub view Crowd(scene: World) {
   }
 }
 
+fn shadow(person: Person) -> Text {
+  shapes.disk(person.position() + Vector { x: -3.0, y: 4.0 }, person.body.radius)
+}
+
 // Arms get thinner as they stretch.
 view Arms(first: Person, second: Person) {
   strain = max(pair.gap_between(first, second), 0.0) / pair.breaking_gap
 
   <path
-    class="arms coat-{coat_number(first.profile.looks)}"
+    class="arms coat-{first.profile.party}"
     stroke-width={(14.0 - 9.0 * strain).to_fixed(1)}
     d="M {shapes.point(first.position())} L {shapes.point(second.position())}"
   />
@@ -44,11 +45,11 @@ view Clasp(first: Person, second: Person) {
     first.position() + offset * (first.body.radius / (first.body.radius + second.body.radius))
 
   <path
-    class="hands skin-{first.profile.looks.skin % 5}"
+    class="hands skin-{first.profile.looks.skin}"
     d={shapes.dots([middle - offset.with_length(3.0)])}
   />
   <path
-    class="hands skin-{second.profile.looks.skin % 5}"
+    class="hands skin-{second.profile.looks.skin}"
     d={shapes.dots([middle + offset.with_length(3.0)])}
   />
 }
@@ -60,7 +61,7 @@ view Tourist(scene: World, who: Int) {
 
   <g
     id="person-{who}"
-    class="person coat-{coat_number(person.profile.looks)} skin-{person.profile.looks.skin % 5}"
+    class="person coat-{person.profile.party} skin-{person.profile.looks.skin}"
     transform="translate({shapes.point(person.position())})"
   >
     <path class="feet" d={shapes.dots([figure.foot(person, -1.0), figure.foot(person, 1.0)])}/>
@@ -88,7 +89,7 @@ table eyes(feeling: Mood) -> Str {
 }
 
 view Head(looks: Looks, feeling: Mood) {
-  <g class="hair-{looks.hair % 5} mood-{feeling.name}">
+  <g class="hair-{looks.hair} mood-{feeling.name}">
     <circle class="face" cy="-2" r="17"/>
     <path class="eye-whites" d="M -6 -8 h 0 M 6 -8 h 0"/>
     <path class="pupils" d={eyes(feeling)}/>
@@ -97,7 +98,7 @@ view Head(looks: Looks, feeling: Mood) {
       :hair => <path class="parting" d="M 4 2 Q 5 7 2 11"/>
       :bun => <circle class="hair bun" cy="12" r="7"/>
       :cap => {
-        <path class="cap" d="M -15 3 A 15 14 0 0 0 15 3 Z M -11 4 L 9 14 M 11 4 L -9 14"/>
+        <path class="cap" d="M -15 3 A 15 14 0 0 0 15 3 Z M 0 9 a 1.5 1.5 0 1 0 0.1 0"/>
         <path class="peak" d="M -15 3 Q 0 -9 15 3 Q 0 6 -15 3 Z"/>
       }
       :sun_hat => {

@@ -49,7 +49,7 @@ pub view Lobby() {
     <path fill="#c9a868" d="M 55 49 L 61 55 L 55 61 L 49 55 Z"/>
   </pattern>
   <rect fill="url(#marble)" y={-reach} width={reach} height={2.0 * reach}/>
-  <g transform="translate(415 0)">
+  <g transform="translate(430 0) scale(0.88)">
     <circle class="rug" r="150"/>
     <circle class="trim" r="138"/>
     for n in 0..16 {

@@ -23,5 +23,10 @@ pub fn blob(corners: [Vector]) -> Text {
   path + " Z"
 }
 
+pub fn disk(middle: Vector, radius: F64) -> Text {
+  (top, bottom) = (point(middle - Vector { y: radius }), point(middle + Vector { y: radius }))
+  "M {top} A 1 1 0 0 1 {bottom} A 1 1 0 0 1 {top}"
+}
+
 // A dot at each point, for a stroke that has round caps.
 pub fn dots(points: [Vector]) -> Text { points.map(at => "M {point(at)} h 0").join(" ") }

@@ -47,6 +47,7 @@ pub view Stage() {
         >
           <circle r="20"/>
         </g>
+        <door.Blur door={hotel.scene.floor.door}/>
         <people.Crowd scene={hotel.scene}/>
         <door.Glass angle={hotel.scene.floor.door.angle}/>
         <scenery.Facade/>
