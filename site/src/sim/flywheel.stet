@@ -3,16 +3,20 @@ import math { tau }
 import ../rules/plan { Turn }
 import ./space { tick_seconds }
 
-// This is about the inertia of thirteen adults riding in the door.
-const inertia = 220_000.0
+// This is about the inertia of twenty-seven adults riding in the door.
+const inertia = 450_000.0
+
+// With true physics, throwing out ten riders would use up a whole fling. That's no fun, so a door
+// feels only half of each shove at this spin, and less the faster it goes.
+const shrugging_spin = 1.3
 
 const top_spin = tau
 const fling_spin = tau * 15.0 / 60.0
 const least_reverse_spin = tau * 6.0 / 60.0
 
 // Air slows the door in proportion to its spin. The rest are in radians a second, each second.
-const air_drag = 0.2
-const bearing_friction = 0.05
+const air_drag = 0.22
+const bearing_friction = 0.025
 const brake_friction = 10.0
 const arm_strength = 16.0
 
@@ -84,7 +88,8 @@ pub fn Flywheel.let_go(edit self) {
 
 // `torque` is the sum of the shoves on the wings.
 pub fn Flywheel.tick(edit self, torque: F64) {
-  @spin += (torque / inertia - @spin * air_drag) * tick_seconds
+  felt = torque / (1.0 + (@spin / shrugging_spin).powi(2))
+  @spin += (felt / inertia - @spin * air_drag) * tick_seconds
   match @drive {
     :free => @approach(0.0, bearing_friction)
     :braked => @approach(0.0, brake_friction)

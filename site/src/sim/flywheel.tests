@@ -27,10 +27,10 @@ test "the brake stops the door within a second, and holds it against a crowd" {
   door.toggle_brake()
   run(edit door, 1.0)
   expect door.spin == 0.0
-  run(edit door, 1.0, torque: 1_320_000.0)
+  run(edit door, 1.0, torque: 2_700_000.0)
   expect door.spin == 0.0
   door.toggle_brake()
-  run(edit door, 1.0, torque: 103_000.0)
+  run(edit door, 1.0, torque: 210_000.0)
   expect door.rpm() > 3.0
 }
 

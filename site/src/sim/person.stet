@@ -8,6 +8,9 @@ import ./space { Vector, angle_between, tick_seconds }
 // The share of the way to a new heading that someone turns in a second.
 const turning_rate = 9.0
 
+// Feet skid when they're dragged along faster than this, and resist no harder.
+const skidding_speed = 220.0
+
 // Going round faster than this, in radians a second, makes people dizzy.
 const comfortable_spin = 1.6
 const worst_dizziness = 5.0
@@ -74,5 +77,5 @@ pub fn Person.walk(edit self, wanted: Vector, interest: Vector) {
 
 // The force that the legs exert, to get to the wanted velocity.
 pub fn Person.effort(self) -> Vector {
-  (@wanted - @body.velocity) * (@profile.vigor * @body.mass())
+  (@wanted - @body.velocity).limited_to(skidding_speed) * (@profile.vigor * @body.mass())
 }

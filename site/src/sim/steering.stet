@@ -76,7 +76,8 @@ fn way_clear_of_door(person: Person) -> Vector {
   (here.with_length(1.0) + Vector { y: here.y.sign() * 0.6 }) * nearness
 }
 
-// The timid wait further back.
+// The timid wait further back, and everyone backs away from a fast door. Otherwise the crowd would
+// press its front row against the tips of the wings, and smother every fling.
 fn way_to_threshold(person: Person, side: Side, door: Door, wheel: Flywheel) -> Vector {
   middle = mouth_bearing(side)
   bearing = if wheel.rpm() < crawling_rpm {
@@ -86,8 +87,11 @@ fn way_to_threshold(person: Person, side: Side, door: Door, wheel: Flywheel) -> 
     middle + angle_between(middle, person.position().bearing()).clamp(-0.5, 0.5)
   }
 
-  standoff = person.body.radius + 8.0 + F64(100 - person.profile.build.nerve) * 0.25
-  (Vector.toward(bearing) * (drum_radius + standoff) - person.position()) / 110.0
+  standoff = person.body.radius
+    + 8.0
+    + F64(100 - person.profile.build.nerve) * 0.25
+    + min(wheel.rpm() * 4.0, 110.0)
+  (Vector.toward(bearing) * (drum_radius + standoff) - person.position()) / 150.0
 }
 
 fn way_in(person: Person, door: Door) -> Vector {

@@ -25,6 +25,14 @@ test "nobody gets past a braked door, however long they lean on it" {
   expect world.floor.headcount().inside == 0 and world.floor.headcount().compartments[2] > 2
 }
 
+test "a hard fling carries on through the thick of the crowd" {
+  var world = World(21, each(1, 2, 3))
+  run_for(edit world, 6)
+  for _ in 0..2 { world.flywheel.fling(:counterclockwise) }
+  run_for(edit world, 2)
+  expect world.flywheel.rpm() > 12.0
+}
+
 test "nobody dares a door at full speed" {
   var world = World(21, 1)
   for _ in 0..10 * plan.ticks_per_second {
