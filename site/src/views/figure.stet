@@ -5,7 +5,7 @@ import ../sim/body { Body }
 import ../sim/person { Person }
 import ../sim/space { Vector }
 
-const spokes: List<Vector> = List.filled_by(20, i => Vector.toward(F64(i) * tau / 20.0))
+const spokes: List<Vector> = List.filled_by(16, i => Vector.toward(F64(i) * tau / 16.0))
 
 // A head and its hat take up at most this share of the body's radius.
 const head_share = 0.76

@@ -24,8 +24,10 @@ pub view Crowd(scene: World) {
   }
 }
 
+// A squashed person's shadow shrinks, so that it doesn't spill past the glass.
 fn shadow(person: Person) -> Text {
-  shapes.disk(person.position() + Vector { x: -3.0, y: 4.0 }, person.body.radius)
+  radius = person.body.radius / (1.0 + 2.0 * person.body.squash())
+  shapes.disk(person.position() + Vector { x: -3.0, y: 4.0 }, radius)
 }
 
 // Arms get thinner as they stretch.

@@ -81,13 +81,13 @@ view Desk() {
   </g>
 }
 
-// The hotel's wall on each side of the drum, and the palms, which hang over people's heads.
+// The hotel's wall on each side of the drum, and the palms that mark the edges of the floor.
 pub view Facade() {
   for flip in [1, -1] {
     <g transform="scale(1 {flip})">
       <rect class="wall" x="-14" y={drum_radius + 8.0} width="28" height={reach}/>
       for x in [-480, -270, -66, 66, 250, 590] {
-        <g transform="translate({x} {half_height + 26.0}) rotate({x})"><Palm/></g>
+        <g transform="translate({x} {half_height + 34.0}) rotate({x})"><Palm/></g>
       }
     </g>
   }

@@ -1,10 +1,8 @@
 .stage { position: relative; border-block: 2px solid var(--brass) }
 
+.backdrop, #stage { position: absolute; inset: 0; width: 100%; height: 100%; will-change: transform }
+
 #stage {
-  position: absolute;
-  inset: 0;
-  width: 100%;
-  height: 100%;
   touch-action: none;
   -webkit-user-select: none;
   user-select: none;

@@ -26,6 +26,10 @@ task follow_window {
 
 pub view Stage() {
   <div class="stage">
+    // The scenery has a layer of its own, so that it isn't painted again for every frame.
+    <svg class="backdrop" viewBox={@shot.view_box()} aria-hidden="true">
+      <g transform="rotate({@shot.degrees})"><scenery.Street/><scenery.Lobby/><scenery.Facade/></g>
+    </svg>
     <svg
       id="stage"
       class.grabbing={pointer.is_holding_door}
@@ -37,25 +41,7 @@ pub view Stage() {
       on.pointerup={pointer.up(event.id)}
       on.pointercancel={pointer.cancel()}
     >
-      <g transform="rotate({@shot.degrees})">
-        <scenery.Street/>
-        <scenery.Lobby/>
-        <door.Mat angle={hotel.scene.floor.door.angle}/>
-        <g
-          class="meeting-point"
-          transform="translate({shapes.point(hotel.scene.tour.meeting_point)})"
-        >
-          <circle r="20"/>
-        </g>
-        <door.Blur door={hotel.scene.floor.door}/>
-        <people.Crowd scene={hotel.scene}/>
-        <door.Glass angle={hotel.scene.floor.door.angle}/>
-        <scenery.Facade/>
-        if hotel.followed is some(who) {
-          <Spotlight person={hotel.scene.people[who]} door={hotel.scene.floor.door}/>
-        }
-        <circle class="handle" r={drum_radius}/>
-      </g>
+      <g transform="rotate({@shot.degrees})"><MovingParts/></g>
       <Captions scene={hotel.scene} shot={@shot}/>
       if not hotel.has_played { <Hint/> }
     </svg>
@@ -63,6 +49,20 @@ pub view Stage() {
       <Card scene={hotel.scene} who={who} on.close={hotel.stop_following()}/>
     }
   </div>
+}
+
+view MovingParts() {
+  meeting_point = hotel.scene.tour.meeting_point
+
+  <door.Mat angle={hotel.scene.floor.door.angle}/>
+  <circle class="meeting-point" r="20" transform="translate({shapes.point(meeting_point)})"/>
+  <door.Blur door={hotel.scene.floor.door}/>
+  <people.Crowd scene={hotel.scene}/>
+  <door.Glass angle={hotel.scene.floor.door.angle}/>
+  if hotel.followed is some(who) {
+    <Spotlight person={hotel.scene.people[who]} door={hotel.scene.floor.door}/>
+  }
+  <circle class="handle" r={drum_radius}/>
 }
 
 view Hint() {
