@@ -38,3 +38,13 @@ test "across the door, only the seeker looks, and gives up after 24 seconds" {
   expect Pair { first: 0, second: 1, bond: :parted(0, 23.9) }.sought_by(0, apart) == 1
   expect Pair { first: 0, second: 1, bond: :parted(0, 24.1) }.sought_by(0, apart) is none
 }
+
+test "a seeker stays aboard while the lost one is riding, and then makes for their side" {
+  usual = Goal { side: :inside, target: Vector {} }
+  left_behind = couple(0.0, -300.0, -400.0)[0]
+  (seeker, rider) =
+    (Person { ..left_behind, place: :door(0) }, Person { ..left_behind, place: :door(1) })
+  expect search_goal(seeker, rider, usual).side is none
+  expect search_goal(seeker, left_behind, usual).side == :outside
+  expect search_goal(left_behind, rider, usual).side == :inside
+}

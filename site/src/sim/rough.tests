@@ -52,6 +52,13 @@ fn check_drawing(person: Person, panes: [Vector; 2]) {
   here = person.position()
   expect here.x.abs() < 600.0 and here.y.abs() < 320.0
   for point in figure.outline(person.body) { check_move(here, panes, here + point, panes) }
+  head = figure.head(person.body, figure.outline(person.body))
+  for n in 0..12 {
+    (along, angle) = (Vector.toward(head.tilt), F64(n * 30).to_radians())
+    rim = along * (head.depth * angle.cos()) + along.to_right() * (head.breadth * angle.sin())
+    check_move(here, panes, here + head.middle + rim, panes)
+  }
+
   for side in [-1.0, 1.0] {
     check_move(here, panes, here + figure.hand(person, side), panes)
     check_move(here, panes, here + figure.foot(person, side), panes)

@@ -1,5 +1,7 @@
 import test_tabs { BrowserTab, css, open_tab, wait }
-import ../reading { door_degrees, numbers_shown, position_of }
+import ../reading { door_degrees, numbers_of, numbers_shown, position_of }
+import ../sim/playing { run_for, run_until }
+import ../sim/world { World }
 
 with test_tabs
 
@@ -57,4 +59,30 @@ test "the grips lost and the reunions account for the arms that are missing" {
   }
 
   expect numbers_shown(tab, ".mishaps dd").all(count => count > 0)
+}
+
+test "each letter is painted on the compartment that it counts" {
+  tab = open_tab("/")
+  wait(3s)
+  expect numbers_of(tab, ".mat", "transform") == [door_degrees(tab)]
+  for n, letter in ["A", "B", "C", "D"] {
+    expect tab.texts(css(".mat .compartment-{n}")) == [letter]
+    expect numbers_of(tab, ".mat .compartment-{n}", "transform") == [F64(n) * 90.0]
+  }
+}
+
+test "the tally is the one that the same group runs up with no page" {
+  tab = open_tab("/")
+  tab.set_frame_rate(10)
+  wait(16s)
+  (shown, angle) = (numbers_shown(tab, ".mishaps dd"), door_degrees(tab))
+
+  var scene = World(21, 1)
+  run_for(edit scene, 15)
+  expect run_until(
+    edit scene,
+    2,
+    now => (F64(now.floor.door.angle) / 10_000.0).is_near(angle, 0.006),
+  )
+  expect shown == [scene.tally.lost_grips, scene.tally.reunions, scene.tally.extra_laps]
 }

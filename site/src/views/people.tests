@@ -39,3 +39,9 @@ test "the guide calls out when she sets off, and the bubble then goes" {
   wait(3s)
   expect not tab.texts(css(".bubble")).has(call)
 }
+
+test "the guide is drawn as wide as she is, which is 64 cm" {
+  tab = open_tab("/")
+  outline = numbers_of(tab, "#person-0 .body", "d")
+  expect (outline.min(), outline.max()) == (some(-32.0), some(32.0))
+}
