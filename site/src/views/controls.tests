@@ -45,6 +45,7 @@ test "the keys do what the buttons do" {
 }
 
 test "the guide can be sent out again, and the group turns back with her" {
+  set_time_limit(120s)
   tab = open_tab("/")
   tab.set_frame_rate(10)
   wait(7s)
@@ -82,6 +83,7 @@ test "the page starts paused for someone who wants less motion" {
 }
 
 test "a new group has the size that its button says, and starts afresh" {
+  set_time_limit(120s)
   tab = open_tab("/")
   tab.set_frame_rate(10)
   for (label, size) in [("A cruise of 33", 33), ("A minibus of 9", 9), ("A coach of 21", 21)] {

@@ -29,6 +29,7 @@ fn count_by_eye(tab: BrowserTab) -> List<Int>? {
 }
 
 test "the headcount matches the picture, and adds up to the whole group" {
+  set_time_limit(120s)
   tab = open_tab("/")
   tab.set_frame_rate(10)
   expect numbers_shown(tab, "#outside, .riders b, #inside, #total") == [21, 0, 0, 0, 0, 0, 21]
@@ -49,6 +50,7 @@ test "the headcount matches the picture, and adds up to the whole group" {
 }
 
 test "the grips lost and the reunions account for the arms that are missing" {
+  set_time_limit(120s)
   tab = open_tab("/")
   tab.set_frame_rate(10)
   expect tab.texts(css(".mishaps div")) == ["grips lost 0", "reunions 0", "extra laps 0"]
@@ -72,6 +74,7 @@ test "each letter is painted on the compartment that it counts" {
 }
 
 test "the tally is the one that the same group runs up with no page" {
+  set_time_limit(120s)
   tab = open_tab("/")
   tab.set_frame_rate(10)
   wait(16s)

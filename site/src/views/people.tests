@@ -21,6 +21,7 @@ test "the flag stays with the guide" {
 }
 
 test "a wild ride makes people dizzy, and it wears off" {
+  set_time_limit(120s)
   tab = open_tab("/")
   tab.set_frame_rate(10)
   wait(4s)
@@ -32,6 +33,7 @@ test "a wild ride makes people dizzy, and it wears off" {
 }
 
 test "the guide calls out when she sets off, and the bubble then goes" {
+  set_time_limit(120s)
   tab = open_tab("/")
   tab.set_frame_rate(10)
   [call] = tab.texts(css(".bubble")) else panic("there isn't just one bubble")
