@@ -10,7 +10,7 @@ view Page() {
         <h1>"The Revolving Door"</h1>
         <p>"They only want to get back to their guide."</p>
       </hgroup>
-      <counts.Sum count={hotel.scene.floor.headcount()} group_size={hotel.scene.people.size}/>
+      <counts.Sum count={hotel.scene.headcount()} group_size={hotel.scene.people.size}/>
       <counts.Mishaps tally={hotel.scene.tally}/>
     </header>
     <Stage/>

@@ -34,8 +34,14 @@ pub data Person {
 
 pub fn Person.new(take profile: Profile, position: Vector) -> Person {
   spot = space.spot_of(position)
-  body = Body { radius: F64(profile.build.girth) / 2.0, position }
+  body = Body { radius: F64(profile.build.girth) / 2.0, position: space.position_of(spot) }
   Person { profile, body, spot, place: :floor(spot.side()) }
+}
+
+// The body, which is what's drawn, stands on the person's spot and is as wide as their girth.
+pub spec fn Person.has_true_body(self) -> Bool {
+  identical(@body.position, space.position_of(@spot))
+    and identical(@body.radius, F64(@profile.build.girth) / 2.0)
 }
 
 pub fn Person.position(self) -> Vector { @body.position }

@@ -1,6 +1,6 @@
 // The whole simulation, which knows nothing about the page.
 import random
-import ../rules/floor { Floor, Walker }
+import ../rules/floor { Floor, Headcount, Walker }
 import ../rules/plan
 import ./cast { GroupSize }
 import ./chatter { Chatter }
@@ -14,7 +14,6 @@ import ./tour { Tour }
 
 pub data Tally { lost_grips: Int = 0, reunions: Int = 0, extra_laps: Int = 0 }
 
-// `people` is in the same order as the floor's walkers.
 pub type World {
   pub readonly floor: Floor,
   pub readonly chatter: Chatter,
@@ -24,9 +23,18 @@ pub type World {
   pub readonly tour: Tour = Tour(:inside),
   pub flywheel: Flywheel = Flywheel(),
 }
+  // The people who are drawn and counted are the very walkers whom the referee judges.
+  claim @people.size == @floor.walkers.size
+  claim every who, person in @people {
+    @floor.walkers[who] == Walker { build: person.profile.build, spot: person.spot }
+  }
+  claim every person in @people { person.place == @floor.door.place_of(person.spot) }
+  claim every person in @people { person.has_true_body() }
 
 // A group that has just got off the coach. The same seed always gives the same group.
 pub fn World.new(size: GroupSize, seed: Int) -> World {
+  claim result.people.size == size
+
   var rng = random.new(seed)
   var world = World { floor: Floor(45 * plan.degree), chatter: Chatter(seed) }
   for who, profile in cast.make_group(size, edit rng) {
@@ -52,8 +60,7 @@ fn starting_position(who: Int, size: GroupSize) -> Vector {
 pub fn World.tick(edit self) {
   @flywheel.tick(@people.sum(person => person.body.torque_on_door()))
   wishes = @choose_steps()
-  @floor.tick(@flywheel.turn(), wishes)
-  @follow_floor()
+  @take_steps(wishes)
   @find_touches()
   @update_hands()
   @tour.tick(@people, @pairs.all(companions => companions.bond is :holding))
@@ -63,6 +70,19 @@ pub fn World.tick(edit self) {
 
 pub fn World.send_guide_to(edit self, point: Vector) { @follow_plan(Tour.meeting_near(point)) }
 pub fn World.send_guide_across(edit self) { @follow_plan(Tour(@tour.side().opposite())) }
+
+pub fn World.headcount(self) -> Headcount {
+  claim result.outside + result.compartments.sum() + result.inside == @people.size
+  claim result.outside == @count_at(:floor(:outside))
+  claim result.inside == @count_at(:floor(:inside))
+  claim every n in 0..4 { result.compartments[n] == @count_at(:door(n)) }
+
+  @floor.headcount()
+}
+
+spec fn World.count_at(self, place: plan.Place) -> Int {
+  @people.count(person => person.place == place)
+}
 
 // Whoever is at a point, or within a fingertip of it.
 pub fn World.person_at(self, point: Vector) -> Int? {
@@ -110,8 +130,11 @@ fn World.choose_steps(edit self) -> List<plan.Spot> {
   wishes
 }
 
-fn World.follow_floor(edit self) {
+fn World.take_steps(edit self, wishes: [plan.Spot]) {
+  @floor.tick(@flywheel.turn(), wishes)
   for who in 0..@people.size {
+    invariant every anyone in @people { anyone.has_true_body() }
+
     edit person = @people[who]
     laps_before = person.extra_laps()
     person.arrive(@floor.walkers[who].spot, @floor.place_of(who))
