@@ -60,25 +60,30 @@ fn between_wings(door: Door, from: Bearing, wish: Spot) -> Bearing {
   bearing.clamp(last_wing + room, last_wing + quarter_turn - room).floor_mod(full_turn)
 }
 
+// What has to be true of every move, while the door makes one tick's turn.
+pub spec fn keeps_the_rules(door: Door, build: Build, from: Spot, to: Spot) -> Bool {
+  // Nobody crosses a wing, whether they're riding, stepping in or stepping out.
+  stays_out = not from.is_in_drum() and not to.is_in_drum()
+  crosses_no_wing = stays_out or not passes_a_wing(door, from.bearing, to.bearing)
+
+  // Nobody steps in, or is pushed in, unless the opening looks wide enough to them.
+  steps_in = not from.is_in_drum() and to.is_in_drum()
+  is_willing = not steps_in or gap.width_seen(door, from) >= gap.width_needed(build, door.turn)
+
+  // The mouths are the only way into or out of the drum, and the drum is the only way across.
+  crosses_no_wall = if from.is_in_drum() != to.is_in_drum() {
+    is_through_a_mouth(from, to)
+  } else {
+    door.turned().place_of(to) == door.place_of(from)
+  }
+
+  crosses_no_wing and is_willing and crosses_no_wall
+}
+
 // Where someone ends up who tries to move to `wish` while the door makes one tick's turn.
 pub fn settle(door: Door, build: Build, from: Spot, wish: Spot) -> Spot {
   claim is_clear_of_wings(door.turned(), result)
-
-  // Nobody crosses a wing, whether they're riding, stepping in or stepping out.
-  claim if from.is_in_drum() or result.is_in_drum() {
-    not passes_a_wing(door, from.bearing, result.bearing)
-  }
-
-  // Nobody steps in, or is pushed in, unless the opening looks wide enough to them.
-  claim if not from.is_in_drum() and result.is_in_drum() {
-    gap.width_seen(door, from) >= gap.width_needed(build, door.turn)
-  }
-
-  // The mouths are the only way into or out of the drum, and the drum is the only way across.
-  claim if from.is_in_drum() != result.is_in_drum() { is_through_a_mouth(from, result) }
-  claim if from.is_in_drum() == result.is_in_drum() {
-    door.turned().place_of(result) == door.place_of(from)
-  }
+  claim keeps_the_rules(door, build, from, result)
 
   // The referee doesn't interfere with a move that breaks no rule.
   claim if is_fair(door, build, from, wish) { result == wish }

@@ -1,7 +1,9 @@
 // The whole simulation, which knows nothing about the page.
 import random
 import ../rules/floor { Floor, Headcount, Walker }
-import ../rules/plan
+import ../rules/gap
+import ../rules/moves
+import ../rules/plan { Door }
 import ./cast { GroupSize }
 import ./chatter { Chatter }
 import ./flywheel { Flywheel }
@@ -58,6 +60,17 @@ fn starting_position(who: Int, size: GroupSize) -> Vector {
 }
 
 pub fn World.tick(edit self) {
+  claim @door_before().angle == old @floor.door.angle
+
+  // Nobody joins or leaves, and nobody's width, speed or nerve changes.
+  claim @people.size == old @people.size
+  claim every who, was in old @people { @people[who].profile.build == was.profile.build }
+
+  // Everyone's move keeps the rules, judged by the build on their own card.
+  claim every who, was in old @people {
+    moves.keeps_the_rules(@door_before(), was.profile.build, was.spot, @people[who].spot)
+  }
+
   @flywheel.tick(@people.sum(person => person.body.torque_on_door()))
   wishes = @choose_steps()
   @take_steps(wishes)
@@ -68,8 +81,23 @@ pub fn World.tick(edit self) {
   @chatter.tick(@people, @flywheel.rpm(), @tour.side())
 }
 
-pub fn World.send_guide_to(edit self, point: Vector) { @follow_plan(Tour.meeting_near(point)) }
-pub fn World.send_guide_across(edit self) { @follow_plan(Tour(@tour.side().opposite())) }
+// The door as it stood before the last tick, with the turn that it then made.
+spec fn World.door_before(self) -> Door {
+  Door { ..@floor.door, angle: (@floor.door.angle - @floor.door.turn).floor_mod(plan.full_turn) }
+}
+
+// The guide has to walk there, so neither of these moves anyone.
+pub fn World.send_guide_to(edit self, point: Vector) {
+  claim @floor == old @floor and identical(@people, old @people)
+
+  @follow_plan(Tour.meeting_near(point))
+}
+
+pub fn World.send_guide_across(edit self) {
+  claim @floor == old @floor and identical(@people, old @people)
+
+  @follow_plan(Tour(@tour.side().opposite()))
+}
 
 pub fn World.headcount(self) -> Headcount {
   claim result.outside + result.compartments.sum() + result.inside == @people.size
@@ -113,6 +141,8 @@ pub fn World.goal_of(self, who: Int) -> Goal {
 
 // The physics only proposes these moves. The floor decides what happens.
 fn World.choose_steps(edit self) -> List<plan.Spot> {
+  claim @floor == old @floor
+
   riders = @floor.headcount().compartments
   traffic = Traffic { door: @floor.door, wheel: @flywheel, riders }
   var wishes = List<plan.Spot>()
@@ -131,6 +161,11 @@ fn World.choose_steps(edit self) -> List<plan.Spot> {
 }
 
 fn World.take_steps(edit self, wishes: [plan.Spot]) {
+  claim @door_before().angle == old @floor.door.angle
+  claim every who, was in old @floor.walkers {
+    moves.keeps_the_rules(@door_before(), was.build, was.spot, @floor.walkers[who].spot)
+  }
+
   @floor.tick(@flywheel.turn(), wishes)
   for who in 0..@people.size {
     invariant every anyone in @people { anyone.has_true_body() }
@@ -147,6 +182,8 @@ fn World.take_steps(edit self, wishes: [plan.Spot]) {
 }
 
 fn World.find_touches(edit self) {
+  claim @floor == old @floor
+
   wings = Wings.of(@floor.door)
   for who in 0..@people.size {
     person = @people[who]
@@ -162,6 +199,8 @@ fn World.find_touches(edit self) {
 }
 
 fn World.update_hands(edit self) {
+  claim @floor == old @floor
+
   wings = Wings.of(@floor.door)
   for n in 0..@pairs.size {
     change = @pairs[n].tick(@people, wings) else continue
