@@ -1,5 +1,7 @@
 // How a tourist judges a gap. Widths are in centimeters, measured along the curve of the threshold.
-import ./plan { Arc, Bearing, Door, Side, Spot, Turn, degree, quarter_turn, ticks_per_second }
+import ./plan {
+  Arc, Bearing, Door, Side, Spot, Turn, degree, quarter_turn, radian, ticks_per_second,
+}
 
 // How far someone has to walk to be safely past the tips of the wings.
 const stride = 60
@@ -33,6 +35,12 @@ pub fn opening(door: Door, spot: Spot) -> Arc? {
     every wing: Int { not (arc.from < door.angle + wing * quarter_turn < arc.to) }
   }
 
+  // It runs on each way until it meets a wing or the edge of the mouth.
+  claim if result is some(arc) {
+    (arc.from == doorway.from or door.past_wing(arc.from) == 0)
+      and (arc.to == doorway.to or door.past_wing(arc.to) == 0)
+  }
+
   mouth = spot.side().mouth()
   if not mouth.has(spot.bearing) { return none }
   last_wing = spot.bearing - door.past_wing(spot.bearing)
@@ -40,6 +48,12 @@ pub fn opening(door: Door, spot: Spot) -> Arc? {
 }
 
 pub fn width_seen(door: Door, spot: Spot) -> Int {
+  // An opening never looks wider than it is on a two-meter circle, or as much as 2 cm narrower.
+  claim match opening(door, spot) {
+    some(open) => result * radian <= 200 * (open.to - open.from) < (result + 2) * radian
+    none => result == 0
+  }
+
   arc = opening(door, spot) else return 0
   length_of(arc.to - arc.from)
 }
@@ -48,6 +62,13 @@ pub fn width_seen(door: Door, spot: Spot) -> Int {
 pub fn width_needed(build: Build, turn: Turn) -> Int {
   // Nobody is bold enough to try a gap that they don't fit.
   claim result >= build.girth
+
+  // Besides that and 7 mm for each point of nerve that they lack, they need as far as a wing's tip
+  // goes while they walk 60 cm. Rounding takes less than 3 cm off that.
+  spec at_rest = build.girth + 7 * (100 - build.nerve) / 10
+  spec sweep = 200 * turn.abs() * ticks_per_second * 60
+  claim (result - at_rest) * build.pace * radian <= sweep
+  claim sweep < (result - at_rest + 3) * build.pace * radian
 
   tip_speed = length_of(turn.abs() * ticks_per_second)
   build.girth + tip_speed * stride / build.pace + widest_margin * (100 - build.nerve) / 100

@@ -2,16 +2,18 @@
 // they do end up. So no shove, however hard, can put anyone through the glass.
 import ./gap { Build }
 import ./plan {
-  Bearing, Door, Spot, centimeter, degree, full_turn, quarter_turn, swing, wing_length,
+  Bearing, Door, Spot, centimeter, degree, full_turn, quarter_turn, radian, swing, wing_length,
 }
 
 // However flat someone is squashed, their middle stays about this far from a wing.
 const core = 8 * centimeter
-const radian = 572_958
 
 // The angle that `core` takes up, at a distance from the axle.
 fn clearance(distance: Size) -> Int {
   claim 2 * degree <= result <= 30 * degree
+  claim if 16 * centimeter <= distance <= 200 * centimeter {
+    result * distance <= 8 * centimeter * radian < (result + 1) * distance
+  }
 
   core * radian / distance.clamp(2 * core, wing_length)
 }
@@ -45,6 +47,10 @@ proof fn only_the_nearest_wings_matter(door: Door, from: Bearing, to: Bearing) {
 
 // Whether a move starts and ends in line with one mouth.
 pub fn is_through_a_mouth(from: Spot, to: Spot) -> Bool {
+  claim result == any side: plan.Side {
+    side.mouth().has(from.bearing) and side.mouth().has(to.bearing)
+  }
+
   mouth = from.side().mouth()
   mouth.has(from.bearing) and mouth.has(to.bearing)
 }

@@ -9,6 +9,7 @@ pub const degree = 10_000
 pub const quarter_turn = 90 * degree
 pub const half_turn = 180 * degree
 pub const full_turn = 360 * degree
+pub const radian = 572_958
 
 pub const wing_length = 200 * centimeter
 pub const half_mouth = 42 * degree
@@ -39,6 +40,11 @@ pub fn Side.opposite(self) -> Side {
 }
 
 pub fn Side.mouth(self) -> Arc {
+  claim match self {
+    :inside => result == Arc { from: 48 * degree, to: 132 * degree }
+    :outside => result == Arc { from: 228 * degree, to: 312 * degree }
+  }
+
   middle = if self == :inside { quarter_turn } else { 3 * quarter_turn }
   Arc { from: middle - half_mouth, to: middle + half_mouth }
 }
@@ -73,5 +79,14 @@ pub fn Door.compartment_at(self, bearing: Bearing) -> Compartment {
 }
 
 pub fn Door.place_of(self, spot: Spot) -> Place {
+  // The counts and the referee's rules all rely on this, so it's spelled out here without helpers.
+  claim (result is :door(_)) == (spot.distance < 200 * centimeter)
+  claim match result {
+    :floor(side) => (side == :inside) == (spot.bearing < 180 * degree)
+    :door(n) => any bearing in [spot.bearing, spot.bearing + 360 * degree] {
+      @angle + n * 90 * degree <= bearing < @angle + (n + 1) * 90 * degree
+    }
+  }
+
   if spot.is_in_drum() { :door(@compartment_at(spot.bearing)) } else { :floor(spot.side()) }
 }
