@@ -8,6 +8,8 @@ import ./playing { run_until }
 import ./space { Vector }
 import ./world { World }
 
+const half_mouth: F64 = F64(42).to_radians()
+
 type Prank = fling(Direction) | reverse | brake | yank(i8) | let_go | watch
 
 fn play(edit scene: World, prank: Prank) {
@@ -26,6 +28,11 @@ fn play(edit scene: World, prank: Prank) {
     scene.tick()
     for who, person in scene.people {
       check_move(people_before[who].position(), wings_before, person.position(), wings_of(scene))
+      check_walls(people_before[who].position(), person.position())
+      if people_before[who].place is :floor(_) and person.place is :door(_) {
+        check_entry(people_before[who], wings_before, wings_of(scene))
+      }
+
       check_drawing(person, wings_of(scene))
     }
 
@@ -46,6 +53,33 @@ fn check_move(from: Vector, panes_before: [Vector; 2], to: Vector, panes: [Vecto
     share = was / (was - now)
     expect (panes_before[n].dot(from) * (1.0 - share) + panes[n].dot(to) * share).abs() > 199.5
   }
+}
+
+// The angle between a point and the line that runs through the middles of both mouths.
+fn slant(point: Vector) -> F64 { (point.y / point.x).atan() }
+
+fn check_walls(from: Vector, to: Vector) {
+  (was_riding, is_riding) = (from.length() < 199.9995, to.length() < 199.9995)
+  if was_riding != is_riding {
+    expect max(slant(from).abs(), slant(to).abs()) < half_mouth + 1e-9
+  }
+
+  if not was_riding and not is_riding { expect (from.x < 0.0) == (to.x < 0.0) }
+}
+
+// Measures the opening that someone has just stepped into, and holds it against their card.
+fn check_entry(person: Person, panes_before: [Vector; 2], panes: [Vector; 2]) {
+  build = person.profile.build
+  var from = -half_mouth, to = half_mouth
+  for tip in panes_before.map(slant) {
+    if tip < slant(person.position()) { from = max(from, tip) } else { to = min(to, tip) }
+  }
+
+  tip_speed = panes_before[0].distance_to(panes[0]) * 200.0 * F64(ticks_per_second)
+  needed = F64(build.girth) + tip_speed * 60.0 / F64(build.pace) + 0.7 * F64(100 - build.nerve)
+
+  // The referee rounds the sweep down by less than 3 cm, and the margin by less than 1.
+  expect (to - from) * 200.0 > needed - 4.0
 }
 
 fn check_drawing(person: Person, panes: [Vector; 2]) {
@@ -78,7 +112,7 @@ fn check_arms(scene: World) {
   }
 }
 
-test "whatever is done to the door, no part of anyone crosses a wing" (
+test "whatever is done to the door, nobody crosses the glass or is pushed into a narrow gap" (
   seed: u8,
   pranks: [Prank; 8],
 ) {
