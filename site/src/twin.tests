@@ -1,0 +1,41 @@
+// A page, and a world with no page that's played in step with it. The world says where the referee
+// has things, so a test can hold the picture against it.
+import test_tabs { BrowserTab, open_tab, wait }
+import ./picture { turned }
+import ./sim/space { Vector }
+import ./sim/world { World }
+
+pub type Twin { pub readonly tab: BrowserTab, pub readonly scene: World, is_upright: Bool }
+
+pub type Key = left | right | r | b
+
+pub fn Twin.new(width: Int, height: Int) -> Twin {
+  tab = open_tab("/")
+  tab.resize(width, height)
+  tab.set_frame_rate(10)
+  Twin { tab, scene: World(21, 1), is_upright: height > width }
+}
+
+pub fn Twin.play(edit self, frames: Int) {
+  wait(100ms * frames)
+  for _ in 0..12 * frames { @scene.tick() }
+}
+
+pub fn Twin.press(edit self, key: Key) {
+  @tab.press(key.name)
+  match key {
+    :left => @scene.flywheel.fling(:counterclockwise)
+    :right => @scene.flywheel.fling(:clockwise)
+    :r => @scene.flywheel.reverse()
+    :b => @scene.flywheel.toggle_brake()
+  }
+}
+
+// Where a point of the floor plan belongs in the view box. In a tall window, north is to the left.
+pub fn Twin.point(self, centimeters: F64, degrees: F64) -> Vector {
+  turned(Vector { y: -centimeters }, (degrees - if @is_upright { 90.0 } else { 0.0 }).to_radians())
+}
+
+pub fn Twin.wing_degrees(self, wing: Int) -> F64 {
+  F64(@scene.floor.door.angle) / 10_000.0 + F64(wing) * 90.0
+}
