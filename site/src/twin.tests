@@ -16,9 +16,10 @@ pub fn Twin.new(width: Int, height: Int) -> Twin {
   Twin { tab, scene: World(21, 1), is_upright: height > width }
 }
 
-pub fn Twin.play(edit self, frames: Int) {
-  wait(100ms * frames)
-  for _ in 0..12 * frames { @scene.tick() }
+// Lets some tenths of a second pass in both.
+pub fn Twin.play(edit self, tenths: Int) {
+  wait(100ms * tenths)
+  for _ in 0..12 * tenths { @scene.tick() }
 }
 
 pub fn Twin.press(edit self, key: Key) {
@@ -38,4 +39,9 @@ pub fn Twin.point(self, centimeters: F64, degrees: F64) -> Vector {
 
 pub fn Twin.wing_degrees(self, wing: Int) -> F64 {
   F64(@scene.floor.door.angle) / 10_000.0 + F64(wing) * 90.0
+}
+
+pub fn Twin.spot_of(self, who: Int) -> Vector {
+  spot = @scene.floor.walkers[who].spot
+  @point(F64(spot.distance) / 1_000.0, F64(spot.bearing) / 10_000.0)
 }

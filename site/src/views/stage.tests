@@ -1,0 +1,92 @@
+// Plays roughly with the page, and checks the people on it against the referee's spots and glass.
+import test_tabs
+import ../picture { laid_out, misfit, shapes_of, shapes_of_each }
+import ../reading { position_of }
+import ../sim/space { Vector }
+import ../twin { Key, Twin }
+
+with test_tabs
+
+// Each key is followed by this many tenths of a second.
+const thrashing: List<(Key, Int)> = [
+  (:b, 15), (:left, 2), (:left, 2), (:left, 1), (:r, 3), (:right, 4), (:b, 20), (:b, 30),
+  (:right, 2), (:right, 3), (:r, 4), (:b, 30), (:left, 2), (:left, 2), (:left, 2), (:left, 2),
+  (:r, 6),
+]
+
+// Whether the line from a to b crosses the wing that runs from the axle to `tip`.
+fn crosses_wing(a: Vector, b: Vector, tip: Vector) -> Bool {
+  tip.cross(a) * tip.cross(b) < 0.0 and (b - a).cross(-a) * (b - a).cross(tip - a) < 0.0
+}
+
+// The curved glass ends 133.8 cm north and south of the axle.
+fn crosses_drum(a: Vector, b: Vector) -> Bool {
+  (from, to) = (a.length() - 200.0, b.length() - 200.0)
+  from * to < 0.0 and (a + (b - a) * (from / (from - to))).y.abs() > 133.8
+}
+
+fn crosses_glass(both: Twin, a: Vector, b: Vector) -> Bool {
+  crosses_drum(a, b)
+    or [0, 1, 2, 3].any(n => crosses_wing(a, b, both.point(200.0, both.wing_degrees(n))))
+}
+
+// Whether a round body of this radius would stick through the glass.
+fn is_by_glass(both: Twin, who: Int, radius: F64) -> Bool {
+  here = both.spot_of(who)
+  List
+    .filled_by(24, n => here + both.point(radius, F64(n) * 15.0))
+    .any(rim => crosses_glass(both, here, rim))
+}
+
+test "everyone is drawn on the spot that the referee gave them" {
+  set_time_limit(120s)
+  var both = Twin(1280, 800)
+  both.play(50)
+  for (key, tenths) in thrashing {
+    both.press(key)
+    both.play(tenths)
+    for who in 0..21 {
+      expect position_of(both.tab, who).distance_to(both.spot_of(who)) < 0.1
+    }
+  }
+}
+
+test "no body, face, hand, foot or arm on the page reaches through the glass" {
+  set_time_limit(240s)
+  var both = Twin(1280, 800), flattened = 0
+  both.play(50)
+  for (key, tenths) in thrashing {
+    both.press(key)
+    both.play(tenths)
+    for who, person in both.scene.people {
+      if not is_by_glass(both, who, person.body.radius * 1.5) { continue }
+      if is_by_glass(both, who, person.body.radius * 0.8) { flattened += 1 }
+      parts = shapes_of(both.tab, "#person-{who}")
+      expect parts.map(part => part.class) == ["feet", "hands", "body", "face"]
+      for part in parts {
+        expect not part.points.any(point => crosses_glass(both, both.spot_of(who), point))
+      }
+    }
+
+    for arms in shapes_of_each(both.tab, "arms") {
+      expect not crosses_glass(both, arms.points[0], arms.points[1])
+    }
+  }
+
+  // This would show nothing unless people were often pressed hard against it.
+  expect flattened >= 20
+}
+
+test "with its styles applied, a browser puts the bodies where their paths say" {
+  set_time_limit(120s)
+  var both = Twin(each(1280, 390), 800)
+  both.play(60)
+  boxes = laid_out(both.tab, ".body")
+  expect boxes.size == 21
+  for who, box in boxes {
+    expect misfit(box, shapes_of(both.tab, "#person-{who}")[2].points) < 1.0
+
+    // The box has the referee's spot inside it.
+    expect misfit(box, [box[0], box[1], both.spot_of(who)]) == 0.0
+  }
+}
