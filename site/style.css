@@ -68,3 +68,13 @@ button.primary:hover { background: #f3cd7c }
 @media (max-width: 50rem) {
   main > header { grid-template-columns: 1fr; text-align: center }
 }
+
+@media (max-height: 30rem) {
+  main { grid-template-rows: auto minmax(9rem, 1fr) auto }
+  main > header { padding-block: 0.25rem }
+}
+
+/* A phone that's held sideways has no height to spare for stacking things. */
+@media (max-height: 30rem) and (min-width: 35rem) and (max-width: 50rem) {
+  main > header { grid-template-columns: 1fr auto; gap: 0 0.5rem; text-align: start }
+}

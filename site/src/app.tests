@@ -1,17 +1,79 @@
-import test_tabs { css, open_tab }
+import test_tabs { BoundingBox, BrowserTab, css, open_tab, wait }
 
 with test_tabs
 
-test "the whole page fits in the window, from a small phone to a desktop" {
+const upright_phones: List<(Int, Int)> = [(320, 480), (320, 600), (360, 740), (390, 800)]
+
+// A browser's own bars can leave as little as 280 pixels.
+const sideways_phones: List<(Int, Int)> = [
+  (568, 280), (568, 320), (640, 360), (667, 375), (740, 280), (740, 360), (844, 280), (844, 390),
+  (932, 430),
+]
+
+// These are on each side of the sizes at which the layout changes.
+const edge_cases: List<(Int, Int)> = [
+  (559, 480), (560, 480), (560, 481), (800, 280), (801, 280), (800, 481), (801, 481), (897, 280),
+  (897, 481), (1249, 481),
+]
+
+const desktops: List<(Int, Int)> = [(920, 700), (1280, 800)]
+
+fn is_within(inner: BoundingBox, outer: BoundingBox) -> Bool {
+  inner.x >= outer.x - 0.5
+    and inner.y >= outer.y - 0.5
+    and inner.x + inner.width <= outer.x + outer.width + 0.5
+    and inner.y + inner.height <= outer.y + outer.height + 0.5
+}
+
+fn check_fit(tab: BrowserTab, width: Int, height: Int) {
+  tab.resize(width, height)
+  window = BoundingBox { x: 0.0, y: 0.0, width: F64(width), height: F64(height) }
+  expect not tab.overflows_horizontally(css("html, .door-buttons button, .speed, .riders span"))
+  for part in tab.bounding_boxes(css("main, footer")) { expect is_within(part, window) }
+
+  stage = tab.bounding_box(css("#stage"))
+  expect stage.height > F64(height) / 2.0
+  expect is_within(tab.bounding_box(css(".tourist")), stage)
+
+  parts = tab.bounding_boxes(css("h1, header dl > div, #stage, .speed, footer button"))
+  expect parts.size == 19
+  for n, part in parts {
+    expect is_within(part, window)
+    for other in parts[..n] { expect not part.overlaps(other) }
+  }
+}
+
+test "the whole page fits in the window, from a small phone held either way to a desktop" {
+  set_time_limit(240s)
+  tab = open_tab("/")
+  tab.set_frame_rate(10)
+  tab.press("m")
+
+  // After some play, the figures and the words beside them are wider.
+  if each(false, true) {
+    wait(16s)
+    for _ in 0..2 { tab.press("left") }
+    wait(300ms)
+  }
+
+  tab.press("p")
+  for (width, height) in upright_phones + sideways_phones + edge_cases + desktops {
+    check_fit(tab, width, height)
+  }
+}
+
+test "on a phone held sideways, the menu and the help can be used" {
   set_time_limit(120s)
   tab = open_tab("/")
-  for (width, height) in [(320, 600), (390, 800), (844, 390), (920, 700), (1280, 800)] {
-    tab.resize(width, height)
-    expect not tab.overflows_horizontally(css("html"))
-    footer = tab.bounding_box(css("footer"))
-    expect footer.y + footer.height <= F64(height) + 0.5
-    expect tab.bounding_box(css("#stage")).height > F64(height) / 2.0
-  }
+  tab.resize(568, 280)
+  tab.click("New group")
+  window = BoundingBox { x: 0.0, y: 0.0, width: 568.0, height: 280.0 }
+  expect is_within(tab.bounding_box(css("[role=menu]")), window)
+  tab.click("A cruise of 33")
+  tab.click("Help")
+  expect is_within(tab.bounding_box(css("dialog")), window)
+  tab.click("Back to the door")
+  expect tab.count(css("dialog")) == 0 and tab.count(css(".person")) == 33
 }
 
 test "nothing that's pressed at random breaks the page" {

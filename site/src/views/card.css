@@ -32,3 +32,8 @@ strong { color: var(--verdict) }
 .opening { fill: none; stroke: var(--verdict); stroke-width: 10; opacity: 0.85 }
 .halo { fill: none; stroke: white; stroke-width: 3 }
 .halo :first-child { stroke: var(--night); stroke-width: 7 }
+
+@media (max-height: 30rem) {
+  .tourist { width: 17rem; padding: 0.3rem 0.6rem; font-size: 0.7rem }
+  h2 { font-size: 1.1rem }
+}

@@ -26,3 +26,15 @@ footer {
   .door-buttons { grid-area: 2 / 1 / 3 / 3; gap: 0.3rem }
   .door-buttons button { flex: auto; gap: 0.25rem; padding-inline: 0.3rem }
 }
+
+@media (max-height: 30rem) {
+  footer { padding-block: 0.25rem }
+}
+
+/* On a phone that's held sideways, the controls share one row. */
+@media (max-height: 30rem) and (min-width: 35rem) and (max-width: 50rem) {
+  footer { grid-template-columns: 5.75rem 1fr auto; column-gap: 0.4rem }
+  .door-buttons { grid-area: auto }
+  .door-buttons button { gap: 0.15rem; font-size: 0.75rem }
+  .speed small { font-size: 0.7rem }
+}

@@ -33,3 +33,12 @@ dd { margin: 0; font-size: 1.6rem; font-weight: 700; line-height: 2rem }
   .mishaps > div { flex-direction: row; gap: 0.35rem }
   .mishaps dd { font-size: 0.8rem; line-height: 1 }
 }
+
+/* On a phone that's held sideways, the headcount stands beside the title and the mishaps. */
+@media (max-height: 30rem) and (min-width: 35rem) and (max-width: 50rem) {
+  .headcount { grid-area: 1 / 2 / 3 / 3 }
+  .headcount > div { min-width: 2rem }
+  .riders span { width: 2.2rem }
+  .mishaps { grid-column: 1; justify-self: start; flex-wrap: wrap; gap: 0 0.5rem }
+  .mishaps dt, .mishaps dd { font-size: 0.7rem }
+}
