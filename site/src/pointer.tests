@@ -43,7 +43,7 @@ test "a slow drag takes the brake off, and the wing follows the hand" {
   expect door_degrees(tab).is_near(105.0, 4.0)
 }
 
-test "a hand that's held still stops the door" {
+test "a hand that's held still all but stops the door" {
   set_time_limit(120s)
   tab = open_tab("/")
   for _ in 0..4 { tab.press("right") }
@@ -51,6 +51,27 @@ test "a hand that's held still stops the door" {
   press_at(tab, 0.0, -150.0)
   wait(600ms)
   expect rpm(tab).abs() < 1.0
+}
+
+test "the crowd inches the door along under a still hand, and not under the brake" {
+  set_time_limit(120s)
+  tab = open_tab("/")
+  tab.set_frame_rate(10)
+  wait(6s)
+  is_braked = each(false, true)
+  if is_braked { tab.click("Brake") } else { press_at(tab, 0.0, -150.0) }
+  wait(500ms)
+
+  var turned = 0.0
+  for _ in 0..10 {
+    before = door_degrees(tab)
+    wait(1s)
+    step = ((door_degrees(tab) - before + 180.0).floor_mod(360.0) - 180.0).abs()
+    expect step <= 6.0
+    turned += step
+  }
+
+  expect if is_braked { turned == 0.0 } else { 20.0 < turned < 35.0 }
 }
 
 test "a tap on the door leaves the brake on, and a drag from the street does nothing" {

@@ -19,10 +19,17 @@ const air_drag = 0.22
 const bearing_friction = 0.025
 const brake_friction = 10.0
 const arm_strength = 16.0
+const least_slowing = 6.5
 
 // A hand pulls the door toward a spin that's in proportion to how far ahead of it the hand is.
 const spin_per_lead = 6.0
 const hand_firmness = 18.0
+
+// A crowd can inch the door along under a hand, but no faster than a clock's second hand goes.
+const creeping_spin = tau / 60.0
+
+// The claims have their own figure, so that a change to the one above can't loosen them.
+const one_rpm = 0.10472
 
 pub type Direction = clockwise | counterclockwise
 
@@ -39,6 +46,14 @@ pub fn Flywheel.new() -> Flywheel { Flywheel {} }
 
 pub fn Flywheel.rpm(self) -> F64 { @spin.abs() * 60.0 / tau }
 pub fn Flywheel.is_braked(self) -> Bool { @drive is :braked }
+
+pub spec fn Flywheel.is_stopped_by_brake(self) -> Bool { @drive is :braked and @spin == 0.0 }
+
+spec fn Flywheel.is_held_still(self) -> Bool { @drive is :held(lead) and lead == 0.0 }
+
+pub spec fn Flywheel.is_held_to_a_creep(self) -> Bool {
+  @is_held_still() and @spin.abs() <= one_rpm
+}
 
 // A door that's all but still counts as going counterclockwise, which is how people push it.
 pub fn Flywheel.direction(self) -> Direction {
@@ -88,6 +103,23 @@ pub fn Flywheel.let_go(edit self) {
 
 // `torque` is the sum of the shoves on the wings.
 pub fn Flywheel.tick(edit self, torque: F64) {
+  // Both of these hold however hard the shoves are.
+  claim if old @is_stopped_by_brake() { @is_stopped_by_brake() }
+  claim if old @is_held_to_a_creep() { @is_held_to_a_creep() }
+
+  // Until then it loses over half an rpm in each tick, which takes it there within a second.
+  spec slowed = old @spin.abs() - 0.053
+  claim if old @is_braked() and old @spin.abs() <= top_spin {
+    @is_braked() and @spin.abs() <= max(slowed, 0.0)
+  }
+
+  claim if old @is_held_still() and old @spin.abs() <= top_spin {
+    @is_held_still() and @spin.abs() <= max(slowed, one_rpm)
+  }
+
+  claim not (@spin.abs() > top_spin)
+
+  (least, most) = @spin_limits()
   felt = torque / (1.0 + (@spin / shrugging_spin).powi(2))
   @spin += (felt / inertia - @spin * air_drag) * tick_seconds
   match @drive {
@@ -100,7 +132,22 @@ pub fn Flywheel.tick(edit self, torque: F64) {
     :held(lead) => @follow_hand(lead)
   }
 
-  @spin = @spin.clamp(-top_spin, top_spin)
+  @spin = min(max(@spin, least), most).clamp(-top_spin, top_spin)
+}
+
+// Shoves can't keep a braked door going, or a held one more than a creep faster than the hand.
+fn Flywheel.spin_limits(self) -> (F64, F64) {
+  (least, most) = match @drive {
+    :braked => (0.0, 0.0)
+    :held(lead) => (
+      min(lead, 0.0) * spin_per_lead - creeping_spin,
+      max(lead, 0.0) * spin_per_lead + creeping_spin,
+    )
+    :free | :flung(_) => (-top_spin, top_spin)
+  }
+
+  step = least_slowing * tick_seconds
+  (min(least, @spin + step), max(most, @spin - step))
 }
 
 fn Flywheel.follow_hand(edit self, lead: F64) {

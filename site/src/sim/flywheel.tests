@@ -59,3 +59,20 @@ test "a still hand stops the door, and doesn't throw it back" {
   run(edit door, 0.2)
   expect door.spin == 0.0
 }
+
+test "under a still hand, a harder shove inches the door along faster, but never above 1 rpm" {
+  (torque, rpm) = each((250_000.0, 0.25), (500_000.0, 0.5), (1_300_000.0, 1.0), (1e12, 1.0))
+  sign = each(-1.0, 1.0)
+  var door = Flywheel()
+  door.grab()
+  run(edit door, 1.0, torque: torque * sign)
+  expect (door.spin * 60.0 / tau).is_near(rpm * sign, 0.01)
+}
+
+test "a hand that has dragged the door and then stopped holds it just as firmly" {
+  var door = Flywheel()
+  door.grab()
+  door.drag(0.5)
+  run(edit door, 2.0, torque: each(-2_000_000.0, 2_000_000.0))
+  expect door.rpm() < 1.0001
+}

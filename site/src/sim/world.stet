@@ -71,6 +71,17 @@ pub fn World.tick(edit self) {
     moves.keeps_the_rules(@door_before(), was.profile.build, was.spot, @people[who].spot)
   }
 
+  // The crowd can't budge a door that the brake has stopped. Under a still hand, they can turn it
+  // by at most 6 degrees a second.
+  claim if old @flywheel.is_stopped_by_brake() {
+    @flywheel.is_stopped_by_brake() and @floor.door.turn == 0
+  }
+
+  claim if old @flywheel.is_held_to_a_creep() {
+    @flywheel.is_held_to_a_creep()
+      and @floor.door.turn.abs() * plan.ticks_per_second <= 6 * plan.degree
+  }
+
   @flywheel.tick(@people.sum(person => person.body.torque_on_door()))
   wishes = @choose_steps()
   @take_steps(wishes)
@@ -161,6 +172,7 @@ fn World.choose_steps(edit self) -> List<plan.Spot> {
 }
 
 fn World.take_steps(edit self, wishes: [plan.Spot]) {
+  claim @floor.door.turn == @flywheel.turn()
   claim @door_before().angle == old @floor.door.angle
   claim every who, was in old @floor.walkers {
     moves.keeps_the_rules(@door_before(), was.build, was.spot, @floor.walkers[who].spot)

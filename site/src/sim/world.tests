@@ -74,3 +74,21 @@ test "wherever the guide is sent, even the largest group can gather there" {
   expect run_until(edit world, 120, now => now.floor.headcount().inside == 33)
   expect run_until(edit world, 60, now => now.tour.side() == :outside)
 }
+
+test "within a second, the brake stops a crowded door dead, and a hand gets it down to a creep" {
+  set_time_limit(120s)
+  var busy = World(each(9, 21, 33), each(1, 2))
+  run_for(edit busy, 6)
+  if each(none, some(flywheel.Direction.clockwise), some(flywheel.Direction.counterclockwise))
+      is some(direction) {
+    for _ in 0..4 { busy.flywheel.fling(direction) }
+    expect run_until(edit busy, 2, now => now.flywheel.rpm() > 59.0)
+  }
+
+  var braked = copy busy, held = copy busy
+  braked.flywheel.toggle_brake()
+  held.flywheel.grab()
+  run_for(edit braked, 1)
+  run_for(edit held, 1)
+  expect braked.flywheel.spin == 0.0 and held.flywheel.rpm() < 1.0001
+}

@@ -6,7 +6,8 @@ pub view Help(children: view(), on.close) {
     <div class="stack">
       <h2 tabindex="-1" autofocus>"How to play"</h2>
       <p>
-        "Drag the door to turn it, flick it to send it spinning, or hold it still to stop it. "
+        "Drag the door to turn it, flick it to send it spinning, or hold it back. "
+        "A crowd can still inch it along under your hand, but not under the brake. "
         "Tap the floor to send the guide there. She's the one with the flag. "
         "Tap a tourist to see how they size up the door."
       </p>
