@@ -40,7 +40,9 @@ task run_clock {
 pub fn toggle_pause() { @is_paused = not @is_paused }
 
 pub fn book(booking: Booking) {
+  has_hand_on = @scene.flywheel.has_hand_on
   @scene = World(booking.size, Random.below(1_000_000))
+  if has_hand_on { grab() }
   stop_following()
 }
 

@@ -74,6 +74,28 @@ test "the crowd inches the door along under a still hand, and not under the brak
   expect if is_braked { turned == 0.0 } else { 20.0 < turned < 35.0 }
 }
 
+test "a hand that stays on the door holds it again after the brake, a fling or a new group" {
+  set_time_limit(120s)
+  tab = open_tab("/")
+  tab.set_frame_rate(10)
+  press_at(tab, 0.0, -150.0)
+  match each("brake", "fling", "new group") {
+    "brake" => for _ in 0..2 { tab.press("b") }
+    "fling" => tab.press("left")
+    else => {
+      tab.press_in("New group", "enter")
+      tab.press_in("A cruise of 33", "enter")
+      expect tab.count(css(".person")) == 33
+    }
+  }
+
+  wait(4s)
+  expect tab.count(css(".grabbing")) == 1 and rpm(tab).abs() <= 1.0
+  tab.pointer_up()
+  wait(2s)
+  expect rpm(tab).abs() > 2.0
+}
+
 test "a tap on the door leaves the brake on, and a drag from the street does nothing" {
   set_time_limit(120s)
   tab = open_tab("/")

@@ -36,7 +36,13 @@ pub type Direction = clockwise | counterclockwise
 // `lead` is the angle by which the hand is ahead of the door.
 type Drive = free | braked | flung(spin: F64) | held(lead: F64)
 
-pub type Flywheel { pub readonly spin: F64 = 0.0, drive: Drive = :free }
+pub type Flywheel {
+  pub readonly spin: F64 = 0.0,
+  pub readonly has_hand_on: Bool = false,
+  drive: Drive = :free,
+}
+  // The door never runs free under a hand.
+  claim not (@has_hand_on and @drive is :free)
 
 pub fn Direction.sign(self) -> F64 {
   if self == :clockwise { 1.0 } else { -1.0 }
@@ -80,12 +86,18 @@ fn Flywheel.coming_spin(self) -> F64 {
 }
 
 pub fn Flywheel.toggle_brake(edit self) {
-  @drive = if @is_braked() { :free } else { :braked }
+  @drive = if @is_braked() { @idle_drive() } else { :braked }
+}
+
+// A hand that has stayed on the door takes hold again when the brake comes off or a fling ends.
+fn Flywheel.idle_drive(self) -> Drive {
+  if @has_hand_on { :held(0.0) } else { :free }
 }
 
 // Only a drag takes the brake off, and a touch doesn't.
 pub fn Flywheel.grab(edit self) {
   if not @is_braked() { @drive = :held(0.0) }
+  @has_hand_on = true
 }
 
 pub fn Flywheel.drag(edit self, angle: F64) {
@@ -96,6 +108,7 @@ pub fn Flywheel.drag(edit self, angle: F64) {
 
 // A hand that's still pulling follows through, so a quick flick is enough for a heavy door.
 pub fn Flywheel.let_go(edit self) {
+  @has_hand_on = false
   :held(lead) = @drive else return
   wanted = lead * spin_per_lead
   @drive = if (wanted - @spin) * lead > 0.0 { :flung(wanted) } else { :free }
@@ -127,7 +140,7 @@ pub fn Flywheel.tick(edit self, torque: F64) {
     :braked => @approach(0.0, brake_friction)
     :flung(spin) => {
       @approach(spin, arm_strength)
-      if @spin == spin { @drive = :free }
+      if @spin == spin { @drive = @idle_drive() }
     }
     :held(lead) => @follow_hand(lead)
   }

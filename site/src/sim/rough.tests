@@ -22,6 +22,9 @@ fn play(edit scene: World, prank: Prank) {
     :watch => {}
   }
 
+  // A hand that was left on the door would calm it down.
+  if prank is :fling(_) | :reverse | :brake { scene.flywheel.let_go() }
+
   for _ in 0..if prank is :watch { 2 * ticks_per_second } else { ticks_per_second / 2 } {
     if prank is :yank(pull) { scene.flywheel.drag(F64(pull) / 100.0) }
     (people_before, wings_before) = (copy scene.people, wings_of(scene))
