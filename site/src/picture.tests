@@ -11,15 +11,25 @@ const traced: List<Text> = ["frame", "pane", "push-plate", "body", "face", "feet
 
 // The shapes in one element, once its transforms and those of all that it's inside are applied.
 pub fn shapes_of(tab: BrowserTab, selector: Str) -> List<Shape> {
-  var transform = ""
-  for depth in 0..tab.count(css("#stage :has({selector})")) {
-    transform += transform_of(tab, "#stage > " + "* > ".repeat(depth) + ":has({selector})")
-  }
-
-  shapes_under(tab, selector, transform)
+  shapes_under(tab, selector, transform_around(tab, selector))
 }
 
-// The same for each of the siblings that have a class.
+// The same for a single path or text, whatever its class.
+pub fn shape_of(tab: BrowserTab, selector: Str) -> Shape {
+  transform = transform_around(tab, selector) + transform_of(tab, selector)
+  Shape { class: "", points: transformed(points_of(tab, selector), transform) }
+}
+
+fn transform_around(tab: BrowserTab, selector: Str) -> Text {
+  var transform = ""
+  for depth in 0..tab.count(css("#stage :has(:is({selector}))")) {
+    transform += transform_of(tab, "#stage > " + "* > ".repeat(depth) + ":has(:is({selector}))")
+  }
+
+  transform
+}
+
+// The shapes in each of the siblings that have a class.
 pub fn shapes_of_each(tab: BrowserTab, class: Str) -> List<Shape> {
   List
     .filled_by(tab.count(css(".{class}")), n => n + 1)
@@ -70,8 +80,13 @@ fn transform_of(tab: BrowserTab, selector: Str) -> Text {
 
 fn points_of(tab: BrowserTab, selector: Str) -> List<Vector> {
   if tab.attribute(css(selector), "d") is some(path) { return points_along(path) }
-  circle = ["cx", "cy", "r"].map(name => numbers_in(tab.attribute(css(selector), name) else "0")[0])
+  circle = measures_of(tab, selector, ["cx", "cy", "r"])
+  if circle[2] == 0.0 { return [pair_at(measures_of(tab, selector, ["x", "y"]), 0)] }
   List.filled_by(16, n => pair_at(circle, 0) + turned(Vector { x: circle[2] }, F64(n) * tau / 16.0))
+}
+
+fn measures_of(tab: BrowserTab, selector: Str, attributes: [Str]) -> List<F64> {
+  attributes.map(name => numbers_in(tab.attribute(css(selector), name) else "0")[0])
 }
 
 fn transformed(take points: List<Vector>, transform: Str) -> List<Vector> {

@@ -1,5 +1,6 @@
 import test_tabs { css, open_tab, wait }
 import ../reading { numbers_in, numbers_of, position_of, rpm }
+import ../twin { Twin }
 
 with test_tabs
 
@@ -22,6 +23,33 @@ test "the card's verdict follows from its own figures and the door's speed" {
   needed = numbers_in(tab.texts(css(".verdict"))[0])[1]
   expect needed.is_near(71.0 - rpm(tab) * 20.94 * 0.4, 2.0)
   expect tab.has_text(css(".verdict"), "Too narrow.") and tab.count(css(".dares")) == 0
+}
+
+test "everyone's card has the build and the figures that the referee judges them by" {
+  set_time_limit(120s)
+  var both = Twin(1280, 800), verdicts = Set<Text>()
+  both.play(60)
+  for walker in both.scene.floor.walkers {
+    both.tab.press("m")
+    (build, door) = (walker.build, both.scene.floor.door)
+    expect both.tab.texts(css(".build"))
+      == ["{build.girth} cm wide · {build.pace} cm/s · {build.nerve}% nerve"]
+
+    (seen, needed) = (gap.width_seen(door, walker.spot), gap.width_needed(build, door.turn))
+    (figures, verdict) = match door.place_of(walker.spot) {
+      :door(n) => ("", "In compartment {"ABCD"[n..n + 1]}.")
+      :floor(_) => (
+        "Sees {seen} cm, needs {needed} cm. ",
+        if seen < needed { "Too narrow." } else { "Wide enough." },
+      )
+    }
+
+    expect both.tab.texts(css(".verdict")) == [figures + verdict]
+    _ = verdicts.add(verdict)
+  }
+
+  // There were both answers, and riders in two compartments.
+  expect verdicts.size == 4
 }
 
 test "meeting people goes round the whole group, and a smaller group closes the card" {

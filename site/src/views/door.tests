@@ -1,5 +1,5 @@
 import test_tabs
-import ../picture { Shape, laid_out, misfit, shapes_of, shapes_of_each }
+import ../picture { Shape, laid_out, misfit, shape_of, shapes_of, shapes_of_each }
 import ../sim/space { Vector }
 import ../twin { Twin }
 
@@ -46,6 +46,19 @@ test "the curved glass runs from one of the referee's mouths to the other, and d
         [from, (from + to) / 2, to].map(angle => both.point(200.0, F64(angle) / 10_000.0)),
       )
     }
+  }
+}
+
+test "each compartment's color and letter lie between its own two wings" {
+  var both = Twin(each(1280, 390), 800)
+  both.press(:right)
+  both.play(5)
+  for n in 0..4 {
+    rim = [0.0, 45.0, 90.0].map(degrees => both.point(200.0, both.wing_degrees(n) + degrees))
+    check_course(shape_of(both.tab, "g.compartment-{n} > path"), rim + [Vector {}])
+    check_course(shape_of(both.tab, "g.compartment-{n} > text"), [
+      both.point(112.0, both.wing_degrees(n) + 45.0),
+    ])
   }
 }
 
