@@ -30,3 +30,12 @@ test "a rider leaves by a mouth, and not through the curved glass" {
 test "nobody walks through the hotel's wall" {
   expect settle(door_at(45), bold, spot_at(250, 359), spot_at(250, 1)) == spot_at(250, 359)
 }
+
+test "nobody takes a short cut through the drum, or over the tip of a wing" {
+  (from, wish) = each((spot_at(201, 10), spot_at(201, 170)), (spot_at(200, 89), spot_at(200, 91)))
+  expect settle(door_at(90), timid, from, wish) == from
+}
+
+test "nobody is pushed onto the axle, where the wings meet" {
+  expect settle(door_at(45), bold, spot_at(20, 90), spot_at(0, 90)) == spot_at(16, 90)
+}
