@@ -45,6 +45,13 @@ proof fn only_the_nearest_wings_matter(door: Door, from: Bearing, to: Bearing) {
     == (door.past_wing(from) + swing(from, to) >= door.turn + quarter_turn)
 }
 
+// Whether a spot is beyond the line that touches the drum at a bearing. That takes
+// distance * cos(angle) >= 2 m, and this asks for slightly more, as cos(angle) >= 1 - angle² / 2.
+spec fn is_beyond_tangent(spot: Spot, bearing: Bearing) -> Bool {
+  angle = swing(bearing, spot.bearing)
+  spot.distance * (2 * radian * radian - angle * angle) >= 200 * centimeter * 2 * radian * radian
+}
+
 // Whether a move starts and ends in line with one mouth.
 pub fn is_through_a_mouth(from: Spot, to: Spot) -> Bool {
   claim result == any side: plan.Side {
@@ -68,9 +75,16 @@ fn between_wings(door: Door, from: Bearing, wish: Spot) -> Bearing {
 
 // What has to be true of every move, while the door makes one tick's turn.
 pub spec fn keeps_the_rules(door: Door, build: Build, from: Spot, to: Spot) -> Bool {
-  // Nobody crosses a wing, whether they're riding, stepping in or stepping out.
+  // Nobody crosses a wing. Someone who walks past has a straight line between them and the drum all
+  // the way. Someone who rides, steps in or steps out keeps between two wings, and off the axle.
   stays_out = not from.is_in_drum() and not to.is_in_drum()
-  crosses_no_wing = stays_out or not passes_a_wing(door, from.bearing, to.bearing)
+  crosses_no_wing = if stays_out {
+    any bearing: Bearing {
+      is_beyond_tangent(from, bearing) and is_beyond_tangent(to, bearing)
+    }
+  } else {
+    not passes_a_wing(door, from.bearing, to.bearing) and to.distance >= 16 * centimeter
+  }
 
   // Nobody steps in, or is pushed in, unless the opening looks wide enough to them.
   steps_in = not from.is_in_drum() and to.is_in_drum()

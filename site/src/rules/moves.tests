@@ -1,3 +1,4 @@
+import ../sim/space { Vector }
 import ./samples { door_at, spot_at }
 
 const bold = Build { girth: 50, pace: 180, nerve: 100 }
@@ -38,4 +39,43 @@ test "nobody takes a short cut through the drum, or over the tip of a wing" {
 
 test "nobody is pushed onto the axle, where the wings meet" {
   expect settle(door_at(45), bold, spot_at(20, 90), spot_at(0, 90)) == spot_at(16, 90)
+}
+
+type Centimeters = Int where 0 <= it <= 400
+
+// Follows a move along its straight line, by ordinary geometry that the referee has no share in.
+fn check_path(door: Door, from: Spot, to: Spot) {
+  (start, end) = (space.position_of(from), space.position_of(to))
+  var quadrants = Set<(Bool, Bool)>()
+  for step in 0..=50 {
+    share = F64(step) / 50.0
+    here = start + (end - start) * share
+    if here.length() > 199.999 { continue }
+    expect from.is_in_drum() or to.is_in_drum()
+
+    wing = Vector.toward(space.radians(door.angle) + space.radians(door.turn) * share)
+    expect min(wing.cross(here).abs(), wing.dot(here).abs()) > 1.0
+    _ = quadrants.add((wing.cross(here) > 0.0, wing.dot(here) > 0.0))
+  }
+
+  expect quadrants.size <= 1
+}
+
+test "whatever leaps are proposed, nobody meets a wing on the way" (
+  angle: Bearing,
+  leaps: List<(plan.Turn, Centimeters, Bearing)>,
+) {
+  var door = Door { angle }
+  var here = each(spot_at(201, 270), Spot {
+    distance: 120 * centimeter,
+    bearing: (angle + 45 * degree) % full_turn,
+  })
+
+  for (turn, centimeters, bearing) in leaps {
+    door.turn = turn
+    there = settle(door, bold, here, Spot { distance: centimeters * centimeter, bearing })
+    check_path(door, here, there)
+    door = door.turned()
+    here = there
+  }
 }
