@@ -8,6 +8,9 @@ import ./plan {
 // However flat someone is squashed, their middle stays about this far from a wing.
 const core = 8 * centimeter
 
+// Any nearer to the axle, there's hardly any room between two wings.
+const innermost = 2 * core
+
 // The angle that `core` takes up, at a distance from the axle.
 fn clearance(distance: Size) -> Int {
   claim 2 * degree <= result <= 30 * degree
@@ -15,7 +18,7 @@ fn clearance(distance: Size) -> Int {
     result * distance <= 8 * centimeter * radian < (result + 1) * distance
   }
 
-  core * radian / distance.clamp(2 * core, wing_length)
+  core * radian / distance.clamp(innermost, wing_length)
 }
 
 pub fn is_clear_of_wings(door: Door, spot: Spot) -> Bool {
@@ -50,6 +53,19 @@ proof fn only_the_nearest_wings_matter(door: Door, from: Bearing, to: Bearing) {
 spec fn is_beyond_tangent(spot: Spot, bearing: Bearing) -> Bool {
   angle = swing(bearing, spot.bearing)
   spot.distance * (2 * radian * radian - angle * angle) >= 200 * centimeter * 2 * radian * radian
+}
+
+// Whether a walk between two spots outside the drum is sure to miss it. The further out one end is,
+// the further round the other can be.
+fn misses_drum(from: Spot, to: Spot) -> Bool {
+  // It takes a leap, or a walk along the very threshold, to fail this.
+  claim if swing(from.bearing, to.bearing).abs() <= 5 * degree {
+    result or max(from.distance, to.distance) < 201 * centimeter
+  }
+
+  further = i128(max(from.distance, to.distance))
+  angle = swing(from.bearing, to.bearing)
+  further * (angle * angle) <= (further - wing_length) * (2 * radian * radian)
 }
 
 // Whether a move starts and ends in line with one mouth.
@@ -111,10 +127,10 @@ pub fn settle(door: Door, build: Build, from: Spot, wish: Spot) -> Spot {
   bearing = between_wings(door, from.bearing, wish)
   proof only_the_nearest_wings_matter(door, from.bearing, bearing)
   proof only_the_nearest_wings_matter(door, from.bearing, wish.bearing)
-  scooped = Spot { distance: wish.distance, bearing }
+  scooped = Spot { distance: max(wish.distance, innermost), bearing }
   if from.is_in_drum() {
     if wish.is_in_drum() or is_through_a_mouth(from, scooped) { return scooped }
-    return Spot { distance: from.distance, bearing }
+    return Spot { distance: max(from.distance, innermost), bearing }
   }
 
   if wish.is_in_drum() {
@@ -122,17 +138,18 @@ pub fn settle(door: Door, build: Build, from: Spot, wish: Spot) -> Spot {
     return if may_enter { scooped } else { from }
   }
 
-  if wish.side() == from.side() { wish } else { from }
+  if wish.side() == from.side() and misses_drum(from, wish) { wish } else { from }
 }
 
 spec fn is_fair(door: Door, build: Build, from: Spot, to: Spot) -> Bool {
   avoids_wings = not passes_a_wing(door, from.bearing, to.bearing)
+    and to.distance >= 16 * centimeter
     and clearance(to.distance)
       <= door.turned().past_wing(to.bearing)
       <= quarter_turn - clearance(to.distance)
 
   match (from.is_in_drum(), to.is_in_drum()) {
-    (false, false) => from.side() == to.side()
+    (false, false) => from.side() == to.side() and misses_drum(from, to)
     (true, true) => avoids_wings
     (true, false) => avoids_wings and is_through_a_mouth(from, to)
     (false, true) =>

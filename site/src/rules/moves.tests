@@ -52,9 +52,9 @@ fn check_path(door: Door, from: Spot, to: Spot) {
     here = start + (end - start) * share
     if here.length() > 199.999 { continue }
     expect from.is_in_drum() or to.is_in_drum()
+    expect here.length() > 8.0  // The wings meet at the axle.
 
     wing = Vector.toward(space.radians(door.angle) + space.radians(door.turn) * share)
-    expect min(wing.cross(here).abs(), wing.dot(here).abs()) > 1.0
     _ = quadrants.add((wing.cross(here) > 0.0, wing.dot(here) > 0.0))
   }
 

@@ -54,7 +54,7 @@ fn check_move(from: Vector, panes_before: [Vector; 2], to: Vector, panes: [Vecto
     (was, now) = (panes_before[n].cross(from), panes[n].cross(to))
     if was * now >= 0.0 { continue }
     share = was / (was - now)
-    expect (panes_before[n].dot(from) * (1.0 - share) + panes[n].dot(to) * share).abs() > 199.5
+    expect (panes_before[n].dot(from) * (1.0 - share) + panes[n].dot(to) * share).abs() > 199.9
   }
 }
 
