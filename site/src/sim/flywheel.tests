@@ -76,3 +76,12 @@ test "a hand that has dragged the door and then stopped holds it just as firmly"
   run(edit door, 2.0, torque: each(-2_000_000.0, 2_000_000.0))
   expect door.rpm() < 1.0001
 }
+
+test "a door that has nearly coasted to a stop is reversed too" {
+  direction = each(Direction.all)
+  var door = flung(direction)
+  while door.rpm() > 0.4 { door.tick(0.0) }
+  door.reverse()
+  run(edit door, 0.2)
+  expect door.direction() != direction and door.rpm() > 5.0
+}
