@@ -76,6 +76,10 @@ pub fn Flywheel.fling(edit self, direction: Direction) {
 }
 
 pub fn Flywheel.reverse(edit self) {
+  // However slowly the door was going, it's sent the other way.
+  claim if old @coming_spin() > 0.0 { @coming_spin() < 0.0 }
+  claim if old @coming_spin() < 0.0 { @coming_spin() > 0.0 }
+
   coming = Flywheel { spin: @coming_spin() }
   @drive = :flung(-coming.direction().sign() * max(coming.spin.abs(), least_reverse_spin))
 }
