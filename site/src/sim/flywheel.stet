@@ -80,8 +80,8 @@ pub fn Flywheel.reverse(edit self) {
   claim if old @coming_spin() > 0.0 { @coming_spin() < 0.0 }
   claim if old @coming_spin() < 0.0 { @coming_spin() > 0.0 }
 
-  coming = Flywheel { spin: @coming_spin() }
-  @drive = :flung(-coming.direction().sign() * max(coming.spin.abs(), least_reverse_spin))
+  speed = max(@coming_spin().abs(), least_reverse_spin)
+  @drive = :flung(if @coming_spin() > 0.0 { -speed } else { speed })
 }
 
 // A fling takes a moment, and a second one builds on where the first was going.
