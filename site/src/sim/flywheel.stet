@@ -61,6 +61,19 @@ pub spec fn Flywheel.is_held_to_a_creep(self) -> Bool {
   @is_held_still() and @spin.abs() <= one_rpm
 }
 
+// A door loses over half an rpm in each tick, until the brake has stopped it or a still hand has it
+// down to a creep. That takes at most a second.
+pub spec fn Flywheel.has_slowed_from(self, before: Flywheel) -> Bool {
+  slowed = before.spin.abs() - 0.053
+  if before.is_braked() and before.spin.abs() <= top_spin {
+    @is_braked() and @spin.abs() <= max(slowed, 0.0)
+  } else if before.is_held_still() and before.spin.abs() <= top_spin {
+    @is_held_still() and @spin.abs() <= max(slowed, one_rpm)
+  } else {
+    true
+  }
+}
+
 // A door that's all but still counts as going counterclockwise, which is how people push it.
 pub fn Flywheel.direction(self) -> Direction {
   if @spin > 0.05 { :clockwise } else { :counterclockwise }
@@ -90,6 +103,8 @@ fn Flywheel.coming_spin(self) -> F64 {
 }
 
 pub fn Flywheel.toggle_brake(edit self) {
+  claim @is_braked() != old @is_braked()
+
   @drive = if @is_braked() { @idle_drive() } else { :braked }
 }
 
@@ -100,6 +115,8 @@ fn Flywheel.idle_drive(self) -> Drive {
 
 // Only a drag takes the brake off, and a touch doesn't.
 pub fn Flywheel.grab(edit self) {
+  claim if old @is_braked() { @is_braked() } else { @is_held_still() }
+
   if not @is_braked() { @drive = :held(0.0) }
   @has_hand_on = true
 }
@@ -120,20 +137,10 @@ pub fn Flywheel.let_go(edit self) {
 
 // `torque` is the sum of the shoves on the wings.
 pub fn Flywheel.tick(edit self, torque: F64) {
-  // Both of these hold however hard the shoves are.
+  // These hold however hard the shoves are.
   claim if old @is_stopped_by_brake() { @is_stopped_by_brake() }
   claim if old @is_held_to_a_creep() { @is_held_to_a_creep() }
-
-  // Until then it loses over half an rpm in each tick, which takes it there within a second.
-  spec slowed = old @spin.abs() - 0.053
-  claim if old @is_braked() and old @spin.abs() <= top_spin {
-    @is_braked() and @spin.abs() <= max(slowed, 0.0)
-  }
-
-  claim if old @is_held_still() and old @spin.abs() <= top_spin {
-    @is_held_still() and @spin.abs() <= max(slowed, one_rpm)
-  }
-
+  claim @has_slowed_from(old self)
   claim not (@spin.abs() > top_spin)
 
   (least, most) = @spin_limits()
