@@ -74,6 +74,18 @@ pub spec fn Flywheel.has_slowed_from(self, before: Flywheel) -> Bool {
   }
 }
 
+// What's left of a drag's pull never grows, and against it the door goes at no more than a creep.
+pub spec fn Flywheel.has_followed_hand_from(self, before: Flywheel) -> Bool {
+  :held(lead) = before.drive else return true
+  if not (lead.abs() <= tau and before.spin.abs() <= top_spin) { return true }
+  :held(left) = @drive else return false
+  if lead >= 0.0 {
+    0.0 <= left <= lead and (before.spin < -one_rpm or @spin >= -one_rpm)
+  } else {
+    lead <= left <= 0.0 and (before.spin > one_rpm or @spin <= one_rpm)
+  }
+}
+
 // A door that's all but still counts as going counterclockwise, which is how people push it.
 pub fn Flywheel.direction(self) -> Direction {
   if @spin > 0.05 { :clockwise } else { :counterclockwise }
@@ -141,6 +153,7 @@ pub fn Flywheel.tick(edit self, torque: F64) {
   claim if old @is_stopped_by_brake() { @is_stopped_by_brake() }
   claim if old @is_held_to_a_creep() { @is_held_to_a_creep() }
   claim @has_slowed_from(old self)
+  claim @has_followed_hand_from(old self)
   claim not (@spin.abs() > top_spin)
 
   (least, most) = @spin_limits()

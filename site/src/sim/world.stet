@@ -71,9 +71,10 @@ pub fn World.tick(edit self) {
     moves.keeps_the_rules(@door_before(), was.profile.build, was.spot, @people[who].spot)
   }
 
-  // The wings turn at the flywheel's speed, which the brake or a still hand brings down.
+  // The wings turn at the flywheel's speed, which obeys the brake and the hand.
   claim @floor.door.turn == @flywheel.turn()
   claim @flywheel.has_slowed_from(old @flywheel)
+  claim @flywheel.has_followed_hand_from(old @flywheel)
 
   // The crowd can't budge a door that the brake has stopped. Under a still hand, they can turn it
   // by at most 6 degrees a second.
