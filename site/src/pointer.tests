@@ -133,3 +133,12 @@ test "a tap on the sidewalk sends the guide there, in a wide window or a tall on
     () => position_of(tab, 0).distance_to(Vector { x: -400.0, y: -215.0 }) < 25.0,
   )
 }
+
+test "a palm that brushes the screen doesn't make the mouse let go" {
+  set_time_limit(120s)
+  tab = open_tab("/")
+  press_at(tab, 0.0, -150.0)
+  tab.finger_down(css("#stage"), 400.0, 200.0)
+  tab.cancel_touch()
+  expect tab.count(css(".grabbing")) == 1
+}
