@@ -142,3 +142,24 @@ test "a palm that brushes the screen doesn't make the mouse let go" {
   tab.cancel_touch()
   expect tab.count(css(".grabbing")) == 1
 }
+
+test "wherever a second pointer lands, and however it goes, it changes nothing" {
+  set_time_limit(120s)
+  (tab, stage) = (open_tab("/"), css("#stage"))
+  tab.click("Brake")
+  tab.click("Pause")
+  press_at(tab, 0.0, -150.0)
+  before = tab.screen()
+
+  // These are on the door, the guide and the sidewalk.
+  for (x, y) in [(0.0, 150.0), (-245.0, 0.0), (-400.0, -250.0)] {
+    for slide in [0.0, 80.0] {
+      for is_canceled in [false, true] {
+        tab.finger_down(stage, x, y)
+        if slide > 0.0 { tab.finger_move(stage, x + slide, y) }
+        if is_canceled { tab.cancel_touch() } else { tab.finger_up() }
+        expect tab.count(css(".grabbing")) == 1 and tab.screen() == before
+      }
+    }
+  }
+}
