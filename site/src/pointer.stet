@@ -41,18 +41,22 @@ pub fn up(pointer_id: Int) {
   last = @press else return
   if last.pointer_id != pointer_id { return }
   if not last.has_moved { hotel.tap(last.point, last.is_on_door) }
-  cancel()
+  release()
 }
 
-pub fn cancel() {
+pub fn cancel(pointer_id: Int) {
+  if @press is some(last) and last.pointer_id == pointer_id { release() }
+}
+
+fn release() {
   @press = none
   hotel.let_go()
 }
 
 // A button that's let go in another window is never reported.
-task cancel_on_blur {
+task release_on_blur {
   loop {
     await Window.wait_for(["blur"])
-    cancel()
+    release()
   }
 }

@@ -39,7 +39,7 @@ pub view Stage() {
       on.pointerdown={if event.button == 0 { pointer.down(event.id, @shot.to_world(event)) }}
       on.pointermove={pointer.move(event.id, @shot.to_world(event))}
       on.pointerup={pointer.up(event.id)}
-      on.pointercancel={pointer.cancel()}
+      on.pointercancel={pointer.cancel(event.id)}
     >
       <g transform="rotate({@shot.degrees})"><MovingParts/></g>
       <Captions scene={hotel.scene} shot={@shot}/>
