@@ -76,3 +76,16 @@ test "a tap on a tourist follows them, and doesn't send the guide" {
   tab.click("Stop following")
   expect tab.count(css(".tourist, .halo")) == 0
 }
+
+test "an unhurried click on someone who's walking follows them" {
+  set_time_limit(120s)
+  tab = open_tab("/")
+  tab.set_frame_rate(10)
+  wait(400ms)
+  there = position_of(tab, 0)
+  tab.point_at(css("#stage"), there.x, there.y)
+  tab.pointer_down()
+  wait(400ms)
+  tab.pointer_up()
+  expect tab.texts(css(".tourist h2")) == ["Marguerite"]
+}
