@@ -89,3 +89,23 @@ test "an unhurried click on someone who's walking follows them" {
   tab.pointer_up()
   expect tab.texts(css(".tourist h2")) == ["Marguerite"]
 }
+
+test "a tap is on whoever was under it as it landed, wherever they are and however they move" {
+  set_time_limit(240s)
+  tab = open_tab("/")
+  tab.resize(1280, 800)
+  tab.set_frame_rate(10)
+  wait(4s)
+  for who, person in World(21, 1).people {
+    if who % 4 == 0 { tab.press("left") }
+    wait(200ms)
+    there = position_of(tab, who)
+    tab.point_at(css("#stage"), there.x, there.y)
+    tab.pointer_down()
+    wait(400ms)
+    tab.pointer_up()
+    expect tab.texts(css(".tourist h2")) == [person.profile.name]
+    expect numbers_of(tab, ".meeting-point", "transform") == [430.0, 0.0]
+    tab.click("Stop following")
+  }
+}
