@@ -13,11 +13,14 @@ pub table Booking | label: Str  | size: GroupSize {
   cruise          | "A cruise"  | 33
 }
 
+type Target = person(who: Int) | floor(point: Vector)
+
 // Every visit begins with the same group, and later ones are random.
 pub var scene = World(Booking.coach.size, 1)
 pub var is_paused = Window.matches_media("(prefers-reduced-motion: reduce)")
 pub var has_played = false
 pub var followed: Int? = none
+var target: Target? = none
 
 task run_clock {
   run while not @is_paused
@@ -43,6 +46,7 @@ pub fn book(booking: Booking) {
   has_hand_on = @scene.flywheel.has_hand_on
   @scene = World(booking.size, Random.below(1_000_000))
   if has_hand_on { grab() }
+  @target = none
   stop_following()
 }
 
@@ -73,11 +77,20 @@ pub fn reverse() {
   start_playing()
 }
 
-pub fn tap(point: Vector, is_on_door: Bool) {
-  if @scene.person_at(point) is some(who) {
-    @followed = who
-  } else if not is_on_door {
-    @scene.send_guide_to(point)
+// People move on during a press, so a tap's target is chosen as it lands.
+pub fn aim_at(point: Vector, is_on_door: Bool) {
+  @target = match @scene.person_at(point) {
+    some(who) => :person(who)
+    none if is_on_door => none
+    none => :floor(point)
+  }
+}
+
+pub fn tap() {
+  match @target {
+    some(:person(who)) => @followed = who
+    some(:floor(point)) => @scene.send_guide_to(point)
+    none => {}
   }
 }
 

@@ -21,6 +21,7 @@ pub fn down(pointer_id: Int, point: Vector) {
   if @press is some(first) and first.pointer_id != pointer_id { return }
   is_on_door = point.length() < grabbing_distance
   @press = Press { pointer_id, point, is_on_door }
+  hotel.aim_at(point, is_on_door)
   if is_on_door { hotel.grab() }
 }
 
@@ -40,7 +41,7 @@ pub fn move(pointer_id: Int, point: Vector) {
 pub fn up(pointer_id: Int) {
   last = @press else return
   if last.pointer_id != pointer_id { return }
-  if not last.has_moved { hotel.tap(last.point, last.is_on_door) }
+  if not last.has_moved { hotel.tap() }
   release()
 }
 

@@ -109,3 +109,17 @@ test "a tap is on whoever was under it as it landed, wherever they are and howev
     tab.click("Stop following")
   }
 }
+
+test "a tap on someone whose group leaves before it ends follows nobody" {
+  set_time_limit(120s)
+  tab = open_tab("/")
+  tab.click("Pause")
+  there = position_of(tab, 20)
+  tab.point_at(css("#stage"), there.x, there.y)
+  tab.pointer_down()
+  tab.press_in("New group", "enter")
+  tab.press_in("A minibus of 9", "enter")
+  tab.pointer_up()
+  expect tab.count(css(".tourist, .halo")) == 0 and tab.count(css(".person")) == 9
+  expect tab.is_visible("Send guide out")
+}
