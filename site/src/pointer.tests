@@ -163,3 +163,14 @@ test "wherever a second pointer lands, and however it goes, it changes nothing" 
     }
   }
 }
+
+test "on a phone, a tap that wobbles by three pixels leaves the brake on" {
+  set_time_limit(120s)
+  tab = open_tab("/")
+  tab.resize(568, 280)
+  tab.click("Brake")
+  tab.finger_down(css("#stage"), 0.0, -150.0)
+  tab.finger_move(css("#stage"), 12.0, -150.0)
+  tab.finger_up()
+  expect tab.attribute("Brake", "aria-pressed") == "true"
+}
