@@ -1,4 +1,5 @@
 import test_tabs { BrowserTab, becomes_true, css, open_tab, wait }
+import ./picture { turned }
 import ./reading { door_degrees, position_of, rpm }
 
 with test_tabs
@@ -173,4 +174,30 @@ test "on a phone, a tap that wobbles by three pixels leaves the brake on" {
   tab.finger_move(css("#stage"), 12.0, -150.0)
   tab.finger_up()
   expect tab.attribute("Brake", "aria-pressed") == "true"
+}
+
+test "at any size of picture, a tap may be 5 pixels out, and 15 is a drag or a miss" {
+  set_time_limit(240s)
+  (width, height) = each((320, 480), (568, 280), (1280, 800), (2560, 1440))
+  tab = open_tab("/")
+  tab.resize(width, height)
+  for key in ["b", "p"] { tab.press(key) }
+  pixel = 400.0 / tab.bounding_box(css(".handle")).width
+
+  // The guide stands alone at x = -245, and is 64 cm wide. The rows behind her end by y = 165.
+  picture_turn = if height > width { F64(-90).to_radians() } else { 0.0 }
+  near = turned(Vector { x: -245.0, y: 32.0 + 5.0 * pixel }, picture_turn)
+  wide = turned(Vector { x: -379.0, y: 165.0 + 15.0 * pixel }, picture_turn)
+
+  flick(tab, near.x, near.x + 5.0 * pixel, near.y)
+  expect tab.count(css(".tourist")) == 1 and tab.is_visible("Send guide out")
+  tab.click("Stop following")
+
+  flick(tab, wide.x, wide.x, wide.y)
+  expect tab.count(css(".tourist")) == 0 and tab.is_visible("Send guide in")
+
+  flick(tab, 0.0, 5.0 * pixel, -150.0)
+  expect tab.attribute("Brake", "aria-pressed") == "true"
+  flick(tab, 0.0, 15.0 * pixel, -150.0)
+  expect tab.attribute("Brake", "aria-pressed") == "false"
 }
