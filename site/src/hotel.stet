@@ -78,8 +78,8 @@ pub fn reverse() {
 }
 
 // People move on during a press, so a tap's target is chosen as it lands.
-pub fn aim_at(point: Vector, is_on_door: Bool) {
-  @target = match @scene.person_at(point) {
+pub fn aim_at(point: Vector, reach: F64, is_on_door: Bool) {
+  @target = match @scene.person_at(point, reach) {
     some(who) => :person(who)
     none if is_on_door => none
     none => :floor(point)

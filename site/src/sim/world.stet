@@ -128,11 +128,11 @@ spec fn World.count_at(self, place: plan.Place) -> Int {
   @people.count(person => person.place == place)
 }
 
-// Whoever is at a point, or within a fingertip of it.
-pub fn World.person_at(self, point: Vector) -> Int? {
+// Whoever is at a point, or within `reach` of it.
+pub fn World.person_at(self, point: Vector, reach: F64) -> Int? {
   gaps = @people.map(person => person.position().distance_to(point) - person.body.radius)
   nearest = try gaps.min()
-  if nearest < 10.0 { gaps.find(nearest) } else { none }
+  if nearest < reach { gaps.find(nearest) } else { none }
 }
 
 // The companion whom someone is looking for.

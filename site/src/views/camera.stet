@@ -16,9 +16,14 @@ pub fn Camera.to_screen(self, point: Vector) -> Vector {
   if self == :tall { -point.to_right() } else { point }
 }
 
-// The point of the world that's under a pointer. The view box is centered, and scaled to fit.
+// How many centimeters a pixel covers. The view box is centered, and scaled to fit.
+pub fn Camera.pixel_size(self, event: PointerEvent) -> F64 {
+  max(@width / event.width, @height / event.height)
+}
+
+// The point of the world that's under a pointer.
 pub fn Camera.to_world(self, event: PointerEvent) -> Vector {
-  scale = min(event.width / @width, event.height / @height)
-  seen = Vector { x: event.x - event.width / 2.0, y: event.y - event.height / 2.0 } / scale
+  pixels = Vector { x: event.x - event.width / 2.0, y: event.y - event.height / 2.0 }
+  seen = pixels * @pixel_size(event)
   if self == :tall { seen.to_right() } else { seen }
 }

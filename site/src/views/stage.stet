@@ -36,7 +36,10 @@ pub view Stage() {
       viewBox={@shot.view_box()}
       role="img"
       aria-label="A tour group at a hotel's revolving door, seen from above"
-      on.pointerdown={if event.button == 0 { pointer.down(event.id, @shot.to_world(event)) }}
+      on.pointerdown={
+        if event.button != 0 { return }
+        pointer.down(event.id, @shot.to_world(event), @shot.pixel_size(event))
+      }
       on.pointermove={pointer.move(event.id, @shot.to_world(event))}
       on.pointerup={pointer.up(event.id)}
       on.pointercancel={pointer.cancel(event.id)}
