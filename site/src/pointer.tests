@@ -201,3 +201,15 @@ test "at any size of picture, a tap may be 5 pixels out, and 15 is a drag or a m
   flick(tab, 0.0, 15.0 * pixel, -150.0)
   expect tab.attribute("Brake", "aria-pressed") == "false"
 }
+
+test "turning the screen under a resting hand doesn't spin the door" {
+  set_time_limit(120s)
+  tab = open_tab("/")
+  tab.resize(800, 700)
+  tab.click("Brake")
+  press_at(tab, 0.0, -150.0)
+  tab.resize(700, 800)
+  tab.point_at(css("#stage"), 1.0, -150.0)
+  wait(200ms)
+  expect rpm(tab) == 0.0
+}
