@@ -213,3 +213,20 @@ test "turning the screen under a resting hand doesn't spin the door" {
   wait(200ms)
   expect rpm(tab) == 0.0
 }
+
+test "any change of the window's size ends a press, with no drag and no tap" {
+  set_time_limit(120s)
+  tab = open_tab("/")
+  for key in ["b", "p"] { tab.press(key) }
+  for (width, height) in [(700, 800), (390, 800), (800, 390), (1280, 800)] {
+    for y in [-150.0, -280.0] {
+      tab.resize(800, 700)
+      press_at(tab, -40.0, y)
+      tab.resize(width, height)
+      expect tab.count(css(".grabbing")) == 0
+      tab.point_at(css("#stage"), -39.0, y)
+      tab.pointer_up()
+      expect tab.attribute("Brake", "aria-pressed") == "true" and tab.is_visible("Send guide out")
+    }
+  }
+}
