@@ -56,10 +56,11 @@ fn release() {
   hotel.let_go()
 }
 
-// A button that's let go in another window is never reported.
-task release_on_blur {
+// A button that's let go in another window is never reported. A resize moves the world under the
+// pointer, which would pass for a drag.
+task release_if_interrupted {
   loop {
-    await Window.wait_for(["blur"])
+    await Window.wait_for(["blur", "resize"])
     release()
   }
 }
