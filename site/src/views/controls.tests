@@ -115,3 +115,9 @@ test "holding a key down doesn't flip the brake on and off, but does keep flingi
   wait(250ms)
   expect rpm(tab).is_near(30.0, 1.0)
 }
+
+test "a key moves the guide to another spot on her side" {
+  tab = open_tab("/")
+  tab.press("s")
+  expect numbers_of(tab, ".meeting-point", "transform") == [430.0, 110.0]
+}
