@@ -1,5 +1,7 @@
 import test_tabs { css, open_tab, wait }
 import ../reading { door_degrees, numbers_of, position_of, rpm }
+import ../sim/space { Vector }
+import ../sim/tour { Tour }
 
 with test_tabs
 
@@ -120,4 +122,21 @@ test "a key moves the guide to another spot on her side" {
   tab = open_tab("/")
   tab.press("s")
   expect numbers_of(tab, ".meeting-point", "transform") == [430.0, 110.0]
+}
+
+test "wherever a tap can send the guide, the keys can send her within a meter of it" {
+  tab = open_tab("/")
+  var by_keys = List<Vector>()
+  for key in "s s s s s g s s s s s".words() {
+    tab.press(key)
+    shown = numbers_of(tab, ".meeting-point", "transform")
+    by_keys.push(Vector { x: shown[0], y: shown[1] })
+  }
+
+  for x in -620..=620 by 20 {
+    for y in -320..=320 by 5 {
+      by_tap = Tour.meeting_near(Vector { x: F64(x), y: F64(y) }).meeting_point
+      expect by_keys.any(point => point.distance_to(by_tap) < 100.0)
+    }
+  }
 }
