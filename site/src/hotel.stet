@@ -95,6 +95,7 @@ pub fn tap() {
 }
 
 pub fn send_guide_across() { @scene.send_guide_across() }
+pub fn send_guide_along() { @scene.send_guide_to(@scene.tour.next_meeting_point()) }
 
 pub fn grab() { @scene.flywheel.grab() }
 pub fn let_go() { @scene.flywheel.let_go() }

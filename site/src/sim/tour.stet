@@ -6,6 +6,7 @@ import ./space { Vector, tick_seconds }
 import ./steering { Goal }
 
 const meeting_distance = 430.0
+const furthest_aside = 220.0
 const seconds_to_count_heads = 3.0
 const seconds_to_find_companions = 8.0
 
@@ -25,7 +26,13 @@ pub fn Tour.new(side: Side) -> Tour {
 // She won't gather the group in the doorway, or jam it into a corner.
 pub fn Tour.meeting_near(point: Vector) -> Tour {
   x = point.x.abs().clamp(360.0, 480.0).copysign(point.x)
-  Tour { meeting_point: Vector { x, y: point.y.clamp(-220.0, 220.0) } }
+  Tour { meeting_point: Vector { x, y: point.y.clamp(-furthest_aside, furthest_aside) } }
+}
+
+// This goes round five points on her side, from north to south.
+pub fn Tour.next_meeting_point(self) -> Vector {
+  y = @meeting_point.y + furthest_aside / 2.0
+  Vector { ..Tour(@side()).meeting_point, y: if y > furthest_aside { -furthest_aside } else { y } }
 }
 
 pub fn Tour.side(self) -> Side {

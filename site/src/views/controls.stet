@@ -13,6 +13,7 @@ type Action =
   | brake
   | reverse
   | send_guide
+  | shift_guide
   | meet
   | pause
   | help
@@ -23,6 +24,7 @@ const commands: List<Command<Action>> = [
   Command { id: :brake, label: "Put the brake on, or take it off", keys: "b" },
   Command { id: :reverse, label: "Reverse the door", keys: "r" },
   Command { id: :send_guide, label: "Send the guide across", keys: "g" },
+  Command { id: :shift_guide, label: "Shift the guide to another spot", keys: "s" },
   Command { id: :meet, label: "Meet the next person", keys: "m" },
   Command { id: :pause, label: "Pause or play", keys: "p" },
   Command { id: :help, label: "Show this help", keys: "?" },
@@ -40,6 +42,7 @@ pub fn press_key(event: KeyEvent) {
     :brake => hotel.toggle_brake()
     :reverse => hotel.reverse()
     :send_guide => hotel.send_guide_across()
+    :shift_guide => hotel.send_guide_along()
     :meet => hotel.follow_next()
     :pause => hotel.toggle_pause()
     :help => @shows_help = true
