@@ -115,6 +115,7 @@ fn points_along(path: Str) -> List<Vector> {
     pen = points.last() else Vector {}
     match command {
       "M" | "L" => points.push(pair_at(given, 0))
+      "m" | "l" => points.push(pen + pair_at(given, 0))
       "V" => points.push(Vector { x: pen.x, y: given[0] })
       "v" => points.push(pen + Vector { y: given[0] })
       "h" => points.push(pen + Vector { x: given[0] })

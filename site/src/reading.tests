@@ -24,6 +24,11 @@ pub fn position_of(tab: BrowserTab, who: Int) -> Vector {
   Vector { x: drawn_at[0], y: drawn_at[1] }
 }
 
+pub fn meeting_point(tab: BrowserTab) -> Vector {
+  drawn_at = numbers_of(tab, ".meeting-point", "transform")
+  Vector { x: drawn_at[0], y: drawn_at[1] }
+}
+
 pub fn numbers_shown(tab: BrowserTab, selector: Str) -> List<Int> {
   tab.texts(css(selector)).map(text => text.to_int() else panic("it isn't a whole number"))
 }

@@ -1,0 +1,33 @@
+import test_tabs { BrowserTab, css, open_tab, wait }
+import ../picture { shape_of }
+import ../reading { meeting_point, rpm }
+import ../sim/space { Vector }
+
+with test_tabs
+
+const words = "Drag the door to spin it"
+
+fn drag_through(tab: BrowserTab, points: [Vector]) {
+  for n, point in points {
+    tab.point_at(css("#stage"), point.x, point.y)
+    if n == 0 { tab.pointer_down() }
+  }
+
+  tab.pointer_up()
+}
+
+test "a drag from the arrow's tail to its head turns the door that way, and the hint goes" {
+  set_time_limit(120s)
+  (width, height) = each((1280, 800), (320, 568))
+  tab = open_tab("/")
+  tab.resize(width, height)
+  expect tab.is_visible(words)
+  [tail, middle, head, ..] = shape_of(tab, ".hint path").points else panic("there's no arrow")
+  drag_through(tab, [tail, middle, head])
+  wait(300ms)
+
+  // Both of these are negative for counterclockwise.
+  expect tail.cross(head) < 0.0 and rpm(tab) < -30.0
+  expect tab.count(css(".hint")) == 0 and not tab.is_visible(words)
+  expect meeting_point(tab) == Vector { x: 430.0 }
+}
