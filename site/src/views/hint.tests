@@ -1,5 +1,5 @@
 import test_tabs { BrowserTab, css, open_tab, wait }
-import ../picture { shape_of }
+import ../picture { shape_of, turned }
 import ../reading { meeting_point, rpm }
 import ../sim/space { Vector }
 
@@ -30,4 +30,21 @@ test "a drag from the arrow's tail to its head turns the door that way, and the 
   expect tail.cross(head) < 0.0 and rpm(tab) < -30.0
   expect tab.count(css(".hint")) == 0 and not tab.is_visible(words)
   expect meeting_point(tab) == Vector { x: 430.0 }
+}
+
+test "a drag turns the door from anywhere on the arrow, even if it's 5 pixels out" {
+  set_time_limit(240s)
+  (width, height) = each((320, 480), (568, 280), (1280, 800))
+  tab = open_tab("/")
+  tab.resize(width, height)
+  pixel = 400.0 / tab.bounding_box(css(".handle")).width
+  for point in shape_of(tab, ".hint path").points {
+    for miss in [-5.0, 5.0] {
+      tab.reload()
+      start = point + point.with_length(miss * pixel)
+      drag_through(tab, [start, turned(start, -0.5)])
+      wait(100ms)
+      expect rpm(tab) < -10.0
+    }
+  }
 }
