@@ -12,8 +12,3 @@
 .grabbing, .grabbing .handle { cursor: grabbing }
 
 .meeting-point { fill: #ffd21f33; stroke: #e8a500; stroke-width: 4; stroke-dasharray: 8 4.57 }
-
-.hint { pointer-events: none }
-.hint rect { fill: var(--night); stroke: var(--brass); stroke-width: 2 }
-.hint text { fill: var(--cream); font-size: 19px; font-weight: 600; text-anchor: middle }
-.hint path { fill: none; stroke: #e0463c; stroke-width: 6; stroke-linecap: round; stroke-linejoin: round }

@@ -6,6 +6,7 @@ import ./camera { Camera }
 import ./captions { Captions }
 import ./card { Card, Spotlight }
 import ./door
+import ./hint
 import ./people
 import ./scenery
 import ./shapes
@@ -46,7 +47,7 @@ pub view Stage() {
     >
       <g transform="rotate({@shot.degrees})"><MovingParts/></g>
       <Captions scene={hotel.scene} shot={@shot}/>
-      if not hotel.has_played { <Hint/> }
+      if not hotel.has_played { <hint.Hint shot={@shot}/> }
     </svg>
     if hotel.followed is some(who) {
       <Card scene={hotel.scene} who={who} on.close={hotel.stop_following()}/>
@@ -66,12 +67,4 @@ view MovingParts() {
     <Spotlight person={hotel.scene.people[who]} door={hotel.scene.floor.door}/>
   }
   <circle class="handle" r={drum_radius}/>
-}
-
-view Hint() {
-  <g class="hint">
-    <path d="M 104 -214 A 238 238 0 0 0 -104 -214 m 9 -18 l -9 18 l 20 3"/>
-    <rect x="-124" y="-294" width="248" height="38" rx="19"/>
-    <text y="-268">"Drag the door to spin it"</text>
-  </g>
 }
