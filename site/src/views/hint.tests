@@ -1,11 +1,12 @@
 import test_tabs { BrowserTab, css, open_tab, wait }
-import ../picture { shape_of, turned }
-import ../reading { meeting_point, rpm }
+import ../picture { laid_out, shape_of, turned }
+import ../reading { is_legible, meeting_point, rpm }
 import ../sim/space { Vector }
 
 with test_tabs
 
 const words = "Drag the door to spin it"
+const lettering = ".hint :is(text, span)"
 
 fn drag_through(tab: BrowserTab, points: [Vector]) {
   for n, point in points {
@@ -47,4 +48,12 @@ test "a drag turns the door from anywhere on the arrow, even if it's 5 pixels ou
       expect rpm(tab) < -10.0
     }
   }
+}
+
+test "on a small phone, the words can be read, and aren't in front of the lobby's mouth" {
+  set_time_limit(120s)
+  tab = open_tab("/")
+  tab.resize(320, 568)
+  expect is_legible(tab, lettering)
+  expect laid_out(tab, lettering).all(box => box[1].x < -134.0 or box[0].x > 134.0)
 }
