@@ -2,6 +2,7 @@ import test_tabs { BrowserTab, css, open_tab, wait }
 import ../picture { laid_out, shape_of, turned }
 import ../reading { is_legible, meeting_point, rpm }
 import ../sim/space { Vector }
+import ../windows { is_within }
 
 with test_tabs
 
@@ -56,4 +57,24 @@ test "on a small phone, the words can be read, and aren't in front of the lobby'
   tab.resize(320, 568)
   expect is_legible(tab, lettering)
   expect laid_out(tab, lettering).all(box => box[1].x < -134.0 or box[0].x > 134.0)
+}
+
+test "in every window, the words can be read, and are clear of the door and both its mouths" {
+  set_time_limit(240s)
+  tab = open_tab("/")
+  for (width, height) in windows.sizes {
+    tab.resize(width, height)
+    expect tab.texts(css(lettering)).join(" ") == words and is_legible(tab, lettering)
+    stage = tab.bounding_box(css("#stage"))
+    expect tab.bounding_boxes(css(lettering)).all(box => is_within(box, stage))
+
+    // The hotel's wall runs north from the drum, and the mouths fan out from 48 degrees each way.
+    north = if height > width { Vector { x: -1.0 } } else { Vector { y: -1.0 } }
+    for [low, high] in laid_out(tab, lettering) {
+      for corner in [low, high, Vector { x: low.x, y: high.y }, Vector { x: high.x, y: low.y }] {
+        expect north.dot(corner) > 207.0
+        expect north.cross(corner).atan2(north.dot(corner)).to_degrees().abs() < 48.0
+      }
+    }
+  }
 }
