@@ -35,9 +35,7 @@ test "the whole page fits in the window, from a small phone held either way to a
   }
 
   tab.press("p")
-  for (width, height) in windows.sizes {
-    check_fit(tab, width, height)
-  }
+  for (width, height) in windows.sizes { check_fit(tab, width, height) }
 }
 
 test "on a phone held sideways, the menu and the help can be used" {

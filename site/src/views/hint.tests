@@ -7,7 +7,7 @@ import ../windows { is_within }
 with test_tabs
 
 const words = "Drag the door to spin it"
-const lettering = ".hint :is(text, span)"
+const lettering = ".hint span"
 
 fn drag_through(tab: BrowserTab, points: [Vector]) {
   for n, point in points {

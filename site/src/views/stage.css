@@ -1,4 +1,11 @@
-.stage { position: relative; border-block: 2px solid var(--brass) }
+/* What floats over the picture is placed by these lengths. The door's radius includes its frame. */
+.stage {
+  --centimeter: min(100cqw / var(--view-width), 100cqh / var(--view-height));
+  --door-radius: calc(208 * var(--centimeter));
+  position: relative;
+  container-type: size;
+  border-block: 2px solid var(--brass);
+}
 
 .backdrop, #stage { position: absolute; inset: 0; width: 100%; height: 100%; will-change: transform }
 

@@ -26,7 +26,7 @@ task follow_window {
 }
 
 pub view Stage() {
-  <div class="stage">
+  <div class="stage" style.--view-width={@shot.width} style.--view-height={@shot.height}>
     // The scenery has a layer of its own, so that it isn't painted again for every frame.
     <svg class="backdrop" viewBox={@shot.view_box()} aria-hidden="true">
       <g transform="rotate({@shot.degrees})"><scenery.Street/><scenery.Lobby/><scenery.Facade/></g>
@@ -47,8 +47,8 @@ pub view Stage() {
     >
       <g transform="rotate({@shot.degrees})"><MovingParts/></g>
       <Captions scene={hotel.scene} shot={@shot}/>
-      if not hotel.has_played { <hint.Hint shot={@shot}/> }
     </svg>
+    if not hotel.has_played { <hint.Words shot={@shot}/> }
     if hotel.followed is some(who) {
       <Card scene={hotel.scene} who={who} on.close={hotel.stop_following()}/>
     }
@@ -66,5 +66,6 @@ view MovingParts() {
   if hotel.followed is some(who) {
     <Spotlight person={hotel.scene.people[who]} door={hotel.scene.floor.door}/>
   }
+  if not hotel.has_played { <hint.Arrow/> }
   <circle class="handle" r={drum_radius}/>
 }
