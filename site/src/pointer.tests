@@ -1,6 +1,8 @@
 import test_tabs { BrowserTab, becomes_true, css, open_tab, wait }
 import ./picture { turned }
 import ./reading { door_degrees, position_of, rpm }
+import ./sim/person { Person }
+import ./twin { Twin }
 
 with test_tabs
 
@@ -229,4 +231,31 @@ test "any change of the window's size ends a press, with no drag and no tap" {
       expect tab.attribute("Brake", "aria-pressed") == "true" and tab.is_visible("Send guide out")
     }
   }
+}
+
+fn deepest_rider(both: Twin) -> Person {
+  rider = both.scene.people.min_by(person => person.spot.distance) else panic("there's nobody")
+  expect rider.place is :door(_)
+  rider
+}
+
+// Flings the door, and presses someone who's in it. The world with no page isn't pressed.
+fn press_flung_rider(edit both: Twin) -> Person {
+  both.play(60)
+  both.press(:left)
+  both.play(3)
+  rider = deepest_rider(both)
+  press_at(both.tab, rider.position().x, rider.position().y)
+  rider
+}
+
+test "a quick tap on a rider opens their card, and the ride goes on just as it would have" {
+  set_time_limit(120s)
+  var both = Twin(1280, 800)
+  rider = press_flung_rider(edit both)
+  both.play(2)
+  both.tab.pointer_up()
+  expect both.tab.texts(css(".tourist h2")) == [rider.profile.name]
+  both.play(50)
+  both.check_in_step()
 }

@@ -2,6 +2,7 @@
 // has things, so a test can hold the picture against it.
 import test_tabs { BrowserTab, open_tab, wait }
 import ./picture { turned }
+import ./reading { door_degrees, position_of }
 import ./sim/space { Vector }
 import ./sim/world { World }
 
@@ -44,4 +45,12 @@ pub fn Twin.wing_degrees(self, wing: Int) -> F64 {
 pub fn Twin.spot_of(self, who: Int) -> Vector {
   spot = @scene.floor.walkers[who].spot
   @point(F64(spot.distance) / 1_000.0, F64(spot.bearing) / 10_000.0)
+}
+
+// The page gives the door's angle to a hundredth of a degree, and positions to a millimeter.
+pub fn Twin.check_in_step(self) {
+  expect door_degrees(@tab).is_near(@wing_degrees(0), 0.006)
+  for who, person in @scene.people {
+    expect position_of(@tab, who).distance_to(person.position()) < 0.1
+  }
 }
