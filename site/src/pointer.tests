@@ -2,7 +2,7 @@ import test_tabs { BrowserTab, becomes_true, css, open_tab, wait }
 import ./picture { turned }
 import ./reading { door_degrees, position_of, rpm }
 import ./sim/person { Person }
-import ./twin { Twin }
+import ./twin { Key, Twin }
 
 with test_tabs
 
@@ -257,5 +257,96 @@ test "a quick tap on a rider opens their card, and the ride goes on just as it w
   both.tab.pointer_up()
   expect both.tab.texts(css(".tourist h2")) == [rider.profile.name]
   both.play(50)
+  both.check_in_step()
+}
+
+type Ending = lifted | canceled | resized
+
+test "the door never feels a short press on anyone, whatever it's doing and however that ends" {
+  set_time_limit(240s)
+  var both = Twin(1280, 800), riders = 0
+  ending = each(Ending.lifted, Ending.canceled, Ending.resized)
+  keys: List<Key> = [:left, :b, :b, :right, :r, :left, :left]
+  both.play(50)
+
+  // Each press follows the last at once, so that the wait for one runs out during the next.
+  for who in 0..21 {
+    if who % 3 == 0 { both.press(keys[who / 3]) }
+    if both.scene.people[who].place is :door(_) { riders += 1 }
+    both.tab.finger_down(css("#stage"), both.spot_of(who).x, both.spot_of(who).y)
+    both.play(2)
+    if ending == :resized { both.tab.resize(1281 + who, 800) }
+    if ending == :canceled { both.tab.cancel_touch() } else { both.tab.finger_up() }
+    if ending == :lifted { both.tab.click("Stop following") }
+    expect both.tab.count(css(".tourist")) == 0
+    both.check_in_step()
+  }
+
+  both.play(10)
+  both.check_in_step()
+  expect riders >= 5
+}
+
+test "a resize during the wait ends the press, so the door is never held and no card opens" {
+  set_time_limit(120s)
+  var both = Twin(1280, 800)
+  _ = press_flung_rider(edit both)
+  both.play(1)
+  both.tab.resize(1200, 800)
+  both.play(9)
+  expect both.tab.count(css(".grabbing")) == 0
+  both.tab.pointer_up()
+  expect both.tab.count(css(".tourist")) == 0
+  both.check_in_step()
+}
+
+test "a still press on a rider takes hold after 0.3 seconds, and opens their card as it ends" {
+  set_time_limit(120s)
+  var both = Twin(1280, 800)
+  (rider, tab) = (press_flung_rider(edit both), both.tab)
+  wait(299ms)
+  expect tab.count(css(".grabbing")) == 0 and rpm(tab) < -10.0
+  wait(1ms)
+  expect tab.count(css(".grabbing")) == 1
+  wait(1200ms)
+  expect rpm(tab).abs() <= 1.0 and tab.count(css(".tourist")) == 0
+  tab.pointer_up()
+  expect tab.texts(css(".tourist h2")) == [rider.profile.name]
+  wait(2s)
+  expect rpm(tab).abs() > 2.0
+}
+
+test "a drag that starts on a rider takes hold at once, and pulls by its whole angle" {
+  set_time_limit(120s)
+  var both = Twin(1280, 800)
+  both.play(60)
+  both.press(:b)
+  both.play(3)
+  start = deepest_rider(both).position()
+  press_at(both.tab, start.x, start.y)
+
+  // The first of these moves is too small to be a drag.
+  for angle in [-0.06, -0.5] {
+    both.play(1)
+    both.tab.point_at(css("#stage"), turned(start, angle).x, turned(start, angle).y)
+  }
+
+  // The wait runs out while the door is catching up, and mustn't cut the pull short.
+  both.put_hand_on(pull: -0.5)
+  expect both.tab.count(css(".grabbing")) == 1
+  both.play(5)
+  expect door_degrees(both.tab).is_near(both.wing_degrees(0), 0.5)
+  both.tab.pointer_up()
+  expect both.tab.count(css(".tourist")) == 0
+}
+
+test "a press on the bare door takes hold at once" {
+  set_time_limit(120s)
+  var both = Twin(1280, 800)
+  both.press(:left)
+  both.play(3)
+  press_at(both.tab, 0.0, -150.0)
+  both.put_hand_on()
+  both.play(2)
   both.check_in_step()
 }

@@ -33,6 +33,12 @@ pub fn Twin.press(edit self, key: Key) {
   }
 }
 
+// This is only done in the world with no page, and the test does the same with the page's pointer.
+pub fn Twin.put_hand_on(edit self, pull: F64 = 0.0) {
+  @scene.flywheel.grab()
+  @scene.flywheel.drag(pull)
+}
+
 // Where a point of the floor plan belongs in the view box. In a tall window, north is to the left.
 pub fn Twin.point(self, centimeters: F64, degrees: F64) -> Vector {
   turned(Vector { y: -centimeters }, (degrees - if @is_upright { 90.0 } else { 0.0 }).to_radians())
