@@ -22,6 +22,8 @@ pub var has_played = false
 pub var followed: Int? = none
 var target: Target? = none
 
+pub live is_aimed_at_person = @target is some(:person(_))
+
 task run_clock {
   run while not @is_paused
 

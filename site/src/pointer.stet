@@ -9,22 +9,42 @@ const grabbing_distance: F64 = drum_radius + 20.0
 const tap_slop = 8.0
 const tap_reach = 10.0
 
+// A press on a person leaves the door alone for this long, in case it's only a tap.
+const tap_time = 300ms
+
 // Nearer to the axle than this, a small slip would be a large angle, so the hand loses leverage.
 const full_leverage_distance = 60.0
 
-data Press { pointer_id: Int, point: Vector, slop: F64, is_on_door: Bool, has_moved: Bool = false }
+type Hand = off_door | waiting | holding
+
+data Press { pointer_id: Int, point: Vector, slop: F64, hand: Hand, has_moved: Bool = false }
 
 var press: Press? = none
 
-pub live is_holding_door = @press is some(held) and held.is_on_door
+pub live is_holding_door = @press is some(held) and held.hand == :holding
 
 // The first finger keeps the door, and any others are ignored.
 pub fn down(pointer_id: Int, point: Vector, pixel_size: F64) {
   if @press is some(first) and first.pointer_id != pointer_id { return }
   is_on_door = point.length() < grabbing_distance
-  @press = Press { pointer_id, point, slop: tap_slop * pixel_size, is_on_door }
+  hand = if is_on_door { Hand.waiting } else { Hand.off_door }
+  @press = Press { pointer_id, point, slop: tap_slop * pixel_size, hand }
   hotel.aim_at(point, tap_reach * pixel_size, is_on_door)
-  if is_on_door { hotel.grab() }
+  if hotel.is_aimed_at_person { take_hold_after_tap_time() } else { take_hold() }
+}
+
+action take_hold_after_tap_time() {
+  restart if running
+
+  await sleep(tap_time)
+  take_hold()
+}
+
+fn take_hold() {
+  if edit @press is some(last) and last.hand == :waiting {
+    last.hand = :holding
+    hotel.grab()
+  }
 }
 
 pub fn move(pointer_id: Int, point: Vector) {
@@ -32,12 +52,12 @@ pub fn move(pointer_id: Int, point: Vector) {
   if last.pointer_id != pointer_id { return }
   if not last.has_moved and last.point.distance_to(point) < last.slop { return }
 
-  if last.is_on_door {
+  @press = Press { ..last, point, has_moved: true }
+  if last.hand != :off_door {
+    take_hold()
     leverage = min(((last.point + point) / 2.0).length() / full_leverage_distance, 1.0)
     hotel.drag(angle_between(last.point.bearing(), point.bearing()) * leverage)
   }
-
-  @press = Press { ..last, point, has_moved: true }
 }
 
 pub fn up(pointer_id: Int) {
