@@ -1,4 +1,4 @@
-import test_tabs { css, open_tab, wait }
+import test_tabs { BoundingBox, BrowserTab, css, open_tab, wait }
 import ../reading { numbers_in, numbers_of, position_of, rpm }
 import ../twin { Twin }
 
@@ -122,4 +122,21 @@ test "a tap on someone whose group leaves before it ends follows nobody" {
   tab.pointer_up()
   expect tab.count(css(".tourist, .halo")) == 0 and tab.count(css(".person")) == 9
   expect tab.is_visible("Send guide out")
+}
+
+// The square round the door and its frame, which reaches 7 cm past the drum's 200.
+fn door_box(tab: BrowserTab) -> BoundingBox {
+  drum = tab.bounding_box(css(".handle"))
+  frame = drum.width * 7.0 / 400.0
+  size = drum.width + 2.0 * frame
+  BoundingBox { x: drum.x - frame, y: drum.y - frame, width: size, height: size }
+}
+
+test "on the smallest phones, the card doesn't hide the door" {
+  set_time_limit(120s)
+  (width, height) = each((320, 480), (568, 280))
+  tab = open_tab("/")
+  tab.resize(width, height)
+  tab.press("m")
+  expect not tab.bounding_box(css(".tourist")).overlaps(door_box(tab))
 }
