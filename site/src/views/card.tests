@@ -1,6 +1,7 @@
 import test_tabs { BoundingBox, BrowserTab, css, open_tab, wait }
-import ../reading { numbers_in, numbers_of, position_of, rpm }
+import ../reading { is_legible, numbers_in, numbers_of, position_of, rpm }
 import ../twin { Twin }
+import ../windows { is_within }
 
 with test_tabs
 
@@ -139,4 +140,63 @@ test "on the smallest phones, the card doesn't hide the door" {
   tab.resize(width, height)
   tab.press("m")
   expect not tab.bounding_box(css(".tourist")).overlaps(door_box(tab))
+}
+
+// The figures and the buttons are all outside the stage, as app.tests checks.
+fn check_card(tab: BrowserTab) {
+  card = tab.bounding_box(css(".tourist"))
+  expect is_within(card, tab.bounding_box(css("#stage"))) and not card.overlaps(door_box(tab))
+  expect not card.overlaps(tab.bounding_box(css("p.hint")))
+  expect not tab.overflows_horizontally(css(".tourist, .tourist p, .tourist h2"))
+
+  // The verdict has the card's smallest type, and every other line is at least as high.
+  expect is_legible(tab, ".tourist strong")
+  parts = tab.bounding_boxes(css(".tourist :is(h2, button, p, .gauge)"))
+  expect parts.size == 6 and parts[..5].all(part => part.height >= 13.0)
+  for n, part in parts {
+    expect is_within(part, card) and not parts[..n].any(other => part.overlaps(other))
+  }
+}
+
+test "in every window, the card is whole, legible and clear of the door, on either side" {
+  set_time_limit(240s)
+  (tenths, side) = each((0, plan.Side.outside), (200, plan.Side.inside))
+  var both = Twin(1280, 800)
+  both.play(tenths)
+
+  // The guide has the longest name, and this person the longest story.
+  wordiest = List.filled_by(21, who => who).max_by(who => story_of(both.scene, who).size)
+  for who, person in both.scene.people {
+    both.tab.press("m")
+    if who != 0 and who != wordiest { continue }
+    expect person.place == :floor(side)
+    for (width, height) in windows.sizes {
+      both.tab.resize(width, height)
+      check_card(both.tab)
+    }
+  }
+}
+
+test "from the street to the lobby, the card keeps off the door, and its side until the ride ends" {
+  set_time_limit(240s)
+  (width, height) = each((320, 480), (568, 280))
+  var both = Twin(width, height), stages = List<Text>()
+  for _ in 0..=4 { both.tab.press("m") }
+  for _ in 0..45 {
+    (card, door) = (both.tab.bounding_box(css(".tourist")), door_box(both.tab))
+    expect not card.overlaps(door)
+    expect not card.overlaps(both.tab.bounding_box(css("#person-4 .body")))
+
+    is_over_lobby = if height > width { card.y < door.y } else { card.x > door.x }
+    place = if both.scene.people[4].place is :floor(side) { side.name } else { "riding" }
+    stage = "{place}, with the card over the {if is_over_lobby { "lobby" } else { "street" }}"
+    if stages.last() != stage { stages.push(stage) }
+    both.play(2)
+  }
+
+  expect stages == [
+    "outside, with the card over the lobby",
+    "riding, with the card over the lobby",
+    "inside, with the card over the street",
+  ]
 }
