@@ -1,6 +1,6 @@
 // A page, and a world with no page that's played in step with it. The world says where the referee
 // has things, so a test can hold the picture against it.
-import test_tabs { BrowserTab, open_tab, wait }
+import test_tabs { BrowserTab, open_blank_tab, wait }
 import ./picture { turned }
 import ./reading { door_degrees, position_of }
 import ./sim/space { Vector }
@@ -10,8 +10,10 @@ pub type Twin { pub readonly tab: BrowserTab, pub readonly scene: World, is_upri
 
 pub type Key = left | right | r | b
 
-pub fn Twin.new(width: Int, height: Int) -> Twin {
-  tab = open_tab("/")
+pub fn Twin.new(width: Int, height: Int, has_touch_screen: Bool = false) -> Twin {
+  tab = open_blank_tab()
+  if has_touch_screen { tab.add_touch_screen() }
+  tab.visit("/")
   tab.resize(width, height)
   tab.set_frame_rate(10)
   Twin { tab, scene: World(21, 1), is_upright: height > width }

@@ -1,6 +1,6 @@
 // One member of the group, and what the ride is doing to them.
 import math { pi }
-import ../rules/plan { Place, Spot }
+import ../rules/plan { Place, Side, Spot }
 import ./body { Body }
 import ./cast { Profile }
 import ./space { Vector, angle_between, tick_seconds }
@@ -52,6 +52,11 @@ pub fn Person.arrive(edit self, spot: Spot, place: Place) {
   @furthest = if spot.is_in_drum() { max(@furthest, @ridden.abs()) } else { 0 }
   @spot = spot
   @place = place
+}
+
+// The side that someone is on, or for a rider, the one that they stepped in from.
+pub fn Person.last_side(self) -> Side {
+  Spot { ..@spot, bearing: (@spot.bearing - @ridden).floor_mod(plan.full_turn) }.side()
 }
 
 // How often this ride has gone right past the far mouth, which takes three quarters of a turn.

@@ -1,8 +1,9 @@
 .tourist {
+  --margin: 0.6rem;
   position: absolute;
-  inset: auto auto 0.6rem 0.6rem;
-  width: min(21rem, 100% - 1.2rem);
-  padding: 0.55rem 0.85rem;
+  inset: auto auto var(--margin) var(--margin);
+  width: min(21rem, 100% - 2 * var(--margin));
+  padding: 0.6rem 0.85rem;
   border: 2px solid var(--coat);
   border-radius: 0.9rem;
   background: var(--night);
@@ -10,13 +11,17 @@
   line-height: 1.35;
 }
 
+/* The card is beside the door in a wide picture, and above or below it in a tall one. */
+.wide-shot { max-width: calc(50% - var(--door-radius) - 2 * var(--margin)) }
+.tall-shot.makes-way { top: var(--margin); bottom: auto }
+
 @media (orientation: portrait), (max-height: 40rem) {
-  .makes-way { inset: 0.6rem 0.6rem auto auto }
+  .makes-way { right: var(--margin); left: auto }
 }
 
-h2 { margin: 0; color: var(--coat); font-size: 1.35rem }
+h2 { width: fit-content; margin: 0; color: var(--coat); font-size: 1.35rem }
 p { margin: 0 }
-button { position: absolute; top: 0.3rem; right: 0.3rem }
+button { position: absolute; top: 1.125rem; right: 1.125rem; translate: 50% -50% }
 .build { color: var(--faint) }
 .story { margin-block: 0.35rem }
 
@@ -33,7 +38,21 @@ strong { color: var(--verdict) }
 .halo { fill: none; stroke: white; stroke-width: 3 }
 .halo :first-child { stroke: var(--night); stroke-width: 7 }
 
-@media (max-height: 30rem) {
-  .tourist { width: 17rem; padding: 0.3rem 0.6rem; font-size: 0.7rem }
-  h2 { font-size: 1.1rem }
+/* The smallest upright phone has only 82 pixels between the door and the stage's edge. */
+@media (max-height: 30rem), (max-width: 48rem) and (max-height: 48rem) {
+  .tourist {
+    --margin: 3px;
+    display: flex;
+    flex-wrap: wrap;
+    align-items: baseline;
+    column-gap: 0.5em;
+    padding: 0.2em 2.25rem 0.2em 0.6em;
+    border-radius: 0.6rem;
+    font-size: clamp(11px, 3.4cqmin, 0.85rem);
+    line-height: 1.2;
+  }
+
+  h2 { font-size: 1.3em; line-height: 1.1 }
+  .story, .verdict { width: 100%; margin: 0 }
+  .gauge { height: 8px; margin: 0 }
 }

@@ -6,20 +6,22 @@ import ../sim/person { Person }
 import ../sim/space { drum_radius }
 import ../sim/story { story_of }
 import ../sim/world { World }
+import ./camera { Camera }
 import ./door as door_view
 import ./shapes
 
 // The gauge is as long as this many centimeters, which is a little more than a whole mouth.
 const gauge_length = 300
 
-// On a small stage, the card moves over to the lobby while the person is in the street.
-pub view Card(scene: World, who: Int, on.close) {
+// On a small stage, the card moves over to the lobby while the person is in the street. During a
+// ride, it stays where it was.
+pub view Card(scene: World, who: Int, shot: Camera, on.close) {
   person = scene.people[who]
   build = person.profile.build
 
   <section
-    class="tourist coat-{person.profile.party}"
-    class.makes-way={person.place == :floor(:outside)}
+    class="tourist {shot.name}-shot coat-{person.profile.party}"
+    class.makes-way={person.last_side() == :outside}
     aria-label="About {person.profile.name}"
   >
     <h2>{person.profile.name}</h2>

@@ -159,9 +159,11 @@ fn check_card(tab: BrowserTab) {
 }
 
 test "in every window, the card is whole, legible and clear of the door, on either side" {
-  set_time_limit(240s)
+  set_time_limit(480s)
   (tenths, side) = each((0, plan.Side.outside), (200, plan.Side.inside))
-  var both = Twin(1280, 800)
+
+  // A touch screen has larger buttons, which leave less room.
+  var both = Twin(1280, 800, has_touch_screen: each(false, true))
   both.play(tenths)
 
   // The guide has the longest name, and this person the longest story.

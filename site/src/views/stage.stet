@@ -50,7 +50,7 @@ pub view Stage() {
     </svg>
     if not hotel.has_played { <hint.Words shot={@shot}/> }
     if hotel.followed is some(who) {
-      <Card scene={hotel.scene} who={who} on.close={hotel.stop_following()}/>
+      <Card scene={hotel.scene} who={who} shot={@shot} on.close={hotel.stop_following()}/>
     }
   </div>
 }
