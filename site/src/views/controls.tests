@@ -140,3 +140,17 @@ test "wherever a tap can send the guide, the keys can send her within a meter of
     }
   }
 }
+
+test "the guide's button offers to call her back until she has got there" {
+  set_time_limit(120s)
+  tab = open_tab("/")
+  tab.set_frame_rate(10)
+  expect tab.is_visible("Call guide back")
+  wait(7s)
+  expect position_of(tab, 0).x > 200.0
+  tab.click("Send guide out")
+  expect tab.is_visible("Call guide back")
+  expect test_tabs.becomes_true(40s, () => not tab.is_visible("Call guide back"))
+  guide = position_of(tab, 0)
+  expect guide.x < 0.0 and 200.0 < guide.length() < 230.0 and tab.is_visible("Send guide in")
+}
