@@ -8,7 +8,7 @@ import ./sim/world { World }
 
 pub type Twin { pub readonly tab: BrowserTab, pub readonly scene: World, is_upright: Bool }
 
-pub type Key = left | right | r | b
+pub type Key = left | right | r | b | g
 
 pub fn Twin.new(width: Int, height: Int, has_touch_screen: Bool = false) -> Twin {
   tab = open_blank_tab()
@@ -32,6 +32,7 @@ pub fn Twin.press(edit self, key: Key) {
     :right => @scene.flywheel.fling(:clockwise)
     :r => @scene.flywheel.reverse()
     :b => @scene.flywheel.toggle_brake()
+    :g => @scene.send_guide_across()
   }
 }
 

@@ -2,6 +2,8 @@ import test_tabs { css, open_tab, wait }
 import ../reading { door_degrees, numbers_of, position_of, rpm }
 import ../sim/space { Vector }
 import ../sim/tour { Tour }
+import ../twin { Twin }
+import ../rules/plan
 
 with test_tabs
 
@@ -153,4 +155,29 @@ test "the guide's button offers to call her back until she has got there" {
   expect test_tabs.becomes_true(40s, () => not tab.is_visible("Call guide back"))
   guide = position_of(tab, 0)
   expect guide.x < 0.0 and 200.0 < guide.length() < 230.0 and tab.is_visible("Send guide in")
+}
+
+test "the guide's button has the right words wherever she is, and wherever she's heading" {
+  set_time_limit(120s)
+  var both = Twin(1280, 800), seen = Set<(plan.Place, plan.Side)>()
+
+  // She's called back from the street and from the door, and later turns back by herself.
+  for tenth in 0..400 {
+    if tenth is 1 | 3 | 25 | 27 { both.press(:g) }
+    state = (both.scene.floor.place_of(0), both.scene.tour.side())
+    expect both.tab.is_visible(match state {
+      (:floor(:outside), :outside) => "Send guide in"
+      (:floor(:inside), :inside) => "Send guide out"
+      else => "Call guide back"
+    })
+
+    _ = seen.add(state)
+    both.play(1)
+  }
+
+  // She was on each side and in the door, heading each way.
+  for heading in plan.Side.all {
+    expect seen.has((:floor(:outside), heading)) and seen.has((:floor(:inside), heading))
+    expect [0, 1, 2, 3].any(n => seen.has((:door(n), heading)))
+  }
 }
