@@ -1,6 +1,6 @@
 import test_tabs { BrowserTab, becomes_true, css, open_tab, wait }
 import ./picture { turned }
-import ./reading { door_degrees, position_of, rpm }
+import ./reading { door_degrees, meeting_point, position_of, rpm }
 import ./sim/person { Person }
 import ./twin { Key, Twin }
 
@@ -192,11 +192,11 @@ test "at any size of picture, a tap may be 5 pixels out, and 15 is a drag or a m
   wide = turned(Vector { x: -379.0, y: 165.0 + 15.0 * pixel }, picture_turn)
 
   flick(tab, near.x, near.x + 5.0 * pixel, near.y)
-  expect tab.count(css(".tourist")) == 1 and tab.is_visible("Send guide out")
+  expect tab.count(css(".tourist")) == 1 and meeting_point(tab) == Vector { x: 430.0 }
   tab.click("Stop following")
 
   flick(tab, wide.x, wide.x, wide.y)
-  expect tab.count(css(".tourist")) == 0 and tab.is_visible("Send guide in")
+  expect tab.count(css(".tourist")) == 0 and meeting_point(tab).x < 0.0
 
   flick(tab, 0.0, 5.0 * pixel, -150.0)
   expect tab.attribute("Brake", "aria-pressed") == "true"
@@ -228,7 +228,8 @@ test "any change of the window's size ends a press, with no drag and no tap" {
       expect tab.count(css(".grabbing")) == 0
       tab.point_at(css("#stage"), -39.0, y)
       tab.pointer_up()
-      expect tab.attribute("Brake", "aria-pressed") == "true" and tab.is_visible("Send guide out")
+      expect tab.attribute("Brake", "aria-pressed") == "true"
+        and meeting_point(tab) == Vector { x: 430.0 }
     }
   }
 }

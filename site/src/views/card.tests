@@ -1,5 +1,6 @@
 import test_tabs { BoundingBox, BrowserTab, css, open_tab, wait }
-import ../reading { is_legible, numbers_in, numbers_of, position_of, rpm }
+import ../reading { is_legible, meeting_point, numbers_in, numbers_of, position_of, rpm }
+import ../sim/space { Vector }
 import ../twin { Twin }
 import ../windows { is_within }
 
@@ -73,7 +74,7 @@ test "a tap on a tourist follows them, and doesn't send the guide" {
   tab.pointer_down()
   tab.pointer_up()
   expect tab.texts(css(".tourist h2")) == [World(21, 1).people[9].profile.name]
-  expect tab.is_visible("Send guide out") and tab.is_visible("Play")
+  expect meeting_point(tab) == Vector { x: 430.0 } and tab.is_visible("Play")
   tab.click("Stop following")
   expect tab.count(css(".tourist, .halo")) == 0
 }
@@ -122,7 +123,7 @@ test "a tap on someone whose group leaves before it ends follows nobody" {
   tab.press_in("A minibus of 9", "enter")
   tab.pointer_up()
   expect tab.count(css(".tourist, .halo")) == 0 and tab.count(css(".person")) == 9
-  expect tab.is_visible("Send guide out")
+  expect meeting_point(tab) == Vector { x: 430.0 }
 }
 
 // The square round the door and its frame, which reaches 7 cm past the drum's 200.

@@ -4,6 +4,8 @@ import widgets/menus
 import widgets/shortcuts { Command }
 import widgets/tooltips
 import ../hotel { Booking }
+import ../rules/plan { Place, Side }
+import ../sim/cast
 import ../sim/flywheel { Flywheel }
 import ./help { Help }
 
@@ -84,8 +86,14 @@ view DoorButtons() {
   </div>
 }
 
+table errand_for(guide: Place, heading: Side) -> Str {
+  :floor(:inside)  | :inside  => "Send guide out"
+  :floor(:outside) | :outside => "Send guide in"
+  _                | _        => "Call guide back"
+}
+
 view TourButtons() {
-  live errand = if hotel.scene.tour.side() == :inside { "Send guide out" } else { "Send guide in" }
+  live errand = errand_for(hotel.scene.people[cast.guide].place, hotel.scene.tour.side())
   live pause_label = if hotel.is_paused { "Play" } else { "Pause" }
 
   <div class="tour-buttons" role="group" aria-label="The tour">
