@@ -1,4 +1,5 @@
 import test_tabs { BoundingBox, BrowserTab, css, open_tab, wait }
+import ./twin { Twin }
 import ./windows { is_within }
 
 with test_tabs
@@ -57,4 +58,13 @@ test "nothing that's pressed at random breaks the page" {
   tab = open_tab("/")
   tab.set_frame_rate(4)
   tab.run_random_steps(30)
+}
+
+test "on a small touch screen, the word counterclockwise doesn't push Help out of the window" {
+  set_time_limit(120s)
+  var both = Twin(320, 568, has_touch_screen: true)
+  both.press(:left)
+  both.play(2)
+  help = both.tab.bounding_box("Help")
+  expect help.x + help.width <= 320.0
 }
