@@ -24,8 +24,7 @@ fn check_fit(tab: BrowserTab, width: Int, height: Int) {
 
 test "the whole page fits in the window, from a small phone held either way to a desktop" {
   set_time_limit(240s)
-  tab = open_tab("/")
-  tab.set_frame_rate(10)
+  tab = Twin(1280, 800, has_touch_screen: each(false, true)).tab
   tab.press("m")
 
   // After some play, the figures and the words beside them are wider.
