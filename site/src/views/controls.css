@@ -21,6 +21,13 @@ footer {
   .words { position: absolute; width: 1px; overflow: hidden; clip-path: inset(50%) }
 }
 
+/* Stet's look enlarges buttons for a finger, and a phone only has room for them to be taller. */
+@media (pointer: coarse) and (max-width: 56rem) {
+  .speed small { font-size: 0.8rem }
+  .door-buttons button { font-size: 0.875rem }
+  .tour-buttons > :global(button) { width: 2.25rem; min-width: 0; padding-inline: 0 }
+}
+
 @media (max-width: 50rem) {
   footer { grid-template-columns: 1fr auto; row-gap: 0.25rem; padding-block: 0.4rem }
   .door-buttons { grid-area: 2 / 1 / 3 / 3; gap: 0.3rem }
