@@ -1,10 +1,14 @@
 // A page, and a world with no page that's played in step with it. The world says where the referee
 // has things, so a test can hold the picture against it.
 import test_tabs { BrowserTab, open_blank_tab, wait }
+import ./hotel { Booking }
 import ./picture { turned }
 import ./reading { door_degrees, position_of }
 import ./sim/space { Vector }
 import ./sim/world { World }
+
+// A page's random numbers are the same in every test, and this is the first that hotel.book draws.
+const booking_seed = 359_800
 
 pub type Twin { pub readonly tab: BrowserTab, pub readonly scene: World, is_upright: Bool }
 
@@ -17,6 +21,18 @@ pub fn Twin.new(width: Int, height: Int, has_touch_screen: Bool = false) -> Twin
   tab.resize(width, height)
   tab.set_frame_rate(10)
   Twin { tab, scene: World(21, 1), is_upright: height > width }
+}
+
+// The coach is the group that the page starts with, and the others are booked from the menu.
+pub fn Twin.with_group(booking: Booking, width: Int = 1280) -> Twin {
+  var both = Twin(width, 800)
+  if booking != :coach {
+    both.tab.click("New group")
+    both.tab.click("{booking.label} of {booking.size}")
+    both.scene = World(booking.size, booking_seed)
+  }
+
+  both
 }
 
 // Lets some tenths of a second pass in both.

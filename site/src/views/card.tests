@@ -1,4 +1,5 @@
 import test_tabs { BoundingBox, BrowserTab, css, open_tab, wait }
+import ../hotel { Booking }
 import ../reading { is_legible, meeting_point, numbers_in, numbers_of, position_of, rpm }
 import ../sim/space { Vector }
 import ../twin { Twin }
@@ -29,7 +30,8 @@ test "the card's verdict follows from its own figures and the door's speed" {
 
 test "everyone's card has the build and the figures that the referee judges them by" {
   set_time_limit(120s)
-  var both = Twin(1280, 800), verdicts = Set<Text>()
+  booking = each(Booking.minibus, Booking.coach, Booking.cruise)
+  var both = Twin.with_group(booking), verdicts = Set<Text>()
   both.play(60)
   for walker in both.scene.floor.walkers {
     both.tab.press("m")

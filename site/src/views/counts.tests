@@ -1,7 +1,9 @@
 import test_tabs { BrowserTab, css, open_tab, wait }
+import ../hotel { Booking }
 import ../reading { door_degrees, numbers_of, numbers_shown, position_of }
 import ../sim/playing { run_for, run_until }
 import ../sim/world { World }
+import ../twin { Twin }
 
 with test_tabs
 
@@ -10,7 +12,7 @@ with test_tabs
 fn count_by_eye(tab: BrowserTab) -> List<Int>? {
   var counts = List.filled(6, 0)
   first_wing = door_degrees(tab)
-  for who in 0..21 {
+  for who in 0..tab.count(css(".person")) {
     at = position_of(tab, who)
     if at.x.hypot(at.y).is_near(200.0, 0.1) { return none }
     quarter = (at.x.atan2(-at.y).to_degrees() - first_wing).floor_mod(360.0) / 90.0
@@ -30,9 +32,9 @@ fn count_by_eye(tab: BrowserTab) -> List<Int>? {
 
 test "the headcount matches the picture, and adds up to the whole group" {
   set_time_limit(120s)
-  tab = open_tab("/")
-  tab.set_frame_rate(10)
-  expect numbers_shown(tab, "#outside, .riders b, #inside, #total") == [21, 0, 0, 0, 0, 0, 21]
+  (booking, size) = each((Booking.minibus, 9), (Booking.coach, 21), (Booking.cruise, 33))
+  tab = Twin.with_group(booking).tab
+  expect numbers_shown(tab, "#outside, .riders b, #inside, #total") == [size, 0, 0, 0, 0, 0, size]
   expect tab.texts(css(".riders small")) == tab.texts(css(".mat text"))
 
   var compared = 0
@@ -40,7 +42,7 @@ test "the headcount matches the picture, and adds up to the whole group" {
     if second == 9 { tab.press("right") }
     wait(1s)
     shown = numbers_shown(tab, "#outside, .riders b, #inside")
-    expect shown.sum() == 21
+    expect shown.sum() == size
     counted = count_by_eye(tab) else continue
     expect shown == counted
     compared += 1

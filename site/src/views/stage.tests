@@ -1,5 +1,6 @@
 // Plays roughly with the page, and checks the people on it against the referee's spots and glass.
-import test_tabs
+import test_tabs { css }
+import ../hotel { Booking }
 import ../picture { laid_out, misfit, shapes_of, shapes_of_each }
 import ../reading { position_of }
 import ../sim/space { Vector }
@@ -38,14 +39,17 @@ fn is_by_glass(both: Twin, who: Int, radius: F64) -> Bool {
     .any(rim => crosses_glass(both, here, rim))
 }
 
-test "everyone is drawn on the spot that the referee gave them" {
-  set_time_limit(120s)
-  var both = Twin(1280, 800)
+test "everyone in each group is drawn once, on the spot that the referee gave them" {
+  set_time_limit(240s)
+  (booking, size) = each((Booking.minibus, 9), (Booking.coach, 21), (Booking.cruise, 33))
+  var both = Twin.with_group(booking)
   both.play(50)
   for (key, tenths) in thrashing {
     both.press(key)
     both.play(tenths)
-    for who in 0..21 {
+    expect both.tab.count(css(".person")) == size
+    for who in 0..size {
+      expect both.tab.count(css("#person-{who}")) == 1
       expect position_of(both.tab, who).distance_to(both.spot_of(who)) < 0.1
     }
   }
@@ -78,11 +82,12 @@ test "no body, face, hand, foot or arm on the page reaches through the glass" {
 }
 
 test "with its styles applied, a browser puts the bodies where their paths say" {
-  set_time_limit(120s)
-  var both = Twin(each(1280, 390), 800)
+  set_time_limit(240s)
+  var both =
+    Twin.with_group(each(Booking.minibus, Booking.coach, Booking.cruise), width: each(1280, 390))
   both.play(60)
   boxes = laid_out(both.tab, ".body")
-  expect boxes.size == 21
+  expect boxes.size == both.scene.people.size
   for who, box in boxes {
     expect misfit(box, shapes_of(both.tab, "#person-{who}")[2].points) < 1.0
 
