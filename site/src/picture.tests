@@ -7,18 +7,14 @@ import ./sim/space { Vector }
 // `points` lie along the middle of the shape's line, in the view box's centimeters.
 pub data Shape { class: Text, points: List<Vector> }
 
-const traced: List<Text> = ["frame", "pane", "push-plate", "body", "face", "feet", "hands", "arms"]
-
-// The shapes in one element, once its transforms and those of all that it's inside are applied.
-pub fn shapes_of(tab: BrowserTab, selector: Str) -> List<Shape> {
-  shapes_under(tab, selector, transform_around(tab, selector))
+// All the shapes in one element, once its transforms and those of all that it's inside are applied.
+// Each curve of a path is followed in `steps` steps.
+pub fn shapes_of(tab: BrowserTab, selector: Str, steps: Int = 2) -> List<Shape> {
+  shapes_under(tab, selector, transform_around(tab, selector), steps)
 }
 
-// The same for a single path or text, whatever its class.
-pub fn shape_of(tab: BrowserTab, selector: Str) -> Shape {
-  transform = transform_around(tab, selector) + transform_of(tab, selector)
-  Shape { class: "", points: transformed(points_of(tab, selector), transform) }
-}
+// The same for a single path or text.
+pub fn shape_of(tab: BrowserTab, selector: Str) -> Shape { shapes_of(tab, selector)[0] }
 
 fn transform_around(tab: BrowserTab, selector: Str) -> Text {
   var transform = ""
@@ -59,16 +55,17 @@ pub fn misfit(box: [Vector; 2], points: [Vector]) -> F64 {
   max(box[0].distance_to(low), box[1].distance_to(high))
 }
 
-fn shapes_under(tab: BrowserTab, selector: Str, outer_transform: Str) -> List<Shape> {
+fn shapes_under(tab: BrowserTab, selector: Str, outer_transform: Str, steps: Int) -> List<Shape> {
   transform = outer_transform + transform_of(tab, selector)
-  classes = tab.attribute(css(selector), "class") else ""
-  if traced.first_where(name => classes.words().list().has(name)) is some(class) {
-    return [Shape { class, points: transformed(points_of(tab, selector), transform) }]
+  children = tab.count(css("{selector} > *"))
+  if children == 0 {
+    class = tab.attribute(css(selector), "class") else ""
+    return [Shape { class, points: transformed(points_of(tab, selector, steps), transform) }]
   }
 
   var shapes = List<Shape>()
-  for n in 1..=tab.count(css("{selector} > *")) {
-    shapes += shapes_under(tab, "{selector} > :nth-child({n})", transform)
+  for n in 1..=children {
+    shapes += shapes_under(tab, "{selector} > :nth-child({n})", transform, steps)
   }
 
   shapes
@@ -78,11 +75,20 @@ fn transform_of(tab: BrowserTab, selector: Str) -> Text {
   tab.attribute(css(selector), "transform") else ""
 }
 
-fn points_of(tab: BrowserTab, selector: Str) -> List<Vector> {
-  if tab.attribute(css(selector), "d") is some(path) { return points_along(path) }
-  circle = measures_of(tab, selector, ["cx", "cy", "r"])
-  if circle[2] == 0.0 { return [pair_at(measures_of(tab, selector, ["x", "y"]), 0)] }
-  List.filled_by(16, n => pair_at(circle, 0) + turned(Vector { x: circle[2] }, F64(n) * tau / 16.0))
+fn points_of(tab: BrowserTab, selector: Str, steps: Int) -> List<Vector> {
+  if tab.attribute(css(selector), "d") is some(path) { return points_along(path, steps) }
+  if has_tag(tab, selector, "text") { return [pair_at(measures_of(tab, selector, ["x", "y"]), 0)] }
+
+  expect has_tag(tab, selector, "circle, ellipse")
+  (across, down) = if has_tag(tab, selector, "circle") { ("r", "r") } else { ("rx", "ry") }
+  oval = measures_of(tab, selector, ["cx", "cy", across, down])
+  List.filled_by(32, n => {
+    pair_at(oval, 0) + stretched(Vector.toward(F64(n) * tau / 32.0), oval[2], oval[3])
+  })
+}
+
+fn has_tag(tab: BrowserTab, selector: Str, tags: Str) -> Bool {
+  tab.count(css("{selector}:is({tags})")) == 1
 }
 
 fn measures_of(tab: BrowserTab, selector: Str, attributes: [Str]) -> List<F64> {
@@ -97,7 +103,7 @@ fn transformed(take points: List<Vector>, transform: Str) -> List<Vector> {
       point = match step.cut('(').0.trim() {
         "translate" => point + pair_at(by, 0)
         "rotate" if by.size == 1 => turned(point, by[0].to_radians())
-        "scale" => Vector { x: point.x * by[0], y: point.y * by[by.size - 1] }
+        "scale" => stretched(point, by[0], by[by.size - 1])
         else => panic("this reader doesn't know that transform")
       }
     }
@@ -106,24 +112,24 @@ fn transformed(take points: List<Vector>, transform: Str) -> List<Vector> {
   points
 }
 
-fn points_along(path: Str) -> List<Vector> {
+fn points_along(path: Str, steps: Int) -> List<Vector> {
   words = path.words().list()
+  shares = List.filled_by(steps, n => F64(n + 1) / F64(steps))
   var points = List<Vector>()
   for n, command in words {
     if command.to_float() is not none { continue }
     given = words[n + 1..min(n + 8, words.size)].filter_map(word => word.to_float())
     pen = points.last() else Vector {}
-    match command {
-      "M" | "L" => points.push(pair_at(given, 0))
-      "m" | "l" => points.push(pen + pair_at(given, 0))
-      "V" => points.push(Vector { x: pen.x, y: given[0] })
-      "v" => points.push(pen + Vector { y: given[0] })
-      "h" => points.push(pen + Vector { x: given[0] })
-      "Q" => points.extend([
-        (pen + pair_at(given, 0) * 2.0 + pair_at(given, 2)) / 4.0,
-        pair_at(given, 2),
-      ])
-      "A" => points.extend([middle_of_arc(pen, given), pair_at(given, 5)])
+    origin = if command == command.lower_ascii() { pen } else { Vector {} }
+    match command.upper_ascii() {
+      "M" | "L" => points.push(origin + pair_at(given, 0))
+      "H" => points.push(Vector { x: origin.x + given[0], y: pen.y })
+      "V" => points.push(Vector { x: pen.x, y: origin.y + given[0] })
+      "Q" => for share in shares {
+        (control, to) = (origin + pair_at(given, 0), origin + pair_at(given, 2))
+        points.push(between(between(pen, control, share), between(control, to, share), share))
+      }
+      "A" => points += shares.map(share => on_arc(pen, origin + pair_at(given, 5), given, share))
       "Z" => {}
       else => panic("this reader doesn't know that command")
     }
@@ -132,14 +138,21 @@ fn points_along(path: Str) -> List<Vector> {
   points
 }
 
-fn middle_of_arc(from: Vector, given: [F64]) -> Vector {
-  (radius, is_large, is_clockwise) = (given[0], given[3] == 1.0, given[4] == 1.0)
-  half_chord = (pair_at(given, 5) - from) / 2.0
-  to_center = (radius * radius - half_chord.dot(half_chord)).sqrt()
-  height = if is_large { radius + to_center } else { radius - to_center }
-  from
-    + half_chord
-    + turned(half_chord, if is_clockwise { -tau / 4.0 } else { tau / 4.0 }).with_length(height)
+// This works on the ellipse squeezed to a circle of radius 1, which grows if it's too small.
+fn on_arc(from: Vector, to: Vector, given: [F64], share: F64) -> Vector {
+  [across, down, tilt, large, clockwise, ..] = given else panic("the arc is cut short")
+  expect tilt == 0.0
+  half_chord = stretched((to - from) / 2.0, 1.0 / across, 1.0 / down)
+  short_way = 2.0 * min(half_chord.length(), 1.0).asin()
+  angle = (if large == 1.0 { tau - short_way } else { short_way }).copysign(clockwise - 0.5)
+  center = half_chord + turned(half_chord, tau / 4.0) / (angle / 2.0).tan()
+  from + stretched(center + turned(-center, angle * share), across, down)
+}
+
+fn between(from: Vector, to: Vector, share: F64) -> Vector { from + (to - from) * share }
+
+fn stretched(point: Vector, across: F64, down: F64) -> Vector {
+  Vector { x: point.x * across, y: point.y * down }
 }
 
 fn pair_at(numbers: [F64], at: Int) -> Vector { Vector { x: numbers[at], y: numbers[at + 1] } }
@@ -154,6 +167,9 @@ test "the reader follows SVG's order of transforms, and its flags for arcs" {
   moved = transformed([Vector { x: 1.0 }], "translate(10 20) rotate(90) scale(3 1)")
   expect moved[0].distance_to(Vector { x: 10.0, y: 23.0 }) < 1e-9
   for (flags, y) in [("0 1", -2.0), ("0 0", 2.0), ("1 1", -8.0)] {
-    expect points_along("M -4 0 A 5 5 0 {flags} 4 0")[1].distance_to(Vector { y }) < 1e-9
+    expect points_along("M -4 0 A 5 5 0 {flags} 4 0", 2)[1].distance_to(Vector { y }) < 1e-9
+    flattened = points_along("M -4 0 a 5 2.5 0 {flags} 8 0", 4)
+    expect flattened[2].distance_to(Vector { y: y / 2.0 }) < 1e-9
+    expect flattened[4].distance_to(Vector { x: 4.0 }) < 1e-9
   }
 }

@@ -1,10 +1,13 @@
 // Plays roughly with the page, and checks the people on it against the referee's spots and glass.
 import test_tabs { css }
 import ../hotel { Booking }
-import ../picture { laid_out, misfit, shapes_of, shapes_of_each }
+import ../picture { laid_out, misfit, shapes_of, shapes_of_each, turned }
 import ../reading { position_of }
+import ../sim/cast { Headwear }
+import ../sim/person { Person }
 import ../sim/space { Vector }
 import ../twin { Key, Twin }
+import ./figure
 
 with test_tabs
 
@@ -55,7 +58,24 @@ test "everyone in each group is drawn once, on the spot that the referee gave th
   }
 }
 
-test "no body, face, hand, foot or arm on the page reaches through the glass" {
+table parts_of(headwear: Headwear) -> Str {
+  :hair    => "parting"
+  :bun     => "hair bun"
+  :cap     => "cap, peak"
+  :sun_hat => "straw, straw crown"
+}
+
+fn check_soft_parts(both: Twin, who: Int) {
+  parts = shapes_of(both.tab, "#person-{who}", steps: 12)
+  headwear = parts_of(both.scene.people[who].profile.looks.headwear)
+  expect parts.map(part => part.class).join(", ")
+    == "feet, hands, body, face, eye-whites, pupils, hair, {headwear}"
+  for part in parts {
+    expect not part.points.any(point => crosses_glass(both, both.spot_of(who), point))
+  }
+}
+
+test "no body, face, hair, hat, hand, foot or arm on the page reaches through the glass" {
   set_time_limit(240s)
   var both = Twin(1280, 800), flattened = 0
   both.play(50)
@@ -65,11 +85,7 @@ test "no body, face, hand, foot or arm on the page reaches through the glass" {
     for who, person in both.scene.people {
       if not is_by_glass(both, who, person.body.radius * 1.5) { continue }
       if is_by_glass(both, who, person.body.radius * 0.8) { flattened += 1 }
-      parts = shapes_of(both.tab, "#person-{who}")
-      expect parts.map(part => part.class) == ["feet", "hands", "body", "face"]
-      for part in parts {
-        expect not part.points.any(point => crosses_glass(both, both.spot_of(who), point))
-      }
+      check_soft_parts(both, who)
     }
 
     for arms in shapes_of_each(both.tab, "arms") {
@@ -79,6 +95,60 @@ test "no body, face, hand, foot or arm on the page reaches through the glass" {
 
   // This would show nothing unless people were often pressed hard against it.
   expect flattened >= 20
+}
+
+// Whether a wing presses on one of someone's ears, hard enough to flatten their head.
+fn is_squashed_sideways(person: Person) -> Bool {
+  person.body.touches.any(touch => {
+    touch.is_wing
+      and touch.room < 0.7 * person.body.radius
+      and touch.direction.cross(Vector.toward(person.facing)).abs() > 0.9
+  })
+}
+
+test "hair and hats stay on their wearer's side of a wing that squashes them sideways" {
+  set_time_limit(240s)
+  var both = Twin.with_group(:cruise), checked = List<Headwear>()
+  both.play(50)
+  for (key, tenths) in thrashing {
+    both.press(key)
+    for _ in 0..tenths {
+      both.play(1)
+      for who, person in both.scene.people {
+        headwear = person.profile.looks.headwear
+        if is_squashed_sideways(person) and checked.count(other => other == headwear) < 10 {
+          check_soft_parts(both, who)
+          checked.push(headwear)
+        }
+      }
+    }
+  }
+
+  expect Headwear.all.all(headwear => checked.has(headwear))
+}
+
+// rough.tests keeps the oval to its side of the wings at every tick, whichever way the head faces.
+test "all of each head, with its hair and hat, is within its oval, styles and all" {
+  set_time_limit(240s)
+  both = Twin(1280, 800)
+  for headwear in Headwear.all {
+    who = both.scene.people.find_where(person => person.profile.looks.headwear == headwear)
+      else panic("nobody wears that")
+    body = both.scene.people[who].body
+    oval = figure.head(body, figure.outline(body))
+    parts = shapes_of(both.tab, "#person-{who} > g", steps: 12)
+
+    // Everyone starts out facing east, so a browser's boxes fit these shapes closely.
+    boxes = laid_out(both.tab, "#person-{who} > g > g > :not(.eye-whites, .pupils)")
+    for n, part in parts.filter(part => part.class is not "eye-whites" | "pupils") {
+      expect misfit(boxes[n], part.points) < 0.5
+    }
+
+    for point in parts.flat_map(part => part.points) {
+      offset = turned(point - both.spot_of(who) - oval.middle, -oval.tilt)
+      expect (offset.x / oval.breadth).hypot(offset.y / oval.depth) <= 1.0
+    }
+  }
 }
 
 test "with its styles applied, a browser puts the bodies where their paths say" {
