@@ -11,10 +11,12 @@ const sideways_phones: List<(Int, Int)> = [
   (932, 430),
 ]
 
-// These are on each side of the sizes at which the layout changes.
+// These are on each side of the sizes at which the layout changes, or leave the least room round
+// the door.
 const edge_cases: List<(Int, Int)> = [
   (559, 480), (560, 480), (560, 481), (800, 280), (801, 280), (800, 481), (801, 481), (897, 280),
-  (897, 481), (1249, 481), (320, 481), (480, 480), (480, 481), (320, 768), (320, 769), (768, 481), (769, 481),
+  (897, 481), (1249, 481), (320, 481), (480, 480), (480, 481), (320, 768), (320, 769), (768, 481),
+  (769, 481),
 ]
 
 const desktops: List<(Int, Int)> = [(920, 700), (1280, 800)]
