@@ -1,6 +1,13 @@
 // Helpers that let time pass in a world.
 import ../rules/plan { ticks_per_second }
+import ./space { Vector }
 import ./world { World }
+
+// These are in the group that the page starts with, which is World(21, 1).
+pub const greta = 16
+pub const ada = 17
+pub const bao = 19
+pub const hugo = 20
 
 pub fn run_for(edit scene: World, seconds: Int) {
   for _ in 0..seconds * ticks_per_second { scene.tick() }
@@ -14,4 +21,18 @@ pub fn run_until(edit scene: World, seconds: Int, is_done: fn(World) -> Bool) ->
   }
 
   false
+}
+
+pub fn take_hold_of(edit scene: World, who: Int) {
+  scene.take_collar(who, scene.people[who].position())
+}
+
+// Moves the pointer steadily from where it is, until it gets there or the collar slips.
+pub fn drag_to(edit scene: World, to: Vector, seconds: F64) {
+  from = scene.tug?.pointer else panic("nobody is held")
+  ticks = (seconds * F64(ticks_per_second)).round().to_int_clamped()
+  for tick in 1..=ticks {
+    scene.pull_collar_to(from + (to - from) * (F64(tick) / F64(ticks)))
+    scene.tick()
+  }
 }

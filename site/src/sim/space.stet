@@ -36,6 +36,12 @@ pub fn Vector.limited_to(self, length: F64) -> Vector {
   if @length() > length { @with_length(length) } else { self }
 }
 
+// The floor's edges are soft, and a hard enough shove would go through them. This is the hard stop.
+pub fn kept_on_floor(position: Vector) -> Vector {
+  (x, y) = (half_width - 1.0, half_height - 1.0)
+  Vector { x: position.x.clamp(-x, x), y: position.y.clamp(-y, y) }
+}
+
 pub fn radians(angle: Int) -> F64 { F64(angle) * pi / F64(plan.half_turn) }
 
 pub fn plan_angle(angle: F64) -> Int { (angle * F64(plan.half_turn) / pi).round().to_int_clamped() }

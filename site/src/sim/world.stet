@@ -13,6 +13,7 @@ import ./space { Vector }
 import ./steering { Goal, Traffic }
 import ./touch { Wings }
 import ./tour { Tour }
+import ./tug { Tug }
 
 pub data Tally { lost_grips: Int = 0, reunions: Int = 0, extra_laps: Int = 0 }
 
@@ -23,6 +24,7 @@ pub type World {
   pub readonly pairs: List<Pair> = [],
   pub readonly tally: Tally = Tally {},
   pub readonly tour: Tour = Tour(:inside),
+  pub readonly tug: Tug? = none,
   pub flywheel: Flywheel = Flywheel(),
 }
   // The people who are drawn and counted are the very walkers whom the referee judges.
@@ -92,6 +94,7 @@ pub fn World.tick(edit self) {
   @take_steps(wishes)
   @find_touches()
   @update_hands()
+  @update_tug()
   @tour.tick(@people, @pairs.all(companions => companions.bond is :holding))
   if @tour.is_ready_to_leave { @send_guide_across() }
   @chatter.tick(@people, @flywheel.rpm(), @tour.side())
@@ -114,6 +117,25 @@ pub fn World.send_guide_across(edit self) {
 
   @follow_plan(Tour(@tour.side().opposite()))
 }
+
+// Someone who's taken by the collar is only moved by the ticks that follow.
+pub fn World.take_collar(edit self, who: Int, pointer: Vector) {
+  require 0 <= who < @people.size
+
+  @tug = Tug { who, pointer }
+}
+
+pub fn World.pull_collar_to(edit self, pointer: Vector) {
+  if edit @tug is some(held) { held.pointer = pointer }
+}
+
+pub fn World.drop_collar(edit self) { @tug = none }
+
+pub fn World.tug_on(self, who: Int) -> Tug? {
+  if @tug is some(held) and held.who == who { held } else { none }
+}
+
+pub fn World.is_tugged(self, who: Int) -> Bool { @tug_on(who) is not none }
 
 pub fn World.headcount(self) -> Headcount {
   claim result.outside + result.compartments.sum() + result.inside == @people.size
@@ -163,17 +185,29 @@ fn World.choose_steps(edit self) -> List<plan.Spot> {
   traffic = Traffic { door: @floor.door, wheel: @flywheel, riders }
   var wishes = List<plan.Spot>()
   for who in 0..@people.size {
-    goal = @goal_of(who)
-    var force = Vector {}
-    for companions in @pairs { force += companions.pull_on(who, @people) }
-
-    edit person = @people[who]
-    person.walk(steering.wanted_velocity(person, goal, traffic), goal.target)
-    force += person.effort() + steering.heels_force(person, goal, traffic)
-    wishes.push(space.spot_of(person.body.next_position(force)))
+    force = @drive(who, traffic)
+    wishes.push(space.spot_of(space.kept_on_floor(@people[who].body.next_position(force))))
   }
 
   wishes
+}
+
+// Works someone's legs, and returns the force on them from everything but what they touch.
+fn World.drive(edit self, who: Int, traffic: Traffic) -> Vector {
+  claim @floor == old @floor
+
+  (goal, collar) = (@goal_of(who), @tug_on(who))
+  var arms = Vector {}
+  for companions in @pairs { arms += companions.pull_on(who, @people) }
+
+  edit person = @people[who]
+  if collar is some(held) {
+    person.walk(person.body.velocity, held.pointer)
+    return arms + held.pull_on(person)
+  }
+
+  person.walk(steering.wanted_velocity(person, goal, traffic), goal.target)
+  arms + (person.effort() + steering.heels_force(person, goal, traffic))
 }
 
 fn World.take_steps(edit self, wishes: [plan.Spot]) {
@@ -234,6 +268,11 @@ fn World.update_hands(edit self) {
       }
     }
   }
+}
+
+fn World.update_tug(edit self) {
+  held = @tug else return
+  @tug = held.after_tick(@people[held.who])
 }
 
 fn World.follow_plan(edit self, take next: Tour) {
