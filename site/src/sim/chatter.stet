@@ -20,6 +20,7 @@ pub type Topic =
   | dizzy
   | squashed
   | stuck
+  | balking
   | lead_on(Side)
 
 pub data Remark { key who: Int, words: Text, seconds: F64 = 0.0 }
@@ -46,6 +47,7 @@ fn lines_about(topic: Topic) -> List<Text> {
       "Whose elbow is this?",
     ]
     :stuck => ["Is it push or pull?", "We live here now.", "Hello? Reception?", "Push harder!"]
+    :balking => ["I won't fit!", "Not in there!", "Too narrow! Let go!", "You can't make me!"]
     :lead_on(:inside) => ["This way, everyone!", "Follow the flag!", "In we go. Stay together!"]
     :lead_on(:outside) => ["Oh. Wrong hotel!", "We forgot the luggage!", "Back to the coach!"]
   }
@@ -69,6 +71,14 @@ pub fn Chatter.say(edit self, who: Int, topic: Topic, people: [Person]) {
   if is_drowned_out { return }
   lines = lines_about(topic)
   @remarks.push(Remark { who, words: lines[@rng.below(lines.size)] })
+}
+
+// Someone who balks is always heard, whoever else was speaking.
+pub fn Chatter.protest(edit self, who: Int, people: [Person]) {
+  if @remarks.any(remark => remark.who == who and lines_about(:balking).has(remark.words)) { return }
+  @remarks.retain(remark => not are_within(earshot, people[remark.who], people[who]))
+  if @remarks.size >= most_remarks { _ = @remarks.remove(0) }
+  @say(who, :balking, people)
 }
 
 fn are_within(range: F64, a: Person, b: Person) -> Bool {

@@ -28,6 +28,21 @@ test "a remark ends early if its speaker is found, or bumps into a later speaker
   expect chatter.remarks.map(remark => remark.who) == [1]
 }
 
+test "a protest is heard over neighbors, three other speakers and the protester's own remark" {
+  people = people_at([-500.0, -200.0, 100.0, 400.0, 150.0])
+  var chatter = Chatter(1)
+  for who in 0..3 { chatter.say(who, :dizzy, people) }
+  (who, speakers) = each((3, [1, 2, 3]), (4, [0, 1, 4]), (1, [0, 2, 1]))
+  chatter.protest(who, people)
+  expect chatter.remarks.map(remark => remark.who) == speakers
+  expect lines_about(:balking).has(chatter.remarks[2].words)
+
+  // It isn't started again until it's over.
+  chatter.tick(people, 0.0, :inside)
+  chatter.protest(who, people)
+  expect chatter.remarks[2].seconds > 0.0
+}
+
 test "remarks fade, and people who are comfortable have nothing to add" {
   people = people_at([300.0, 400.0])
   var chatter = Chatter(1)

@@ -86,6 +86,9 @@ pub fn Person.walk(edit self, wanted: Vector, interest: Vector) {
   @facing += angle_between(@facing, gaze.bearing()) * turning_rate * tick_seconds
 }
 
+// The legs only keep up with wherever the body is being taken.
+pub fn Person.stumble(edit self, interest: Vector) { @walk(@body.velocity, interest) }
+
 // The force that the legs exert, to get to the wanted velocity.
 pub fn Person.effort(self) -> Vector {
   (@wanted - @body.velocity).limited_to(skidding_speed) * (@profile.vigor * @body.mass())

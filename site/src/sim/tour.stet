@@ -39,8 +39,9 @@ pub fn Tour.side(self) -> Side {
   if @meeting_point.x > 0.0 { :inside } else { :outside }
 }
 
-pub fn Tour.tick(edit self, people: [Person], are_hands_joined: Bool) {
-  is_gathered = people[cast.guide].position().distance_to(@meeting_point) < 50.0
+pub fn Tour.tick(edit self, people: [Person], are_hands_joined: Bool, is_guide_held: Bool) {
+  is_gathered = not is_guide_held
+    and people[cast.guide].position().distance_to(@meeting_point) < 50.0
     and people.all(person => person.place == :floor(@side()))
 
   @seconds_together = if is_gathered { @seconds_together + tick_seconds } else { 0.0 }

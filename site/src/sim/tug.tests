@@ -1,10 +1,10 @@
 import ./cast { guide }
-import ./playing { drag_to, greta, run_for, run_until, take_hold_of }
+import ./playing { ada, bao, drag_to, greta, hugo, run_for, run_until, take_hold_of }
 import ./world { World }
 
 test "the cases' people are where the ticket says" {
   people = World(21, 1).people
-  expect [greta, playing.ada, playing.bao, playing.hugo].map(who => people[who].profile.name)
+  expect [greta, ada, bao, hugo].map(who => people[who].profile.name)
     == ["Greta", "Ada", "Bao", "Hugo"]
 }
 
@@ -96,4 +96,90 @@ test "ramming a crowd into a corner puts nobody's middle off the floor" {
       now.people.any(person => person.position().x < -545.0 or person.position().y.abs() > 290.0)
     })
   }
+}
+
+test "companions go along with a pull of 0.5 m/s, whoever is pulled, and whichever way" {
+  set_time_limit(240s)
+  (who, degrees) = (each(1..21), each(0, 90, 180, 270))
+  var scene = World(21, 1)
+
+  // The guide stays in the street, so the door parts nobody, and the crowd is in the way.
+  scene.send_guide_to(Vector { x: -400.0 })
+  run_for(edit scene, 1)
+  party = scene.people[who].profile.party
+  start = scene.people[who].position()
+  far = start + Vector.toward(F64(degrees).to_radians()) * 250.0
+  end = Vector { x: far.x.clamp(-520.0, -250.0), y: far.y.clamp(-260.0, 260.0) }
+  take_hold_of(edit scene, who)
+  drag_to(edit scene, end, start.distance_to(end) / 50.0)
+  run_for(edit scene, 1)
+  expect scene.people[who].position().distance_to(end) < 40.0
+  expect scene.pairs.all(
+    two => two.bond is :holding or scene.people[two.first].profile.party != party
+  )
+}
+
+test "a yank breaks a grip, which is counted once, and the two then find each other" {
+  var scene = World(21, 1)
+  take_hold_of(edit scene, hugo)
+  drag_to(edit scene, Vector { x: -511.0, y: -232.0 }, 2.0)
+  expect scene.held_by(hugo) == [bao] and scene.tally.lost_grips == 0
+  drag_to(edit scene, Vector { x: -111.0, y: -232.0 }, 0.2)
+  expect run_until(edit scene, 1, now => now.sought_by(bao) == hugo)
+  expect scene.held_by(hugo).is_empty() and scene.tally.lost_grips == 1
+  run_for(edit scene, 1)
+  scene.drop_collar()
+  expect run_until(edit scene, 10, now => now.held_by(hugo) == [bao])
+}
+
+fn is_protesting(scene: World, who: Int) -> Bool {
+  protests = ["I won't fit!", "Not in there!", "Too narrow! Let go!", "You can't make me!"]
+  scene.chatter.remarks.any(remark => remark.who == who and protests.has(remark.words))
+}
+
+test "anyone balks at a fast door and says so, and goes in once it has stopped" {
+  set_time_limit(120s)
+  who = each(guide, ada, greta, hugo)
+  var scene = World(21, 1)
+  take_hold_of(edit scene, who)
+  for tick in 0..6 * plan.ticks_per_second {
+    if tick % 30 == 0 { scene.flywheel.fling(:counterclockwise) }
+    if tick == 120 { scene.pull_collar_to(Vector { x: -300.0 }) }
+    if tick == 240 { scene.pull_collar_to(Vector {}) }
+    scene.tick()
+    expect scene.people[who].place == :floor(:outside)
+    if tick < 240 { expect not is_protesting(scene, who) }
+    if tick > 360 {
+      expect is_protesting(scene, who) and scene.people[who].position().length() < 250.0
+      expect scene.flywheel.rpm() > 55.0
+    }
+  }
+
+  scene.flywheel.toggle_brake()
+  expect run_until(edit scene, 3, now => now.people[who].place is :door(_))
+  expect scene.is_tugged(who) and scene.flywheel.is_braked()
+}
+
+test "someone who's pulled at the drum's curved glass is squashed against it, and doesn't balk" {
+  var scene = greta_at_the_wall()
+  drag_to(edit scene, Vector { x: -50.0, y: 110.0 }, 0.5)
+  run_for(edit scene, 1)
+  expect 210.0 < scene.people[greta].position().length() < 225.0
+  expect not is_protesting(scene, greta)
+}
+
+test "the group chases a guide who's held, and she starts no crossing until she's let go" {
+  var scene = World(9, 1)
+  meeting_point = Vector { x: -430.0 }
+  scene.send_guide_to(meeting_point)
+  take_hold_of(edit scene, guide)
+  for spot in [Vector { x: -420.0, y: -220.0 }, Vector { x: -420.0, y: 220.0 }, meeting_point] {
+    drag_to(edit scene, spot, 2.0)
+    run_for(edit scene, 12)
+    expect scene.people.all(person => person.position().distance_to(spot) < 190.0)
+    expect scene.tour.meeting_point == meeting_point
+  }
+
+  scene.drop_collar()
+  expect run_until(edit scene, 9, now => now.tour.side() == :inside)
 }

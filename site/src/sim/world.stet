@@ -94,10 +94,11 @@ pub fn World.tick(edit self) {
   @take_steps(wishes)
   @find_touches()
   @update_hands()
-  @update_tug()
-  @tour.tick(@people, @pairs.all(companions => companions.bond is :holding))
+  are_hands_joined = @pairs.all(companions => companions.bond is :holding)
+  @tour.tick(@people, are_hands_joined, @is_tugged(cast.guide))
   if @tour.is_ready_to_leave { @send_guide_across() }
   @chatter.tick(@people, @flywheel.rpm(), @tour.side())
+  @update_tug()
 }
 
 // The door as it stood before the last tick, with the turn that it then made.
@@ -171,6 +172,15 @@ pub fn World.held_by(self, who: Int) -> List<Int> {
   @pairs.filter_map(two => if two.bond is :holding { two.partner_of(who) } else { none })
 }
 
+// The companion whom someone goes along with, if a chain of hands links them to the collar.
+fn World.leader_of(self, who: Int) -> Int? {
+  held = (try @tug).who
+  (low, high) = (min(who, held), max(who, held))
+  links = @pairs.count(two => two.bond is :holding and low <= two.first < high)
+  if who == held or links < high - low { return none }
+  if who < held { who + 1 } else { who - 1 }
+}
+
 pub fn World.goal_of(self, who: Int) -> Goal {
   usual = @tour.goal_for(who, @people)
   lost = @sought_by(who) else return usual
@@ -200,12 +210,17 @@ fn World.drive(edit self, who: Int, traffic: Traffic) -> Vector {
   var arms = Vector {}
   for companions in @pairs { arms += companions.pull_on(who, @people) }
 
-  edit person = @people[who]
   if collar is some(held) {
-    person.walk(person.body.velocity, held.pointer)
-    return arms + held.pull_on(person)
+    @people[who].stumble(held.pointer)
+    return arms + held.pull_on(@people[who], traffic.door)
   }
 
+  if @leader_of(who) is some(leader) {
+    @people[who].stumble(@people[leader].position())
+    return arms + tug.effort_to_keep_up(@people[who], @people[leader], traffic.door)
+  }
+
+  edit person = @people[who]
   person.walk(steering.wanted_velocity(person, goal, traffic), goal.target)
   arms + (person.effort() + steering.heels_force(person, goal, traffic))
 }
@@ -272,6 +287,7 @@ fn World.update_hands(edit self) {
 
 fn World.update_tug(edit self) {
   held = @tug else return
+  if held.is_refused_by(@people[held.who], @floor.door) { @chatter.protest(held.who, @people) }
   @tug = held.after_tick(@people[held.who])
 }
 
