@@ -23,6 +23,8 @@ pub var followed: Int? = none
 var target: Target? = none
 
 pub live is_aimed_at_person = @target is some(:person(_))
+pub live is_aimed_at_walker =
+  @target is some(:person(who)) and @scene.people[who].place is :floor(_)
 
 task run_clock {
   run while not @is_paused
@@ -42,7 +44,10 @@ task run_clock {
   }
 }
 
-pub fn toggle_pause() { @is_paused = not @is_paused }
+pub fn toggle_pause() {
+  @is_paused = not @is_paused
+  drop_collar()
+}
 
 pub fn book(booking: Booking) {
   has_hand_on = @scene.flywheel.has_hand_on
@@ -95,6 +100,15 @@ pub fn tap() {
     none => {}
   }
 }
+
+pub fn take_collar(pointer: Vector) {
+  some(:person(who)) = @target else return
+  @scene.take_collar(who, pointer)
+  @is_paused = false
+}
+
+pub fn pull_collar_to(pointer: Vector) { @scene.pull_collar_to(pointer) }
+pub fn drop_collar() { @scene.drop_collar() }
 
 pub fn send_guide_across() { @scene.send_guide_across() }
 pub fn send_guide_along() { @scene.send_guide_to(@scene.tour.next_meeting_point()) }

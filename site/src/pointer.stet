@@ -15,7 +15,7 @@ const tap_time = 300ms
 // Nearer to the axle than this, a small slip would be a large angle, so the hand loses leverage.
 const full_leverage_distance = 60.0
 
-type Hand = off_door | waiting | holding
+type Hand = off_door | waiting | holding | at_collar
 
 data Press { pointer_id: Int, point: Vector, slop: F64, hand: Hand, has_moved: Bool = false }
 
@@ -23,13 +23,21 @@ var press: Press? = none
 
 pub live is_holding_door = @press is some(held) and held.hand == :holding
 
-// The first finger keeps the door, and any others are ignored.
+// The first finger keeps the door or the collar, and any others are ignored.
 pub fn down(pointer_id: Int, point: Vector, pixel_size: F64) {
   if @press is some(first) and first.pointer_id != pointer_id { return }
   is_on_door = point.length() < grabbing_distance
-  hand = if is_on_door { Hand.waiting } else { Hand.off_door }
-  @press = Press { pointer_id, point, slop: tap_slop * pixel_size, hand }
+  hotel.drop_collar()
   hotel.aim_at(point, tap_reach * pixel_size, is_on_door)
+  hand: Hand = if hotel.is_aimed_at_walker and point.length() >= drum_radius {
+    :at_collar
+  } else if is_on_door {
+    :waiting
+  } else {
+    :off_door
+  }
+
+  @press = Press { pointer_id, point, slop: tap_slop * pixel_size, hand }
   if hotel.is_aimed_at_person { take_hold_after_tap_time() } else { take_hold() }
 }
 
@@ -53,7 +61,10 @@ pub fn move(pointer_id: Int, point: Vector) {
   if not last.has_moved and last.point.distance_to(point) < last.slop { return }
 
   @press = Press { ..last, point, has_moved: true }
-  if last.hand != :off_door {
+  if last.hand == :at_collar {
+    // Only the start of a drag takes the collar, so once that's lost the rest does nothing.
+    if last.has_moved { hotel.pull_collar_to(point) } else { hotel.take_collar(point) }
+  } else if last.hand != :off_door {
     take_hold()
     leverage = min(((last.point + point) / 2.0).length() / full_leverage_distance, 1.0)
     hotel.drag(angle_between(last.point.bearing(), point.bearing()) * leverage)
@@ -74,6 +85,7 @@ pub fn cancel(pointer_id: Int) {
 fn release() {
   @press = none
   hotel.let_go()
+  hotel.drop_collar()
 }
 
 // A button that's let go in another window is never reported. A resize moves the world under the
@@ -82,5 +94,13 @@ task release_if_interrupted {
   loop {
     await Window.wait_for(["blur", "resize"])
     release()
+  }
+}
+
+// The pointer isn't followed behind another tab, or under the browser's menu.
+task drop_collar_if_covered {
+  loop {
+    await Window.wait_for(["visibilitychange", "contextmenu"])
+    hotel.drop_collar()
   }
 }

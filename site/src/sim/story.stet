@@ -3,15 +3,20 @@ import ./cast
 import ./world { World }
 
 pub fn story_of(scene: World, who: Int) -> Text {
+  if scene.is_tugged(who) { return "Being dragged{company(scene, who)}." }
+
   is_riding = scene.people[who].spot.is_in_drum()
   if scene.sought_by(who) is some(lost) {
     name = scene.people[lost].profile.name
     return if is_riding { "Riding round to find {name}." } else { "Looking for {name}." }
   }
 
+  "{errand(scene, who)}{company(scene, who)}."
+}
+
+fn company(scene: World, who: Int) -> Text {
   held = scene.held_by(who).map(other => scene.people[other].profile.name)
-  company = if held.is_empty() { "" } else { ", holding on to " + held.join(" and ") }
-  "{errand(scene, who)}{company}."
+  if held.is_empty() { "" } else { ", holding on to " + held.join(" and ") }
 }
 
 fn errand(scene: World, who: Int) -> Text {

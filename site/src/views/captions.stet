@@ -12,6 +12,7 @@ pub view Captions(scene: World, shot: Camera) {
     for who, person in scene.people key who {
       match mood_of(scene, who) {
         :worried => <text class="question" transform={above(person, shot)}>"?"</text>
+        :startled => <text class="exclamation" transform={above(person, shot)}>"!"</text>
         :delighted => <path
           class="heart"
           transform={above(person, shot)}

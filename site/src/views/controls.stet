@@ -47,8 +47,13 @@ pub fn press_key(event: KeyEvent) {
     :shift_guide => hotel.send_guide_along()
     :meet => hotel.follow_next()
     :pause => hotel.toggle_pause()
-    :help => @shows_help = true
+    :help => show_help()
   }
+}
+
+fn show_help() {
+  @shows_help = true
+  hotel.drop_collar()
 }
 
 pub view Controls() {
@@ -130,7 +135,7 @@ view TourButtons() {
       class="ghost icon"
       aria-label="Help"
       data-tip="How to play"
-      on.click={@shows_help = true}
+      on.click={show_help()}
     >
       <Icon name={icons.circle_question_mark}/>
     </button>

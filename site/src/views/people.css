@@ -10,6 +10,8 @@ path { stroke-linecap: round; stroke-linejoin: round }
 .eye-whites { stroke: white; stroke-width: 9.5 }
 .pupils { fill: none; stroke: #231a22; stroke-width: 4.8 }
 .mood-worried .eye-whites, .mood-dizzy .eye-whites { stroke-width: 12 }
+.mood-startled .eye-whites { stroke-width: 14 }
+.mood-startled .pupils { stroke-width: 3 }
 .mood-worried .pupils { stroke-width: 3.6 }
 .mood-delighted .pupils, .mood-squashed .pupils { stroke-width: 2 }
 .mood-dizzy .pupils { stroke-width: 1.3 }

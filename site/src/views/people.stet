@@ -84,6 +84,7 @@ fn head_transform(oval: Oval, facing: F64) -> Text {
 // The lines that are drawn on the whites of the eyes.
 table eyes(feeling: Mood) -> Str {
   :calm      => "M -5.6 -9.4 h 0 M 5.6 -9.4 h 0"
+  :startled  => "M -6 -8.5 h 0 M 6 -8.5 h 0"
   :worried   => "M -6 -8 h 0 M 6 -8 h 0"
   :delighted => "M -9 -9.5 q 3 5 6 0 M 3 -9.5 q 3 5 6 0"
   :squashed  => "M -8.5 -10.5 l 5 2.5 l -5 2.5 M 8.5 -10.5 l -5 2.5 l 5 2.5"

@@ -2,6 +2,7 @@
 import ../hotel
 import ../pointer
 import ../sim/space { drum_radius }
+import ./band { Band }
 import ./camera { Camera }
 import ./captions { Captions }
 import ./card { Card, Spotlight }
@@ -34,6 +35,7 @@ pub view Stage() {
     <svg
       id="stage"
       class.grabbing={pointer.is_holding_door}
+      class.tugging={hotel.scene.tug is not none}
       viewBox={@shot.view_box()}
       role="img"
       aria-label="A tour group at a hotel's revolving door, seen from above"
@@ -67,5 +69,6 @@ view MovingParts() {
     <Spotlight person={hotel.scene.people[who]} door={hotel.scene.floor.door}/>
   }
   if not hotel.has_played { <hint.Arrow/> }
+  if hotel.scene.tug is some(held) { <Band held={held} person={hotel.scene.people[held.who]}/> }
   <circle class="handle" r={drum_radius}/>
 }

@@ -1,0 +1,44 @@
+// Helpers that drag people about on a fresh page. Points are the world's, however it's turned.
+import test_tabs { BrowserTab, css, open_tab, wait }
+import ./reading { position_of }
+import ./sim/space { Vector }
+
+const frame = 100ms
+
+pub type Mouse { pub readonly tab: BrowserTab, is_upright: Bool, point: Vector = Vector {} }
+
+pub fn Mouse.new(width: Int, height: Int) -> Mouse {
+  tab = open_tab("/")
+  tab.resize(width, height)
+  tab.set_frame_rate(10)
+  Mouse { tab, is_upright: height > width }
+}
+
+pub fn Mouse.jump_to(edit self, point: Vector) {
+  @point = point
+  (x, y) = if @is_upright { (point.y, -point.x) } else { (point.x, point.y) }
+  @tab.point_at(css("#stage"), x, y)
+}
+
+pub fn Mouse.press_at(edit self, point: Vector) {
+  @jump_to(point)
+  @tab.pointer_down()
+}
+
+pub fn Mouse.press_on(edit self, who: Int) { @press_at(position_of(@tab, who)) }
+
+// Moves at a steady speed, once in each frame.
+pub fn Mouse.glide_to(edit self, to: Vector, time: Duration) {
+  (from, steps) = (copy @point, time.ms() / frame.ms())
+  for step in 1..=steps {
+    @jump_to(from + (to - from) * (F64(step) / F64(steps)))
+    wait(frame)
+  }
+}
+
+// No card must be open yet.
+pub fn open_card(tab: BrowserTab, who: Int) {
+  for _ in 0..=who { tab.press("m") }
+}
+
+pub fn story(tab: BrowserTab) -> Text { tab.texts(css(".story"))[0] }

@@ -1,0 +1,205 @@
+// The ticket's cases and the other rules for tugging, on the page.
+import test_tabs { BrowserTab, becomes_true, css, open_tab, wait }
+import ./dragging { Mouse, open_card, story }
+import ./reading { door_degrees, meeting_point, numbers_of, numbers_shown, position_of, rpm }
+import ./sim/cast { guide }
+import ./sim/playing { ada, bao, greta, hugo }
+import ./sim/space { Vector }
+import ./twin { Twin }
+
+with test_tabs
+
+fn is_held(tab: BrowserTab, who: Int) -> Bool {
+  tab.count(css(".band")) == 1 and tab.count(css("#person-{who} .mood-startled")) == 1
+}
+
+fn is_nobody_held(tab: BrowserTab) -> Bool { tab.count(css(".band, .mood-startled")) == 0 }
+
+test "Greta follows the pointer, and once she's let go she gets to the lobby with the rest" {
+  set_time_limit(240s)
+  (width, height) = each((1280, 800), (320, 568))
+  var mouse = Mouse(width, height)
+  (tab, aside) = (mouse.tab, Vector { x: -511.0, y: 252.0 })
+  mouse.press_on(greta)
+  mouse.jump_to(aside)
+  wait(1s)
+  expect position_of(tab, greta).distance_to(aside) < 40.0 and is_held(tab, greta)
+  tab.pointer_up()
+  expect is_nobody_held(tab) and tab.count(css(".tourist")) == 0
+  expect meeting_point(tab) == Vector { x: 430.0 }
+  tab.set_frame_rate(4)
+  expect becomes_true(90s, () => numbers_shown(tab, "#inside") == [21])
+}
+
+test "the wall stops Greta, and after her collar slips the drag doesn't turn the door" {
+  set_time_limit(120s)
+  var mouse = Mouse(1280, 800)
+  tab = mouse.tab
+  tab.press("b")
+  open_card(tab, greta)
+  mouse.press_on(greta)
+  mouse.glide_to(Vector { x: -511.0, y: 252.0 }, 500ms)
+  mouse.glide_to(Vector { x: 100.0, y: 252.0 }, 1500ms)
+  wait(3s)
+  here = position_of(tab, greta)
+  expect -30.0 < here.x < -20.0 and is_held(tab, greta) and story(tab) == "Being dragged."
+  expect tab.has_text(css(".verdict"), "Sees") and numbers_shown(tab, "#inside") == [0]
+
+  // The band runs from her to the pointer.
+  [from_x, from_y, to_x, to_y] = numbers_of(tab, ".elastic", "d") else panic("there's no band")
+  expect Vector { x: from_x, y: from_y }.distance_to(here) < 15.0
+  expect Vector { x: to_x, y: to_y }.distance_to(Vector { x: 100.0, y: 252.0 }) < 1.0
+
+  mouse.jump_to(Vector { x: 400.0, y: 252.0 })
+  wait(900ms)
+  expect is_held(tab, greta)
+  wait(200ms)
+  expect is_nobody_held(tab) and story(tab) == "Making for the lobby."
+  for point in [Vector { x: 100.0, y: 100.0 }, Vector { x: -100.0, y: 100.0 }, here] {
+    mouse.glide_to(point, 200ms)
+    expect is_nobody_held(tab) and tab.count(css(".grabbing")) == 0
+  }
+
+  expect door_degrees(tab) == 45.0 and tab.attribute("Brake", "aria-pressed") == "true"
+}
+
+test "Bao goes along with Hugo until he's yanked away, and they find each other again" {
+  set_time_limit(120s)
+  var mouse = Mouse(1280, 800)
+  tab = mouse.tab
+  open_card(tab, hugo)
+  mouse.press_on(hugo)
+  mouse.glide_to(Vector { x: -511.0, y: -232.0 }, 2s)
+  expect story(tab) == "Being dragged, holding on to Bao."
+  mouse.glide_to(Vector { x: -111.0, y: -232.0 }, 200ms)
+  wait(200ms)
+  expect story(tab) == "Being dragged." and numbers_shown(tab, ".mishaps dd")[0] == 1
+  expect position_of(tab, bao).distance_to(position_of(tab, hugo)) > 114.0
+
+  // Meanwhile the door parts other people, and each of the ten pairs is counted once.
+  wait(800ms)
+  expect numbers_shown(tab, ".mishaps dd")[0] == 10 - tab.count(css(".arms"))
+  tab.pointer_up()
+  expect becomes_true(10s, () => story(tab).ends_with("holding on to Bao."))
+}
+
+test "Ada protests at a door that's going at 60 rpm, and goes in once it's braked" {
+  set_time_limit(120s)
+  var mouse = Mouse(1280, 800)
+  tab = mouse.tab
+  open_card(tab, ada)
+  for _ in 0..4 { tab.press("left") }
+  wait(200ms)
+  mouse.press_on(ada)
+  for x in [-450.0, -380.0, -300.0, -200.0, -100.0, 0.0, 0.0, 0.0, 0.0, 0.0] {
+    tab.press("left")
+    mouse.glide_to(Vector { x }, 300ms)
+    expect rpm(tab) < -50.0 and numbers_shown(tab, "#outside") == [21]
+  }
+
+  protests = ["I won't fit!", "Not in there!", "Too narrow! Let go!", "You can't make me!"]
+  expect tab.texts(css(".bubble")).any(words => protests.has(words))
+  expect tab.has_text(css(".verdict"), "Too narrow.")
+  tab.press("b")
+  expect becomes_true(2s, () => tab.has_text(css(".verdict"), "Wide enough."))
+  expect becomes_true(1s, () => tab.has_text(css(".verdict"), "In compartment"))
+  expect is_held(tab, ada)
+}
+
+test "the guide can't budge a braked door, and turns it her way once the brake is off" {
+  set_time_limit(120s)
+  var mouse = Mouse(1280, 800)
+  (tab, sign) = (mouse.tab, each(1.0, -1.0))
+  tab.press("b")
+  open_card(tab, guide)
+  mouse.press_on(guide)
+  mouse.glide_to(Vector { x: -140.0 }, 500ms)
+  mouse.glide_to(Vector { x: -60.0, y: -150.0 * sign }, 500ms)
+  wait(2s)
+  expect tab.texts(css(".verdict")) == ["In compartment C."]
+  expect door_degrees(tab) == 45.0 and tab.attribute("Brake", "aria-pressed") == "true"
+  tab.press("b")
+  wait(500ms)
+  expect rpm(tab) * sign > 2.0 and is_held(tab, guide)
+  expect meeting_point(tab) == Vector { x: 430.0 }
+}
+
+test "a press on the guide holds the door only if it's inside the drum, and otherwise can tug" {
+  set_time_limit(120s)
+  var mouse = Mouse(320, 568)
+  (tab, x, is_drag) = (mouse.tab, each(-197.0, -203.0, -245.0), each(false, true))
+  tab.press("p")
+  mouse.press_at(Vector { x })
+  wait(1s)
+  expect is_nobody_held(tab) and tab.is_visible("Play")
+  if is_drag { mouse.jump_to(Vector { x, y: 60.0 }) }
+  expect tab.count(css(".grabbing")) == if x > -200.0 { 1 } else { 0 }
+  expect is_held(tab, guide) == (is_drag and x < -200.0) and tab.is_visible("Pause") == is_drag
+  tab.pointer_up()
+  expect tab.texts(css(".tourist h2")).size == if is_drag { 0 } else { 1 }
+}
+
+test "a drag from outside the drum that picks a rider still turns the door" {
+  set_time_limit(120s)
+  var both = Twin(1280, 800)
+  while both.scene.people[guide].place is :floor(_) { both.play(1) }
+  start = both.spot_of(guide).with_length(203.0)
+  expect both.scene.person_at(start, 0.0) == guide
+  both.tab.point_at(css("#stage"), start.x, start.y)
+  both.tab.pointer_down()
+  both.tab.point_at(css("#stage"), start.x, start.y + 40.0)
+  expect both.tab.count(css(".grabbing")) == 1 and is_nobody_held(both.tab)
+}
+
+test "a finger can tug, a second one changes nothing, and a canceled touch lets go" {
+  set_time_limit(120s)
+  (tab, stage) = (open_tab("/"), css("#stage"))
+  tab.finger_down(stage, -511.0, 132.0)
+  tab.finger_move(stage, -511.0, 252.0)
+  tab.finger_down(stage, -511.0, -132.0, finger: 2)
+  tab.finger_move(stage, -511.0, -252.0, finger: 2)
+  tab.finger_up(finger: 2)
+  wait(1s)
+  expect is_held(tab, greta) and position_of(tab, greta).y > 240.0
+  tab.cancel_touch()
+  expect is_nobody_held(tab)
+}
+
+type Interruption = pause | new_group | resize | help | hide | context_menu
+
+test "an interruption lets go, and the rest of that drag does nothing" {
+  set_time_limit(120s)
+  var mouse = Mouse(1280, 800)
+  (tab, interruption) = (mouse.tab, each(Interruption.all))
+  mouse.press_on(greta)
+  mouse.glide_to(Vector { x: -511.0, y: 252.0 }, 300ms)
+  mouse.glide_to(Vector { x: -331.0, y: 252.0 }, 300ms)
+  expect is_held(tab, greta)
+  match interruption {
+    :pause => tab.press("p")
+    :new_group => for label in ["New group", "A minibus of 9"] { tab.press_in(label, "enter") }
+    :resize => tab.resize(1200, 800)
+    :help => for key in ["?", "escape"] { tab.press(key) }
+    :hide => {
+      tab.hide()
+      tab.show()
+    }
+    :context_menu => tab.fire_event(css("#stage"), "contextmenu")
+  }
+
+  expect is_nobody_held(tab)
+  mouse.glide_to(Vector { x: -100.0, y: 100.0 }, 100ms)
+  expect is_nobody_held(tab) and tab.count(css(".grabbing")) == 0
+  tab.pointer_up()
+  expect is_nobody_held(tab) and tab.count(css(".tourist")) == 0
+  expect tab.is_visible("Play") == (interruption == :pause)
+}
+
+test "a drag on someone whose group has left since the press takes nobody's collar" {
+  set_time_limit(120s)
+  var mouse = Mouse(1280, 800)
+  mouse.press_on(hugo)
+  for label in ["New group", "A minibus of 9"] { mouse.tab.press_in(label, "enter") }
+  mouse.glide_to(Vector { x: -300.0 }, 100ms)
+  expect is_nobody_held(mouse.tab)
+}
