@@ -15,6 +15,12 @@ const skidding_speed = 220.0
 const comfortable_spin = 1.6
 const worst_dizziness = 5.0
 
+// This takes a second and a half to stop showing.
+const dizziness_of_a_knock = 2.5
+
+// A tumbler spins by a radian for each of these centimeters.
+const tumbling_radius = 30.0
+
 // `spot` and `place` are copies of what the floor has decided. `wanted` is the velocity that the
 // legs are trying for, and `gait` counts the centimeters that they've tried to walk. `ridden` is
 // the angle that they've gone round since stepping in, and `furthest` is the most that it has been.
@@ -88,6 +94,16 @@ pub fn Person.walk(edit self, wanted: Vector, interest: Vector) {
 
 // The legs only keep up with wherever the body is being taken.
 pub fn Person.stumble(edit self, interest: Vector) { @walk(@body.velocity, interest) }
+
+pub fn Person.tumble(edit self) {
+  @wanted = Vector {}
+  @facing += @body.velocity.length() / tumbling_radius * tick_seconds
+}
+
+pub fn Person.take_knock(edit self, velocity: Vector) {
+  @body.velocity += velocity
+  @dizziness = max(@dizziness, dizziness_of_a_knock)
+}
 
 // The force that the legs exert, to get to the wanted velocity.
 pub fn Person.effort(self) -> Vector {

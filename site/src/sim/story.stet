@@ -4,6 +4,7 @@ import ./world { World }
 
 pub fn story_of(scene: World, who: Int) -> Text {
   if scene.is_tugged(who) { return "Being dragged{company(scene, who)}." }
+  if scene.is_tumbling(who) { return "Tumbling along." }
 
   is_riding = scene.people[who].spot.is_in_drum()
   if scene.sought_by(who) is some(lost) {

@@ -11,11 +11,12 @@ import ./pair { Pair }
 import ./person { Person }
 import ./space { Vector }
 import ./steering { Goal, Traffic }
+import ./toss { Toss }
 import ./touch { Wings }
 import ./tour { Tour }
 import ./tug { Tug }
 
-pub data Tally { lost_grips: Int = 0, reunions: Int = 0, extra_laps: Int = 0 }
+pub data Tally { lost_grips: Int = 0, reunions: Int = 0, extra_laps: Int = 0, bowled_over: Int = 0 }
 
 pub type World {
   pub readonly floor: Floor,
@@ -25,6 +26,7 @@ pub type World {
   pub readonly tally: Tally = Tally {},
   pub readonly tour: Tour = Tour(:inside),
   pub readonly tug: Tug? = none,
+  pub readonly tosses: List<Toss> = [],
   pub flywheel: Flywheel = Flywheel(),
 }
   // The people who are drawn and counted are the very walkers whom the referee judges.
@@ -92,6 +94,7 @@ pub fn World.tick(edit self) {
   @flywheel.tick(@people.sum(person => person.body.torque_on_door()))
   wishes = @choose_steps()
   @take_steps(wishes)
+  @update_tosses()
   @find_touches()
   @update_hands()
   are_hands_joined = @pairs.all(companions => companions.bond is :holding)
@@ -124,13 +127,38 @@ pub fn World.take_collar(edit self, who: Int, pointer: Vector) {
   require 0 <= who < @people.size
 
   @tug = Tug { who, pointer }
+  @end_toss(who)
 }
 
 pub fn World.pull_collar_to(edit self, pointer: Vector) {
   if edit @tug is some(held) { held.pointer = pointer }
 }
 
+// An interruption drops the collar, and only a release can be a toss.
 pub fn World.drop_collar(edit self) { @tug = none }
+
+pub fn World.release_collar(edit self) {
+  held = @tug.take() else return
+  person = @people[held.who]
+  if not person.spot.is_in_drum() and person.body.velocity.length() >= toss.least_throw {
+    @tosses.push(Toss { who: held.who })
+  }
+}
+
+// Returns false if they're riding or held.
+pub fn World.toss_toward_axle(edit self, who: Int) -> Bool {
+  if @people[who].spot.is_in_drum() or @is_tugged(who) { return false }
+  @people[who].body.velocity = @people[who].position().with_length(-toss.throw_by_key)
+  @end_toss(who)
+  @tosses.push(Toss { who })
+  true
+}
+
+fn World.end_toss(edit self, who: Int) { @tosses.retain(thrown => thrown.who != who) }
+
+pub fn World.is_tumbling(self, who: Int) -> Bool { @tosses.any(thrown => thrown.who == who) }
+
+pub fn World.is_handled(self, who: Int) -> Bool { @is_tugged(who) or @is_tumbling(who) }
 
 pub fn World.tug_on(self, who: Int) -> Tug? {
   if @tug is some(held) and held.who == who { held } else { none }
@@ -206,6 +234,11 @@ fn World.choose_steps(edit self) -> List<plan.Spot> {
 fn World.drive(edit self, who: Int, traffic: Traffic) -> Vector {
   claim @floor == old @floor
 
+  if @is_tumbling(who) {
+    @people[who].tumble()
+    return toss.drag_on(@people[who].body)
+  }
+
   (goal, collar) = (@goal_of(who), @tug_on(who))
   var arms = Vector {}
   for companions in @pairs { arms += companions.pull_on(who, @people) }
@@ -247,6 +280,32 @@ fn World.take_steps(edit self, wishes: [plan.Spot]) {
   }
 }
 
+fn World.update_tosses(edit self) {
+  claim @floor == old @floor
+
+  wings = Wings.of(@floor.door)
+  for n in reverse 0..@tosses.size {
+    who = @tosses[n].who
+    @bowl_over(n, wings)
+    @people[who].body.velocity = toss.rebound(@people[who].body, wings)
+    if toss.is_over(@people[who]) { _ = @tosses.remove(n) }
+  }
+}
+
+// Knocks aside everyone whom toss `n` is hitting for the first time.
+fn World.bowl_over(edit self, n: Int, wings: Wings) {
+  claim @floor == old @floor
+
+  who = @tosses[n].who
+  for other in 0..@people.size {
+    if other == who or @tosses[n].bowled.has(other) { continue }
+    knock = toss.knock(@people[who].body, @people[other].body, wings) else continue
+    @people[other].take_knock(knock)
+    @tosses[n].bowled.push(other)
+    @tally.bowled_over += 1
+  }
+}
+
 fn World.find_touches(edit self) {
   claim @floor == old @floor
 
@@ -255,9 +314,13 @@ fn World.find_touches(edit self) {
     person = @people[who]
     var touches = touch.surfaces_near(person.position(), person.body.reach(), wings)
     for neighbor, other in @people {
-      if neighbor != who and person.body.touch_of(other.body) is some(contact) {
-        touches.push(contact)
-      }
+      if neighbor == who { continue }
+      contact = person.body.touch_of(other.body) else continue
+
+      // Someone who's slammed into the glass is flat enough to reach whoever is behind it.
+      is_shielded = (@is_handled(who) or @is_handled(neighbor))
+        and touch.is_blocked(person.position(), other.position(), wings)
+      if not is_shielded { touches.push(contact) }
     }
 
     @people[who].body.feel(touches)
