@@ -15,7 +15,7 @@ fn check_fit(tab: BrowserTab, width: Int, height: Int) {
   expect is_within(tab.bounding_box(css(".tourist")), stage)
 
   parts = tab.bounding_boxes(css("h1, header dl > div, #stage, .speed, footer button"))
-  expect parts.size == 19
+  expect parts.size == 20
   for n, part in parts {
     expect is_within(part, window)
     for other in parts[..n] { expect not part.overlaps(other) }

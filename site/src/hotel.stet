@@ -109,6 +109,12 @@ pub fn take_collar(pointer: Vector) {
 
 pub fn pull_collar_to(pointer: Vector) { @scene.pull_collar_to(pointer) }
 pub fn drop_collar() { @scene.drop_collar() }
+pub fn release_collar() { @scene.release_collar() }
+
+pub fn toss_followed() {
+  who = @followed else return
+  if @scene.toss_toward_axle(who) { @is_paused = false }
+}
 
 pub fn send_guide_across() { @scene.send_guide_across() }
 pub fn send_guide_along() { @scene.send_guide_to(@scene.tour.next_meeting_point()) }

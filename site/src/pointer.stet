@@ -75,6 +75,7 @@ pub fn up(pointer_id: Int) {
   last = @press else return
   if last.pointer_id != pointer_id { return }
   if not last.has_moved { hotel.tap() }
+  hotel.release_collar()
   release()
 }
 

@@ -29,6 +29,7 @@ test "Greta follows the pointer, and once she's let go she gets to the lobby wit
   expect meeting_point(tab) == Vector { x: 430.0 }
   tab.set_frame_rate(4)
   expect becomes_true(90s, () => numbers_shown(tab, "#inside") == [21])
+  expect numbers_shown(tab, "#bowled-over") == [0]
 }
 
 test "the wall stops Greta, and after her collar slips the drag doesn't turn the door" {
@@ -167,7 +168,7 @@ test "a finger can tug, a second one changes nothing, and a canceled touch lets 
 
 type Interruption = pause | new_group | resize | help | hide | context_menu
 
-test "an interruption lets go, and the rest of that drag does nothing" {
+test "an interruption lets go without a toss, and the rest of that drag does nothing" {
   set_time_limit(120s)
   var mouse = Mouse(1280, 800)
   (tab, interruption) = (mouse.tab, each(Interruption.all))

@@ -17,6 +17,7 @@ type Action =
   | send_guide
   | shift_guide
   | meet
+  | toss
   | pause
   | help
 
@@ -28,6 +29,7 @@ const commands: List<Command<Action>> = [
   Command { id: :send_guide, label: "Send the guide across", keys: "g" },
   Command { id: :shift_guide, label: "Shift the guide to another spot", keys: "s" },
   Command { id: :meet, label: "Meet the next person", keys: "m" },
+  Command { id: :toss, label: "Toss whoever's card is open toward the axle", keys: "t" },
   Command { id: :pause, label: "Pause or play", keys: "p" },
   Command { id: :help, label: "Show this help", keys: "?" },
 ]
@@ -46,6 +48,7 @@ pub fn press_key(event: KeyEvent) {
     :send_guide => hotel.send_guide_across()
     :shift_guide => hotel.send_guide_along()
     :meet => hotel.follow_next()
+    :toss => hotel.toss_followed()
     :pause => hotel.toggle_pause()
     :help => show_help()
   }

@@ -95,7 +95,7 @@ test "a new group has the size that its button says, and starts afresh" {
     tab.click("New group")
     tab.click(label)
     expect tab.count(css(".person")) == size
-    expect reading.numbers_shown(tab, "#outside, #total, .mishaps dd") == [size, size, 0, 0, 0]
+    expect reading.numbers_shown(tab, "#outside, #total, .mishaps dd") == [size, size, 0, 0, 0, 0]
   }
 }
 

@@ -26,12 +26,24 @@ dd { margin: 0; font-size: 1.6rem; font-weight: 700; line-height: 2rem }
 .mishaps { justify-self: end; gap: 1.1rem }
 .mishaps dd { font-size: 1.15rem }
 
+/* Without room for a row of them beside the headcount, the mishaps go two by two. */
+@media (max-width: 66rem) {
+  .mishaps { display: grid; grid-template-columns: auto auto; gap: 0 0.8rem }
+  .mishaps > div { flex-direction: row; gap: 0.35rem }
+  .mishaps dd { font-size: 0.8rem; line-height: 1 }
+}
+
 @media (max-width: 50rem) {
   .headcount { justify-self: center; gap: 1rem }
   .plus::before, .equals::before { left: -1rem; width: 1rem }
-  .mishaps { grid-column: 1 / -1; justify-self: center }
-  .mishaps > div { flex-direction: row; gap: 0.35rem }
-  .mishaps dd { font-size: 0.8rem; line-height: 1 }
+  .mishaps { display: flex; flex-wrap: wrap; grid-column: 1 / -1; justify-self: center }
+}
+
+/* A second row would take the card's room, so even three-figure counts have to fit in one. */
+@media (max-width: 27rem) {
+  .mishaps { justify-self: stretch; justify-content: space-evenly; gap: 0 0.25rem; margin-inline: -0.25rem }
+  .mishaps > div { gap: 0.15rem }
+  .mishaps dt, .mishaps dd { font-size: 0.7rem }
 }
 
 /* On a phone that's held sideways, the headcount stands beside the title and the mishaps. */
@@ -39,6 +51,6 @@ dd { margin: 0; font-size: 1.6rem; font-weight: 700; line-height: 2rem }
   .headcount { grid-area: 1 / 2 / 3 / 3 }
   .headcount > div { min-width: 2rem }
   .riders span { width: 2.2rem }
-  .mishaps { grid-column: 1; justify-self: start; flex-wrap: wrap; gap: 0 0.5rem }
-  .mishaps dt, .mishaps dd { font-size: 0.7rem }
+  .mishaps { display: grid; grid-column: 1; justify-self: start }
+  .mishaps dt, .mishaps dd { font-size: 0.7rem; line-height: 1.1 }
 }

@@ -26,5 +26,6 @@ pub view Mishaps(tally: Tally) {
     <div><dt>"grips lost"</dt><dd>{tally.lost_grips}</dd></div>
     <div><dt>"reunions"</dt><dd>{tally.reunions}</dd></div>
     <div><dt>"extra laps"</dt><dd>{tally.extra_laps}</dd></div>
+    <div><dt>"bowled over"</dt><dd id="bowled-over">{tally.bowled_over}</dd></div>
   </dl>
 }

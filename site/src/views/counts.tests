@@ -55,14 +55,15 @@ test "the grips lost and the reunions account for the arms that are missing" {
   set_time_limit(120s)
   tab = open_tab("/")
   tab.set_frame_rate(10)
-  expect tab.texts(css(".mishaps div")) == ["grips lost 0", "reunions 0", "extra laps 0"]
+  expect tab.texts(css(".mishaps div")) == ["grips lost 0", "reunions 0", "extra laps 0", "bowled over 0"]
   for _ in 0..20 {
     wait(1s)
     tally = numbers_shown(tab, ".mishaps dd")
     expect tab.count(css(".arms")) == 10 - tally[0] + tally[1]
   }
 
-  expect numbers_shown(tab, ".mishaps dd").all(count => count > 0)
+  // Nobody was tossed, so no amount of shoving has bowled anyone over.
+  expect numbers_shown(tab, ".mishaps dd").map(count => count > 0) == [true, true, true, false]
 }
 
 test "each letter is painted on the compartment that it counts" {
@@ -89,5 +90,5 @@ test "the tally is the one that the same group runs up with no page" {
     2,
     now => (F64(now.floor.door.angle) / 10_000.0).is_near(angle, 0.006),
   )
-  expect shown == [scene.tally.lost_grips, scene.tally.reunions, scene.tally.extra_laps]
+  expect shown == [scene.tally.lost_grips, scene.tally.reunions, scene.tally.extra_laps, 0]
 }
