@@ -95,6 +95,12 @@ pub fn Person.walk(edit self, wanted: Vector, interest: Vector) {
 // The legs only keep up with wherever the body is being taken.
 pub fn Person.stumble(edit self, interest: Vector) { @walk(@body.velocity, interest) }
 
+// Someone who hangs on faces the hub, with their feet off the floor.
+pub fn Person.dangle(edit self) {
+  @wanted = Vector {}
+  @facing += angle_between(@facing, (-@position()).bearing()) * 3.0 * turning_rate * tick_seconds
+}
+
 pub fn Person.tumble(edit self) {
   @wanted = Vector {}
   @facing += @body.velocity.length() / tumbling_radius * tick_seconds

@@ -37,6 +37,7 @@ fn play(edit scene: World, prank: Prank) {
       }
 
       check_drawing(person, wings_of(scene))
+      if scene.is_hanging_on(who) { check_handhold(person, wings_of(scene)) }
     }
 
     check_arms(scene)
@@ -99,6 +100,13 @@ fn check_drawing(person: Person, panes: [Vector; 2]) {
   for side in [-1.0, 1.0] {
     check_move(here, panes, here + figure.hand(person, side), panes)
     check_move(here, panes, here + figure.foot(person, side), panes)
+  }
+}
+
+fn check_handhold(person: Person, panes: [Vector; 2]) {
+  for side in [-1.0, 1.0] {
+    (shoulder, hand) = figure.arm_to_hub(person, side)
+    for point in [shoulder, hand] { check_move(person.position(), panes, point, panes) }
   }
 }
 

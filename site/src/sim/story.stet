@@ -3,6 +3,10 @@ import ./cast
 import ./world { World }
 
 pub fn story_of(scene: World, who: Int) -> Text {
+  if scene.is_hanging_on(who) {
+    return if scene.is_tugged(who) { "Being dragged, but hanging on." } else { "Hanging on tight." }
+  }
+
   if scene.is_tugged(who) { return "Being dragged{company(scene, who)}." }
   if scene.is_tumbling(who) { return "Tumbling along." }
 

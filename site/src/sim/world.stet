@@ -7,6 +7,7 @@ import ../rules/plan { Door }
 import ./cast { GroupSize }
 import ./chatter { Chatter }
 import ./flywheel { Flywheel }
+import ./hanging
 import ./pair { Pair }
 import ./person { Person }
 import ./space { Vector }
@@ -166,6 +167,10 @@ pub fn World.tug_on(self, who: Int) -> Tug? {
 
 pub fn World.is_tugged(self, who: Int) -> Bool { @tug_on(who) is not none }
 
+pub fn World.is_hanging_on(self, who: Int) -> Bool {
+  hanging.is_hanging_on(@people[who], @flywheel, @tug_on(who))
+}
+
 pub fn World.headcount(self) -> Headcount {
   claim result.outside + result.compartments.sum() + result.inside == @people.size
   claim result.outside == @count_at(:floor(:outside))
@@ -223,14 +228,16 @@ fn World.choose_steps(edit self) -> List<plan.Spot> {
   traffic = Traffic { door: @floor.door, wheel: @flywheel, riders }
   var wishes = List<plan.Spot>()
   for who in 0..@people.size {
-    force = @drive(who, traffic)
-    wishes.push(space.spot_of(space.kept_on_floor(@people[who].body.next_position(force))))
+    var force = @drive(who, traffic)
+    if @is_hanging_on(who) { force += hanging.pull_of_arms(@people[who]) }
+    wish = space.spot_of(space.kept_on_floor(@people[who].body.next_position(force)))
+    wishes.push(if @is_hanging_on(who) { hanging.kept_aboard(wish) } else { wish })
   }
 
   wishes
 }
 
-// Works someone's legs, and returns the force on them from everything but what they touch.
+// Works someone's legs, and returns the force on them from legs, hands and the collar.
 fn World.drive(edit self, who: Int, traffic: Traffic) -> Vector {
   claim @floor == old @floor
 
@@ -246,6 +253,11 @@ fn World.drive(edit self, who: Int, traffic: Traffic) -> Vector {
   if collar is some(held) {
     @people[who].stumble(held.pointer)
     return arms + held.pull_on(@people[who], traffic.door)
+  }
+
+  if @is_hanging_on(who) {
+    @people[who].dangle()
+    return arms
   }
 
   if @leader_of(who) is some(leader) {

@@ -12,6 +12,9 @@ const head_share = 0.76
 
 pub const limb_radius = 5.5
 
+// A hand on the hub is this far from the axle.
+const grip_distance = 22.0
+
 // An ellipse whose half-axes are `depth` along the bearing `tilt`, and `breadth` across it.
 pub data Oval { middle: Vector, tilt: F64, depth: F64, breadth: F64 }
 
@@ -51,6 +54,14 @@ pub fn free_hands(person: Person, companions: [Vector]) -> List<Vector> {
 
 pub fn hand(person: Person, side: F64) -> Vector {
   limb(person, side * 1.4 + 0.3 * swing(person), 1.04)
+}
+
+// The shoulder and the hand of someone who hangs on, from the axle and not from their middle. The
+// hand is in line between the two, so the arm is in the same compartment as the shoulder.
+pub fn arm_to_hub(person: Person, side: F64) -> (Vector, Vector) {
+  across = person.position().to_right().with_length(side)
+  shoulder = person.position() + across * (person.body.extent(across) * 0.7)
+  (shoulder, shoulder.limited_to(grip_distance))
 }
 
 fn swing(person: Person) -> F64 {

@@ -3,6 +3,8 @@ path { stroke-linecap: round; stroke-linejoin: round }
 .shadows { fill: #0003 }
 .body { fill: var(--coat); stroke: var(--seam); stroke-width: 2.5 }
 .arms { stroke: color-mix(in oklab, var(--coat), var(--seam) 35%) }
+.sleeve-edges { stroke: var(--seam); stroke-width: 10 }
+.sleeves { stroke: var(--coat); stroke-width: 6.5 }
 .feet { stroke: #34262c; stroke-width: 11 }
 .hands { stroke: var(--skin); stroke-width: 11 }
 

@@ -13,11 +13,13 @@ const head_radius = 20.0
 
 pub view Crowd(scene: World) {
   holding = scene.pairs.filter(two => two.bond is :holding)
+  hanging = List.filled_by(scene.people.size, who => who).filter(who => scene.is_hanging_on(who))
 
   <path class="shadows" d={scene.people.map(person => shadow(person)).join(" ")}/>
   for two in holding key two.first {
     <Arms first={scene.people[two.first]} second={scene.people[two.second]}/>
   }
+  for who in hanging { <Handhold person={scene.people[who]}/> }
   for who in 0..scene.people.size { <Tourist scene={scene} who={who}/> }
   for two in holding key two.first {
     <Clasp first={scene.people[two.first]} second={scene.people[two.second]}/>
@@ -41,6 +43,17 @@ view Arms(first: Person, second: Person) {
   />
 }
 
+view Handhold(person: Person) {
+  arms = [-1.0, 1.0].map(side => figure.arm_to_hub(person, side))
+  lines = arms.map(((shoulder, hand)) => "M {shapes.point(shoulder)} L {shapes.point(hand)}")
+
+  <g class="handhold coat-{person.profile.party} skin-{person.profile.looks.skin}">
+    <path class="sleeve-edges" d={lines.join(" ")}/>
+    <path class="sleeves" d={lines.join(" ")}/>
+    <path class="hands" d={shapes.dots(arms.map(arm => arm.1))}/>
+  </g>
+}
+
 view Clasp(first: Person, second: Person) {
   offset = second.position() - first.position()
   middle =
@@ -59,6 +72,7 @@ view Clasp(first: Person, second: Person) {
 view Tourist(scene: World, who: Int) {
   person = scene.people[who]
   companions = scene.held_by(who).map(other => scene.people[other].position())
+  hands = if scene.is_hanging_on(who) { [] } else { figure.free_hands(person, companions) }
   skin = figure.outline(person.body)
 
   <g
@@ -67,7 +81,7 @@ view Tourist(scene: World, who: Int) {
     transform="translate({shapes.point(person.position())})"
   >
     <path class="feet" d={shapes.dots([figure.foot(person, -1.0), figure.foot(person, 1.0)])}/>
-    <path class="hands" d={shapes.dots(figure.free_hands(person, companions))}/>
+    <path class="hands" d={shapes.dots(hands)}/>
     <path class="body" d={shapes.blob(skin)}/>
     <g transform={head_transform(figure.head(person.body, skin), person.facing)}>
       <Head looks={person.profile.looks} feeling={mood_of(scene, who)}/>

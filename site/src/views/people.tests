@@ -1,5 +1,6 @@
 import test_tabs { becomes_true, css, open_tab, wait }
-import ../reading { numbers_of, position_of }
+import ../reading { numbers_of, numbers_shown, position_of, rpm }
+import ../twin { Twin }
 
 with test_tabs
 
@@ -30,6 +31,38 @@ test "a wild ride makes people dizzy, and it wears off" {
   expect becomes_true(2s, () => tab.count(css(".mood-dizzy")) > 3)
   tab.click("Brake")
   expect becomes_true(6s, () => tab.count(css(".mood-dizzy")) == 0)
+}
+
+test "bold riders are seen to hang on through four flings, and their cards say so" {
+  set_time_limit(120s)
+  var both = Twin(1280, 800)
+  tab = both.tab
+  both.play(60)
+  expect tab.count(css(".handhold")) == 0
+  for _ in 0..4 { both.press(:left) }
+  while both.scene.flywheel.rpm() <= 20.0 { both.play(1) }
+  bold = List.filled_by(21, who => who).filter(who => {
+    both.scene.people[who].place is :door(_) and both.scene.people[who].profile.build.nerve >= 60
+  })
+
+  both.play(20)
+  expect rpm(tab) < -25.0 and bold.size >= 2 and tab.count(css(".handhold")) == bold.size
+  expect numbers_shown(tab, ".riders b").sum() == bold.size
+  for who in 0..21 {
+    tab.press("m")
+    expect (tab.texts(css(".story")) == ["Hanging on tight."]) == bold.has(who)
+  }
+
+  // Each arm runs from a body to the hub.
+  for n, who in bold {
+    [x, y, hand_x, hand_y, ..] =
+      numbers_of(tab, ":nth-child({n + 1} of .handhold) .sleeves", "d") else panic("there's no arm")
+    expect Vector { x, y }.distance_to(position_of(tab, who)) < 33.0 and hand_x.hypot(hand_y) < 25.0
+  }
+
+  both.press(:b)
+  both.play(10)
+  expect tab.count(css(".handhold")) == 0
 }
 
 test "the guide calls out when she sets off, and the bubble then goes" {
