@@ -1,4 +1,5 @@
 // The view from overhead.
+import page { Rect }
 import ../hotel
 import ../pointer
 import ../sim/space { drum_radius }
@@ -11,6 +12,7 @@ import ./hint
 import ./people
 import ./scenery
 import ./shapes
+import ./speech { Room }
 
 var shot = camera_for_window()
 
@@ -27,6 +29,16 @@ task follow_window {
 }
 
 pub view Stage() {
+  var stage_box: Rect? = none
+  var card_box: Rect? = none
+  var hint_box: Rect? = none
+  live covers = [@card_box, @hint_box].filter_map(box => box)
+  live room = @stage_box.map(box => Room.measured(@shot, box, @covers))
+
+  task follow_stage { await page.watch_rect("#stage", box => { @stage_box = box }) }
+  task follow_card { await page.watch_rect(".tourist", box => { @card_box = box }) }
+  task follow_hint { await page.watch_rect("p.hint", box => { @hint_box = box }) }
+
   <div class="stage" style.--view-width={@shot.width} style.--view-height={@shot.height}>
     // The scenery has a layer of its own, so that it isn't painted again for every frame.
     <svg class="backdrop" viewBox={@shot.view_box()} aria-hidden="true">
@@ -48,7 +60,7 @@ pub view Stage() {
       on.pointercancel={pointer.cancel(event.id)}
     >
       <g transform="rotate({@shot.degrees})"><MovingParts/></g>
-      <Captions scene={hotel.scene} shot={@shot}/>
+      <Captions scene={hotel.scene} shot={@shot} room={@room}/>
     </svg>
     if not hotel.has_played { <hint.Words shot={@shot}/> }
     if hotel.followed is some(who) {
