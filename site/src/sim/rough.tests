@@ -2,6 +2,7 @@
 // nothing with the referee's bearings.
 import ../rules/plan { ticks_per_second }
 import ../views/figure
+import ./cast
 import ./flywheel { Direction }
 import ./person { Person }
 import ./playing { run_until }
@@ -27,21 +28,25 @@ fn play(edit scene: World, prank: Prank) {
 
   for _ in 0..if prank is :watch { 2 * ticks_per_second } else { ticks_per_second / 2 } {
     if prank is :yank(pull) { scene.flywheel.drag(F64(pull) / 100.0) }
-    (people_before, wings_before) = (copy scene.people, wings_of(scene))
-    scene.tick()
-    for who, person in scene.people {
-      check_move(people_before[who].position(), wings_before, person.position(), wings_of(scene))
-      check_walls(people_before[who].position(), person.position())
-      if people_before[who].place is :floor(_) and person.place is :door(_) {
-        check_entry(people_before[who], wings_before, wings_of(scene))
-      }
+    check_tick(edit scene)
+  }
+}
 
-      check_drawing(person, wings_of(scene))
-      if scene.is_hanging_on(who) { check_handhold(person, wings_of(scene)) }
+fn check_tick(edit scene: World) {
+  (people_before, wings_before) = (copy scene.people, wings_of(scene))
+  scene.tick()
+  for who, person in scene.people {
+    check_move(people_before[who].position(), wings_before, person.position(), wings_of(scene))
+    check_walls(people_before[who].position(), person.position())
+    if people_before[who].place is :floor(_) and person.place is :door(_) {
+      check_entry(people_before[who], wings_before, wings_of(scene))
     }
 
-    check_arms(scene)
+    check_drawing(person, wings_of(scene))
+    if scene.is_hanging_on(who) { check_handhold(person, wings_of(scene)) }
   }
+
+  check_arms(scene)
 }
 
 fn wings_of(scene: World) -> [Vector; 2] {
@@ -88,7 +93,7 @@ fn check_entry(person: Person, panes_before: [Vector; 2], panes: [Vector; 2]) {
 
 fn check_drawing(person: Person, panes: [Vector; 2]) {
   here = person.position()
-  expect here.x.abs() < 600.0 and here.y.abs() < 320.0
+  expect here.x.abs() <= 545.0 and here.y.abs() <= 290.0
   for point in figure.outline(person.body) { check_move(here, panes, here + point, panes) }
   head = figure.head(person.body, figure.outline(person.body))
   for n in 0..12 {
@@ -144,4 +149,92 @@ test "the largest group survives being thrashed at full speed, and still gets in
   }
 
   expect run_until(edit scene, 120, now => now.floor.headcount().inside == 33)
+}
+
+// A pointer at 100 or -100 is on the floor's edge, and `is_far` puts it ten times as far out.
+data Aim { x: i8, y: i8, is_far: Bool }
+
+type Handling = tug(who: u8, Aim) | throw(who: u8, Aim) | toss(who: u8) | prank(Prank)
+
+fn point_of(aim: Aim) -> Vector {
+  Vector { x: F64(aim.x) * 5.45, y: F64(aim.y) * 2.9 } * if aim.is_far { 10.0 } else { 1.0 }
+}
+
+fn handle(edit scene: World, handling: Handling) {
+  match handling {
+    :tug(who, aim) | :throw(who, aim) => scene.take_collar(who % scene.people.size, point_of(aim))
+    :toss(who) => _ = scene.toss_toward_axle(who % scene.people.size)
+    :prank(prank) => return play(edit scene, prank)
+  }
+
+  was_braked = scene.flywheel.is_braked()
+  for tick in 0..ticks_per_second {
+    if handling is :throw(_, _) and tick == 25 { scene.release_collar() }
+    check_tick(edit scene)
+  }
+
+  expect scene.flywheel.is_braked() == was_braked
+}
+
+// They have to be on her side, and no further from her than it takes to hold them all.
+fn check_regathering(edit scene: World) {
+  scene.drop_collar()
+  scene.flywheel.let_go()
+  if scene.flywheel.is_braked() { scene.flywheel.toggle_brake() }
+  expect run_until(edit scene, 120, now => {
+    guide = now.people[cast.guide]
+    now.people.all(person => {
+      person.place == :floor(now.tour.side())
+        and person.position().distance_to(guide.position()) < 150.0 + 4.0 * F64(now.people.size)
+    })
+  })
+}
+
+test "however people are tugged and tossed, the rules hold, and they get back to their guide" (
+  seed: u8,
+  handlings: [Handling; 8],
+) {
+  set_time_limit(240s)
+  var scene = World(9, seed)
+  for handling in handlings { handle(edit scene, handling) }
+  check_regathering(edit scene)
+}
+
+test "the largest group survives being rammed into a corner and thrown at each edge" {
+  set_time_limit(120s)
+  var scene = World(33, each(1, 2))
+  y: i8 = each(100, -100)
+  scene.send_guide_to(point_of(Aim { x: -100, y, is_far: false }))
+  for _ in 0..3 {
+    handle(edit scene, :tug(0, Aim { x: -50, y: -y, is_far: false }))
+    handle(edit scene, :tug(0, Aim { x: -100, y, is_far: true }))
+  }
+
+  edges: List<(i8, i8)> = [(-100, 0), (0, 127), (0, -127), (100, y), (-100, y), (-100, -y)]
+  for who in 0..33 {
+    (across, down) = edges[who % 6]
+    handle(edit scene, :throw(u8(who), Aim { x: across, y: down, is_far: true }))
+  }
+
+  expect scene.tally.bowled_over > 33
+  check_regathering(edit scene)
+}
+
+test "two companions who are left in the nooks on each side of the drum get back to the rest" {
+  set_time_limit(120s)
+  var scene = World(21, 1)
+  side = each(-1, 1)
+  if side > 0 {
+    expect run_until(edit scene, 90, now => now.headcount().inside == 21)
+  }
+
+  for who, y in [100.0, -100.0] {
+    scene.take_collar(who + 1, Vector { x: 330.0 * F64(side), y: 2.6 * y })
+    for _ in 0..ticks_per_second { check_tick(edit scene) }
+    scene.pull_collar_to(Vector { y: 2.0 * y })
+    for _ in 0..ticks_per_second / 2 { check_tick(edit scene) }
+    expect scene.people[who + 1].position().x.abs() < 50.0
+  }
+
+  check_regathering(edit scene)
 }
