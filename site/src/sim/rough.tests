@@ -238,3 +238,11 @@ test "two companions who are left in the nooks on each side of the drum get back
 
   check_regathering(edit scene)
 }
+
+test "the foot of someone who's squeezed as long as they go doesn't reach through a wing" {
+  var scene = World(9, 236)
+  handle(edit scene, :tug(1, Aim { x: 1, y: -52, is_far: false }))
+  handle(edit scene, :throw(8, Aim { x: -91, y: 30, is_far: true }))
+  handle(edit scene, :prank(:watch))
+  handle(edit scene, :tug(2, Aim { x: 10, y: -43, is_far: true }))
+}

@@ -68,9 +68,9 @@ fn swing(person: Person) -> F64 {
   (person.gait * 2.4 / person.body.radius).sin() * min(person.wanted.length() / 60.0, 1.0)
 }
 
-// A limb is tucked in if there's no room for it.
+// A limb is tucked in if there's no room for it. Touches say nothing of what's beyond the reach.
 fn limb(person: Person, angle: F64, share: F64) -> Vector {
   direction = Vector.toward(person.facing + angle)
-  length = person.body.extent(direction) * share
+  length = min(person.body.extent(direction) * share, person.body.reach())
   direction * person.body.room_along(direction, length, margin: limb_radius)
 }
