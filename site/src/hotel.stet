@@ -23,6 +23,7 @@ pub var followed: Int? = none
 var target: Target? = none
 
 pub live is_aimed_at_person = @target is some(:person(_))
+
 pub live is_aimed_at_walker =
   @target is some(:person(who)) and @scene.people[who].place is :floor(_)
 

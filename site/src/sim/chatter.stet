@@ -75,7 +75,10 @@ pub fn Chatter.say(edit self, who: Int, topic: Topic, people: [Person]) {
 
 // Someone who balks is always heard, whoever else was speaking.
 pub fn Chatter.protest(edit self, who: Int, people: [Person]) {
-  if @remarks.any(remark => remark.who == who and lines_about(:balking).has(remark.words)) { return }
+  if @remarks.any(remark => remark.who == who and lines_about(:balking).has(remark.words)) {
+    return
+  }
+
   @remarks.retain(remark => not are_within(earshot, people[remark.who], people[who]))
   if @remarks.size >= most_remarks { _ = @remarks.remove(0) }
   @say(who, :balking, people)

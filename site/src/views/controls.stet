@@ -134,12 +134,7 @@ view TourButtons() {
     >
       <Icon name={if hotel.is_paused { icons.play } else { icons.pause }}/>
     </button>
-    <button
-      class="ghost icon"
-      aria-label="Help"
-      data-tip="How to play"
-      on.click={show_help()}
-    >
+    <button class="ghost icon" aria-label="Help" data-tip="How to play" on.click={show_help()}>
       <Icon name={icons.circle_question_mark}/>
     </button>
   </div>

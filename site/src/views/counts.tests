@@ -55,7 +55,8 @@ test "the grips lost and the reunions account for the arms that are missing" {
   set_time_limit(120s)
   tab = open_tab("/")
   tab.set_frame_rate(10)
-  expect tab.texts(css(".mishaps div")) == ["grips lost 0", "reunions 0", "extra laps 0", "bowled over 0"]
+  expect tab.texts(css(".mishaps div"))
+    == ["grips lost 0", "reunions 0", "extra laps 0", "bowled over 0"]
   for _ in 0..20 {
     wait(1s)
     tally = numbers_shown(tab, ".mishaps dd")

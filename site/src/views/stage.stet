@@ -35,9 +35,17 @@ pub view Stage() {
   live covers = [@card_box, @hint_box].filter_map(box => box)
   live room = @stage_box.map(box => Room.measured(@shot, box, @covers))
 
-  task follow_stage { await page.watch_rect("#stage", box => { @stage_box = box }) }
-  task follow_card { await page.watch_rect(".tourist", box => { @card_box = box }) }
-  task follow_hint { await page.watch_rect("p.hint", box => { @hint_box = box }) }
+  task follow_stage {
+    await page.watch_rect("#stage", box => { @stage_box = box })
+  }
+
+  task follow_card {
+    await page.watch_rect(".tourist", box => { @card_box = box })
+  }
+
+  task follow_hint {
+    await page.watch_rect("p.hint", box => { @hint_box = box })
+  }
 
   <div class="stage" style.--view-width={@shot.width} style.--view-height={@shot.height}>
     // The scenery has a layer of its own, so that it isn't painted again for every frame.
@@ -81,6 +89,8 @@ view MovingParts() {
     <Spotlight person={hotel.scene.people[who]} door={hotel.scene.floor.door}/>
   }
   if not hotel.has_played { <hint.Arrow/> }
-  if hotel.scene.tug is some(held) { <Band held={held} person={hotel.scene.people[held.who]}/> }
+  if hotel.scene.tug is some(held) {
+    <Band held={held} person={hotel.scene.people[held.who]}/>
+  }
   <circle class="handle" r={drum_radius}/>
 }
