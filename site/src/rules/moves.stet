@@ -124,6 +124,11 @@ pub fn settle(door: Door, build: Build, from: Spot, wish: Spot) -> Spot {
   // The referee doesn't interfere with a move that breaks no rule.
   claim if is_fair(door, build, from, wish) { result == wish }
 
+  // Nor does it throw anyone out of the door, or further off than they asked to go.
+  claim if from.is_in_drum() and wish.is_in_drum() { result.is_in_drum() }
+  claim result == from or result.is_in_drum() or result.distance == wish.distance
+  claim from.is_in_drum() or result.is_in_drum() or result == from or result == wish
+
   bearing = between_wings(door, from.bearing, wish)
   proof only_the_nearest_wings_matter(door, from.bearing, bearing)
   proof only_the_nearest_wings_matter(door, from.bearing, wish.bearing)

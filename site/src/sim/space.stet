@@ -10,6 +10,9 @@ pub const drum_radius: F64 = F64(plan.wing_length / plan.centimeter)
 pub const half_width = 545.0
 pub const half_height = 290.0
 
+// A circle of this radius round the axle is all floor, and a rider can't leave it in one tick.
+const inner_floor = 280 * plan.centimeter
+
 pub data Vector { x: F64 = 0.0, y: F64 = 0.0 }
 pub Vector is vector
 
@@ -36,12 +39,6 @@ pub fn Vector.limited_to(self, length: F64) -> Vector {
   if @length() > length { @with_length(length) } else { self }
 }
 
-// The floor's edges are soft, and a hard enough shove would go through them. This is the hard stop.
-pub fn kept_on_floor(position: Vector) -> Vector {
-  (x, y) = (half_width - 1.0, half_height - 1.0)
-  Vector { x: position.x.clamp(-x, x), y: position.y.clamp(-y, y) }
-}
-
 pub fn radians(angle: Int) -> F64 { F64(angle) * pi / F64(plan.half_turn) }
 
 pub fn plan_angle(angle: F64) -> Int { (angle * F64(plan.half_turn) / pi).round().to_int_clamped() }
@@ -63,4 +60,14 @@ pub fn spot_of(position: Vector) -> Spot {
 // The point that's `distance` straight out from the axle, through one side's mouth.
 pub fn out_from_axle(side: Side, distance: F64) -> Vector {
   Vector { x: if side == :inside { distance } else { -distance } }
+}
+
+pub fn is_on_floor(spot: Spot) -> Bool {
+  at = position_of(spot)
+  spot.distance <= inner_floor or (at.x.abs() <= half_width and at.y.abs() <= half_height)
+}
+
+// A wing may sweep a rider's wish round the axle, so theirs has to be on the floor at any bearing.
+pub fn keeps_to_floor(from: Spot, wish: Spot) -> Bool {
+  if from.is_in_drum() { wish.distance <= inner_floor } else { is_on_floor(wish) }
 }

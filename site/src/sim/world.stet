@@ -38,6 +38,9 @@ pub type World {
   claim every person in @people { person.place == @floor.door.place_of(person.spot) }
   claim every person in @people { person.has_true_body() }
 
+  // Nobody's middle is ever off the floor.
+  claim every walker in @floor.walkers { space.is_on_floor(walker.spot) }
+
 // A group that has just got off the coach. The same seed always gives the same group.
 pub fn World.new(size: GroupSize, seed: Int) -> World {
   claim result.people.size == size
@@ -46,6 +49,7 @@ pub fn World.new(size: GroupSize, seed: Int) -> World {
   var world = World { floor: Floor(45 * plan.degree), chatter: Chatter(seed) }
   for who, profile in cast.make_group(size, edit rng) {
     person = Person(profile, starting_position(who, size))
+    if not space.is_on_floor(person.spot) { panic("the line is too long for the street") }
     world.floor.add(Walker { build: profile.build, spot: person.spot })
     world.people.push(person)
   }
@@ -92,6 +96,22 @@ pub fn World.tick(edit self) {
       and @floor.door.turn.abs() * plan.ticks_per_second <= 6 * plan.degree
   }
 
+  // A bold rider stays aboard a door that's over 20 rpm, unless the pointer that has their collar
+  // is outside the drum.
+  claim every who, was in old @people {
+    if was.spot.is_in_drum() and was.profile.build.nerve >= 60 and @flywheel.rpm() > 20.0 {
+      @people[who].spot.is_in_drum()
+        or (old @tug is some(held) and held.who == who and held.pointer.length() > 200.0)
+    }
+  }
+
+  // A guide who's held keeps to her plan.
+  claim if old @is_tugged(cast.guide) { identical(@tour.meeting_point, old @tour.meeting_point) }
+
+  // Neither a slip nor a knock starts a toss, and without a toss nobody is bowled over.
+  claim @tosses.size <= old @tosses.size
+  claim if old @tosses.is_empty() { @tally.bowled_over == old @tally.bowled_over }
+
   @flywheel.tick(@people.sum(person => person.body.torque_on_door()))
   wishes = @choose_steps()
   @take_steps(wishes)
@@ -123,22 +143,39 @@ pub fn World.send_guide_across(edit self) {
   @follow_plan(Tour(@tour.side().opposite()))
 }
 
-// Someone who's taken by the collar is only moved by the ticks that follow.
+// Tugs and tosses only move people in the ticks that follow, and leave the brake as it is.
+spec fn World.has_same_door_and_spots_as(self, before: World) -> Bool {
+  @floor == before.floor and identical(@flywheel, before.flywheel)
+}
+
 pub fn World.take_collar(edit self, who: Int, pointer: Vector) {
   require 0 <= who < @people.size
+  claim @has_same_door_and_spots_as(old self)
+  claim @is_tugged(who) and not @is_tumbling(who)
 
   @tug = Tug { who, pointer }
   @end_toss(who)
 }
 
 pub fn World.pull_collar_to(edit self, pointer: Vector) {
+  claim @has_same_door_and_spots_as(old self)
+  claim (@tug is none) == (old @tug is none)
+
   if edit @tug is some(held) { held.pointer = pointer }
 }
 
 // An interruption drops the collar, and only a release can be a toss.
-pub fn World.drop_collar(edit self) { @tug = none }
+pub fn World.drop_collar(edit self) {
+  claim @has_same_door_and_spots_as(old self)
+  claim @tug is none and identical(@tosses, old @tosses)
+
+  @tug = none
+}
 
 pub fn World.release_collar(edit self) {
+  claim @has_same_door_and_spots_as(old self)
+  claim @tug is none
+
   held = @tug.take() else return
   person = @people[held.who]
   if not person.spot.is_in_drum() and person.body.velocity.length() >= toss.least_throw {
@@ -148,6 +185,9 @@ pub fn World.release_collar(edit self) {
 
 // Returns false if they're riding or held.
 pub fn World.toss_toward_axle(edit self, who: Int) -> Bool {
+  claim @has_same_door_and_spots_as(old self)
+  claim if result { @is_tumbling(who) } else { identical(self, old self) }
+
   if @people[who].spot.is_in_drum() or @is_tugged(who) { return false }
   @people[who].body.velocity = @people[who].position().with_length(-toss.throw_by_key)
   @end_toss(who)
@@ -223,18 +263,41 @@ pub fn World.goal_of(self, who: Int) -> Goal {
 // The physics only proposes these moves. The floor decides what happens.
 fn World.choose_steps(edit self) -> List<plan.Spot> {
   claim @floor == old @floor
+  claim result.size == @people.size
+  claim every who, wish in result { @is_safe_wish(who, wish) }
 
   riders = @floor.headcount().compartments
   traffic = Traffic { door: @floor.door, wheel: @flywheel, riders }
   var wishes = List<plan.Spot>()
   for who in 0..@people.size {
-    var force = @drive(who, traffic)
-    if @is_hanging_on(who) { force += hanging.pull_of_arms(@people[who]) }
-    wish = space.spot_of(space.kept_on_floor(@people[who].body.next_position(force)))
-    wishes.push(if @is_hanging_on(who) { hanging.kept_aboard(wish) } else { wish })
+    force = @drive(who, traffic)
+    wishes.push(@wish_of(who, force))
   }
 
   wishes
+}
+
+fn World.wish_of(self, who: Int, force: Vector) -> plan.Spot {
+  claim @is_safe_wish(who, result)
+
+  person = @people[who]
+  if @is_hanging_on(who) {
+    next = person.body.next_position(force + hanging.pull_of_arms(person))
+    return hanging.kept_aboard(space.spot_of(next))
+  }
+
+  // The floor's edges are soft, and a hard enough shove would go through them.
+  wish = space.spot_of(person.body.next_position(force))
+  if space.keeps_to_floor(person.spot, wish) { wish } else { person.spot }
+}
+
+spec fn World.is_safe_wish(self, who: Int, wish: plan.Spot) -> Bool {
+  walker = @floor.walkers[who]
+  is_bound_to_stay = walker.spot.is_in_drum()
+    and walker.build.nerve >= 60
+    and @flywheel.rpm() > 20.0
+    and not (@tug is some(held) and held.who == who and held.pointer.length() > 200.0)
+  space.keeps_to_floor(walker.spot, wish) and (not is_bound_to_stay or wish.is_in_drum())
 }
 
 // Works someone's legs, and returns the force on them from legs, hands and the collar.
@@ -271,6 +334,13 @@ fn World.drive(edit self, who: Int, traffic: Traffic) -> Vector {
 }
 
 fn World.take_steps(edit self, wishes: [plan.Spot]) {
+  proved require wishes.size == @people.size
+  proved require every who, wish in wishes { space.keeps_to_floor(@floor.walkers[who].spot, wish) }
+  claim every who, was in old @floor.walkers {
+    if was.spot.is_in_drum() and wishes[who].is_in_drum() { @floor.walkers[who].spot.is_in_drum() }
+  }
+
+  claim @tally.bowled_over == old @tally.bowled_over
   claim @floor.door.turn == @flywheel.turn()
   claim @door_before().angle == old @floor.door.angle
   claim every who, was in old @floor.walkers {
@@ -294,6 +364,8 @@ fn World.take_steps(edit self, wishes: [plan.Spot]) {
 
 fn World.update_tosses(edit self) {
   claim @floor == old @floor
+  claim @tosses.size <= old @tosses.size
+  claim if old @tosses.is_empty() { @tally == old @tally }
 
   wings = Wings.of(@floor.door)
   for n in reverse 0..@tosses.size {
@@ -306,7 +378,7 @@ fn World.update_tosses(edit self) {
 
 // Knocks aside everyone whom toss `n` is hitting for the first time.
 fn World.bowl_over(edit self, n: Int, wings: Wings) {
-  claim @floor == old @floor
+  claim @floor == old @floor and @tosses.size == old @tosses.size
 
   who = @tosses[n].who
   for other in 0..@people.size {
@@ -340,7 +412,7 @@ fn World.find_touches(edit self) {
 }
 
 fn World.update_hands(edit self) {
-  claim @floor == old @floor
+  claim @floor == old @floor and @tally.bowled_over == old @tally.bowled_over
 
   wings = Wings.of(@floor.door)
   for n in 0..@pairs.size {
