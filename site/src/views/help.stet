@@ -16,6 +16,30 @@ pub view Help(children: view(), on.close) {
         "Those in matching coats hold hands, and ride round again if the door parts them. "
         "Leave the door alone, and they'll shove it round themselves."
       </p>
+      <p>
+        "Over 20 rpm, riders with at least 60% nerve hang on, unless you pull them out by the "
+        "collar. The others fly out."
+      </p>
+      <h3>"Tugging"</h3>
+      <p>
+        "Drag anyone who isn't riding, starting outside the door, to pull them along by the collar. "
+        "Companions go along with a gentle pull, and a yank breaks their grip. "
+        "A pull lends no nerve, so they balk at an opening that looks too narrow. "
+        "Pull them against a wing to shove the door, which never takes the brake off. "
+        "Tug the guide, and the group chases her, but her meeting point stays put."
+      </p>
+      <p>
+        "The collar slips after a second at over 3 m from the pointer. "
+        "A tug ends a pause, and the keys still work during one. "
+        "Pausing, a new group or any other interruption lets go."
+      </p>
+      <h3>"Tossing"</h3>
+      <p>
+        "Let go of someone who's going at 3 m/s or more, and isn't riding, to toss them. "
+        "They tumble on and bounce off walls, until they slow down, enter the door or are caught. "
+        "Anyone they hit is bowled over, and counted once in each toss. "
+        "T tosses whoever's card is open toward the axle, unless they're riding or held."
+      </p>
       children()
       <button class="primary" on.click={on.close()}>"Back to the door"</button>
     </div>
