@@ -95,6 +95,14 @@ pub fn Person.walk(edit self, wanted: Vector, interest: Vector) {
 // The legs only keep up with wherever the body is being taken.
 pub fn Person.stumble(edit self, interest: Vector) { @walk(@body.velocity, interest) }
 
+// A collar is at the back, so they turn away from a taut band, which leaves their face in sight.
+pub fn Person.be_dragged(edit self, pointer: Vector) {
+  (facing, away) = (copy @facing, @position() - pointer)
+  @stumble(pointer)
+  rate = turning_rate * min(away.length() / @body.radius, 1.0)
+  @facing = facing + angle_between(facing, away.bearing()) * rate * tick_seconds
+}
+
 // Someone who hangs on faces the hub, with their feet off the floor.
 pub fn Person.dangle(edit self) {
   @wanted = Vector {}

@@ -47,6 +47,9 @@ test "someone who's pulled at a wall is squashed against it, and stays on their 
 
   // She's 29 cm in radius, and the wall's face is at x = -14.
   expect -30.0 < person.position().x < -20.0 and person.body.extent(Vector { x: 1.0 }) < 16.0
+
+  // She has her back to the band.
+  expect Vector.toward(person.facing).x < -0.99
 }
 
 test "the collar slips after a whole second at over 3 m, and a moment nearer starts that again" {

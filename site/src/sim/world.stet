@@ -314,7 +314,7 @@ fn World.drive(edit self, who: Int, traffic: Traffic) -> Vector {
   for companions in @pairs { arms += companions.pull_on(who, @people) }
 
   if collar is some(held) {
-    @people[who].stumble(held.pointer)
+    @people[who].be_dragged(held.pointer)
     return arms + held.pull_on(@people[who], traffic.door)
   }
 

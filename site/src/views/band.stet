@@ -13,6 +13,6 @@ pub view Band(held: Tug, person: Person) {
   <g class="band" class.slipping={offset.length() > slipping_length}>
     <path class="edge" stroke-width={(width + 4.0).to_fixed(1)} d={line}/>
     <path class="elastic" stroke-width={width.to_fixed(1)} d={line}/>
-    <circle r="7" transform="translate({shapes.point(held.pointer)})"/>
+    <circle r="5" transform="translate({shapes.point(held.pointer)})"/>
   </g>
 }
