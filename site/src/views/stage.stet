@@ -1,5 +1,5 @@
 // The view from overhead.
-import page { Rect }
+import page
 import ../hotel
 import ../pointer
 import ../sim/space { drum_radius }
@@ -14,39 +14,34 @@ import ./scenery
 import ./shapes
 import ./speech { Room }
 
-var shot = camera_for_window()
+var window_size = Window.size()
+var room: Room? = none
 
-fn camera_for_window() -> Camera {
-  (width, height) = Window.size()
-  Camera.for_window(width, height)
-}
+live shot = Camera.for_window(@window_size.0, @window_size.1)
+live followed_side = hotel.followed.map(who => hotel.scene.people[who].last_side())
 
 task follow_window {
   loop {
     await Window.wait_for(["resize"])
-    @shot = camera_for_window()
+    @window_size = Window.size()
+  }
+}
+
+// Watching these boxes at every frame would lay the page out twice as often. So they're measured
+// when they jump, and now and then in case the card's text has grown.
+task measure_room {
+  restart on @window_size, hotel.followed, @followed_side, hotel.has_played
+
+  await next_draw()
+  loop {
+    covers = [page.rect(".tourist"), page.rect("p.hint")].filter_map(box => box)
+    measured = page.rect("#stage").map(stage => Room.measured(@shot, stage, covers))
+    if measured != @room { @room = measured }
+    await sleep(200ms)
   }
 }
 
 pub view Stage() {
-  var stage_box: Rect? = none
-  var card_box: Rect? = none
-  var hint_box: Rect? = none
-  live covers = [@card_box, @hint_box].filter_map(box => box)
-  live room = @stage_box.map(box => Room.measured(@shot, box, @covers))
-
-  task follow_stage {
-    await page.watch_rect("#stage", box => { @stage_box = box })
-  }
-
-  task follow_card {
-    await page.watch_rect(".tourist", box => { @card_box = box })
-  }
-
-  task follow_hint {
-    await page.watch_rect("p.hint", box => { @hint_box = box })
-  }
-
   <div class="stage" style.--view-width={@shot.width} style.--view-height={@shot.height}>
     // The scenery has a layer of its own, so that it isn't painted again for every frame.
     <svg class="backdrop" viewBox={@shot.view_box()} aria-hidden="true">
