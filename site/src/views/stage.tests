@@ -79,7 +79,7 @@ test "no body, face, hair, hat, hand, foot or arm on the page reaches through th
   set_time_limit(240s)
   var both = Twin(1280, 800), flattened = 0
   both.play(50)
-  for (key, tenths) in thrashing {
+  for (key, tenths) in thrashing + thrashing {
     both.press(key)
     both.play(tenths)
     for who, person in both.scene.people {
