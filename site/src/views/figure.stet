@@ -46,10 +46,23 @@ pub fn foot(person: Person, side: F64) -> Vector {
 
 // The hands that aren't busy holding on to someone at one of these positions.
 pub fn free_hands(person: Person, companions: [Vector]) -> List<Vector> {
-  ahead = Vector.toward(person.facing)
-  busy_sides = companions.map(there => 1.0.copysign(ahead.cross(there - person.position())))
-  if busy_sides.size > 1 { return [] }
-  [-1.0, 1.0].filter(side => not busy_sides.has(side)).map(side => hand(person, side))
+  free_sides(person, Vector.toward(person.facing), companions).map(side => hand(person, side))
+}
+
+// The same for someone who hangs on, whose free arms all go to the hub.
+pub fn arms_to_hub(person: Person, companions: [Vector]) -> List<(Vector, Vector)> {
+  free_sides(person, person.position(), companions).map(side => arm_to_hub(person, side))
+}
+
+// Each companion takes an arm, and a single one takes whichever is on their side of `ahead`.
+fn free_sides(person: Person, ahead: Vector, companions: [Vector]) -> List<F64> {
+  claim result.size == max(2 - companions.size, 0)
+
+  match companions {
+    [] => [-1.0, 1.0]
+    [there] => [-(1.0.copysign(ahead.cross(there - person.position())))]
+    else => []
+  }
 }
 
 pub fn hand(person: Person, side: F64) -> Vector {

@@ -19,7 +19,9 @@ pub view Crowd(scene: World) {
   for two in holding key two.first {
     <Arms first={scene.people[two.first]} second={scene.people[two.second]}/>
   }
-  for who in hanging { <Handhold person={scene.people[who]}/> }
+  for who in hanging {
+    <Handhold person={scene.people[who]} companions={companions_of(scene, who)}/>
+  }
   for who in 0..scene.people.size { <Tourist scene={scene} who={who}/> }
   for two in holding key two.first {
     <Clasp first={scene.people[two.first]} second={scene.people[two.second]}/>
@@ -43,8 +45,13 @@ view Arms(first: Person, second: Person) {
   />
 }
 
-view Handhold(person: Person) {
-  arms = [-1.0, 1.0].map(side => figure.arm_to_hub(person, side))
+// Where the people are whose hands someone is holding.
+fn companions_of(scene: World, who: Int) -> List<Vector> {
+  scene.held_by(who).map(other => scene.people[other].position())
+}
+
+view Handhold(person: Person, companions: [Vector]) {
+  arms = figure.arms_to_hub(person, companions)
   lines = arms.map(((shoulder, hand)) => "M {shapes.point(shoulder)} L {shapes.point(hand)}")
 
   <g class="handhold coat-{person.profile.party} skin-{person.profile.looks.skin}">
@@ -71,7 +78,7 @@ view Clasp(first: Person, second: Person) {
 
 view Tourist(scene: World, who: Int) {
   person = scene.people[who]
-  companions = scene.held_by(who).map(other => scene.people[other].position())
+  companions = companions_of(scene, who)
   hands = if scene.is_hanging_on(who) { [] } else { figure.free_hands(person, companions) }
   skin = figure.outline(person.body)
 

@@ -1,4 +1,5 @@
-import test_tabs { becomes_true, css, open_tab, wait }
+import test_tabs { BrowserTab, becomes_true, css, open_tab, wait }
+import ../picture { shapes_of_each }
 import ../reading { numbers_of, numbers_shown, position_of, rpm }
 import ../twin { Twin }
 
@@ -63,6 +64,30 @@ test "bold riders are seen to hang on through four flings, and their cards say s
   both.press(:b)
   both.play(10)
   expect tab.count(css(".handhold")) == 0
+}
+
+fn strokes_in(tab: BrowserTab, path: Str) -> Int {
+  (tab.attribute(css(path), "d") else "").words().list().count(word => word == "M")
+}
+
+test "two companions who hang on hand in hand each have one arm for the other and one for the hub" {
+  set_time_limit(120s)
+  var both = Twin(1280, 800)
+  tab = both.tab
+  both.play(60)
+  for _ in 0..4 { both.press(:left) }
+  both.play(20)
+  both.check_in_step()
+  hanging = List.filled_by(21, who => who).filter(who => both.scene.is_hanging_on(who))
+  expect hanging.any(who => both.scene.held_by(who).any(other => hanging.has(other)))
+  for n, who in hanging {
+    here = position_of(tab, who)
+    clasped = shapes_of_each(tab, "arms").count(arms => arms.points.has(here))
+    expect clasped == both.scene.held_by(who).size and strokes_in(tab, "#person-{who} .hands") == 0
+    for part in ["sleeves", "hands"] {
+      expect clasped + strokes_in(tab, ":nth-child({n + 1} of .handhold) .{part}") == 2
+    }
+  }
 }
 
 test "the guide calls out when she sets off, and the bubble then goes" {
