@@ -1,5 +1,5 @@
 // Where the door and everyone in the group really are. Other files can't write these fields, so
-// `tick` is the only way to turn the door or to move anyone.
+// `tick` is the only way to turn the door, and `slide` is the only other way to move anyone.
 import ./gap { Build }
 import ./moves
 import ./plan { Bearing, Door, Place, Spot, Turn, wing_length }
@@ -40,6 +40,25 @@ pub fn Floor.tick(edit self, turn: Turn, wishes: [Spot]) {
   }
 
   @door = door.turned()
+}
+
+// Moves one walker as near to a wish as the referee allows, while time stands still.
+pub fn Floor.slide(edit self, who: Int, wish: Spot) {
+  require 0 <= who < @walkers.size
+
+  claim @door == old @door
+  claim @walkers.size == old @walkers.size
+  claim every i, was in old @walkers {
+    @walkers[i]
+      == if i == who {
+        Walker { ..was, spot: moves.settle_while_paused(@door, was.build, was.spot, wish) }
+      } else {
+        was
+      }
+  }
+
+  edit walker = @walkers[who]
+  walker.spot = moves.settle_while_paused(@door, walker.build, walker.spot, wish)
 }
 
 pub fn Floor.headcount(self) -> Headcount {

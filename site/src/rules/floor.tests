@@ -30,3 +30,12 @@ test "the count follows someone from the street, round the door and into the lob
   floor.tick(0, [spot_at(210, 90), waiting, arrived])
   expect floor.headcount() == Headcount { outside: 1, compartments: [0, 0, 0, 0], inside: 2 }
 }
+
+test "a slide moves one walker, and leaves the door with its angle and its speed" {
+  (first, second) = (spot_at(400, 270), spot_at(300, 270))
+  var floor = floor_with([first, second])
+  floor.tick(plan.degree, [first, second])
+  floor.slide(1, first)
+  expect floor.walkers.map(walker => walker.spot) == [first, first]
+  expect floor.door == door_at(46, rpm: 20)
+}

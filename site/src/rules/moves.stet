@@ -146,6 +146,25 @@ pub fn settle(door: Door, build: Build, from: Spot, wish: Spot) -> Spot {
   if wish.side() == from.side() and misses_drum(from, wish) { wish } else { from }
 }
 
+// The same while time stands still. The wings don't turn, but an opening looks no wider for that.
+pub fn settle_while_paused(door: Door, build: Build, from: Spot, wish: Spot) -> Spot {
+  spec frozen = Door { angle: door.angle }
+  spec is_willing = gap.width_seen(door, from) >= gap.width_needed(build, door.turn)
+  claim is_clear_of_wings(door, result)
+  claim keeps_the_rules(frozen, build, from, result)
+  claim from.is_in_drum() or not result.is_in_drum() or is_willing
+
+  // Here too, the referee doesn't interfere with a move that breaks no rule.
+  claim if is_fair(frozen, build, from, wish)
+      and (from.is_in_drum() or not wish.is_in_drum() or is_willing) {
+    result == wish
+  }
+
+  steps_in = not from.is_in_drum() and wish.is_in_drum()
+  if steps_in and not gap.looks_wide_enough(door, from, build) { return from }
+  settle(Door { angle: door.angle }, build, from, wish)
+}
+
 spec fn is_fair(door: Door, build: Build, from: Spot, to: Spot) -> Bool {
   avoids_wings = not passes_a_wing(door, from.bearing, to.bearing)
     and to.distance >= 16 * centimeter

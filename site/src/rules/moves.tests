@@ -79,3 +79,16 @@ test "whatever leaps are proposed, nobody meets a wing on the way" (
     here = there
   }
 }
+
+test "a paused door's openings are judged at the speed that it was going" {
+  (door, from, wish) = (door_at(80, rpm: 12), spot_at(201, 100), spot_at(199, 100))
+  expect settle_while_paused(door, bold, from, wish) == wish
+  expect settle_while_paused(door, timid, from, wish) == from
+  expect settle_while_paused(door_at(80), timid, from, wish) == wish
+}
+
+test "a paused wing scoops nobody up, and still can't be passed" {
+  (door, here) = (door_at(10, rpm: 60), spot_at(100, 15))
+  expect settle_while_paused(door, bold, here, here) == here
+  expect settle_while_paused(door, bold, here, spot_at(100, 0)).bearing == 145_836
+}
