@@ -4,6 +4,7 @@ import ../rules/plan { Place, Side, Spot }
 import ./body { Body }
 import ./cast { Profile }
 import ./space { Vector, angle_between, tick_seconds }
+import ./touch { Wings }
 
 // The share of the way to a new heading that someone turns in a second.
 const turning_rate = 9.0
@@ -112,6 +113,13 @@ pub fn Person.dangle(edit self) {
 pub fn Person.tumble(edit self) {
   @wanted = Vector {}
   @facing += @body.velocity.length() / tumbling_radius * tick_seconds
+}
+
+// Walls and glass flatten someone who's put down, but other people don't until play goes on.
+pub fn Person.stand_still(edit self, wings: Wings) {
+  touches = touch.surfaces_near(@position(), @body.reach(), wings)
+  @body = Body { radius: @body.radius, position: @body.position, touches }
+  @wanted = Vector {}
 }
 
 pub fn Person.take_knock(edit self, velocity: Vector) {

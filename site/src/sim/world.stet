@@ -10,6 +10,7 @@ import ./flywheel { Flywheel }
 import ./hanging
 import ./pair { Pair }
 import ./person { Person }
+import ./slide
 import ./space { Vector }
 import ./steering { Goal, Traffic }
 import ./toss { Toss }
@@ -193,6 +194,22 @@ pub fn World.toss_toward_axle(edit self, who: Int) -> Bool {
   @end_toss(who)
   @tosses.push(Toss { who })
   true
+}
+
+// Takes someone as near to the pointer as they can get, without any time passing.
+pub fn World.slide(edit self, who: Int, pointer: Vector) {
+  require 0 <= who < @people.size
+
+  for step in slide.route(@floor.door, @floor.walkers[who], pointer) {
+    from = @floor.walkers[who].spot
+    is_kept_aboard = from.is_in_drum() and pointer.length() <= space.drum_radius
+    if not space.keeps_to_floor(from, step) or (is_kept_aboard and not step.is_in_drum()) { break }
+    @floor.slide(who, step)
+    @people[who].arrive(@floor.walkers[who].spot, @floor.place_of(who))
+  }
+
+  @people[who].stand_still(Wings.of(@floor.door))
+  @end_toss(who)
 }
 
 fn World.end_toss(edit self, who: Int) { @tosses.retain(thrown => thrown.who != who) }

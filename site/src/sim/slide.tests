@@ -1,0 +1,105 @@
+import ./cast { guide }
+import ./playing { ada, greta, hugo, run_for, run_until }
+import ./world { World }
+
+fn is_at(scene: World, who: Int, point: Vector) -> Bool {
+  scene.people[who].position().distance_to(point) < 0.05
+}
+
+// A lone guide, in front of a door that has stopped at some angle.
+fn guide_at_stopped_door(ticks_of_spin: Int) -> World {
+  var scene = World(1, 1)
+  scene.send_guide_to(Vector { x: -430.0 })
+  scene.flywheel.fling(:clockwise)
+  for _ in 0..ticks_of_spin { scene.tick() }
+  scene.flywheel.toggle_brake()
+  run_for(edit scene, 1)
+  scene
+}
+
+test "someone who's slid through the crowd is at the pointer, and nothing else has changed" {
+  var scene = World(21, 1)
+  run_for(edit scene, each(0, 2))
+  before = copy scene
+  for point in [Vector { x: -511.0, y: 252.0 }, Vector { x: -300.0, y: -270.0 }] {
+    scene.slide(greta, point)
+    expect is_at(scene, greta, point) and scene.people[greta].body.velocity == Vector {}
+  }
+
+  for who in 0..21 {
+    if who != greta { expect scene.people[who] == before.people[who] }
+  }
+
+  expect scene.floor.door == before.floor.door and scene.tally == before.tally
+}
+
+test "they get to any clear floor on their side in one leap, however the drum is in the way" (
+  spin: u8,
+  leaps: [(u8, i8); 6],
+) {
+  var scene = guide_at_stopped_door(spin)
+  for (x, y) in leaps {
+    point = Vector { x: -15.0 - F64(x) * 529.0 / 255.0, y: F64(y) * 289.0 / 128.0 }
+    if point.length() < 208.0 { continue }
+    scene.slide(guide, point)
+    expect is_at(scene, guide, point)
+  }
+
+  for y in [215.0, -215.0, 215.0] {
+    scene.slide(guide, Vector { x: -20.0, y })
+    expect is_at(scene, guide, Vector { x: -20.0, y })
+  }
+}
+
+test "the floor's edge, the hotel's wall and the curved glass stop them" {
+  (pointer, stop) = each(
+    (Vector { x: -9000.0, y: 100.0 }, Vector { x: -544.0, y: 100.0 }),
+    (Vector { x: -9000.0, y: -9000.0 }, Vector { x: -544.0, y: -289.0 }),
+    (Vector { x: 60.0, y: 260.0 }, Vector { x: -15.0, y: 260.0 }),
+    (Vector { x: -48.0, y: 140.0 }, Vector { x: -67.0, y: 196.0 }),
+  )
+
+  var scene = World(1, 1)
+  scene.slide(guide, Vector { x: -300.0, y: 250.0 })
+  scene.slide(guide, Vector { x: -100.0, y: 250.0 })
+  scene.slide(guide, pointer)
+  expect scene.people[guide].position().distance_to(stop) < 5.0
+}
+
+test "they go in by a wide opening, keep to that compartment, and come out by its mouth" {
+  var scene = World(21, 1)
+  scene.slide(greta, Vector { x: -120.0 })
+  expect is_at(scene, greta, Vector { x: -120.0 }) and scene.headcount().compartments[2] == 1
+  for pointer in [Vector { y: -150.0 }, Vector { x: 400.0 }, Vector {}, Vector { y: 280.0 }] {
+    scene.slide(greta, pointer)
+    expect scene.people[greta].place == :door(2)
+  }
+
+  scene.slide(greta, Vector { x: -400.0, y: 50.0 })
+  expect is_at(scene, greta, Vector { x: -400.0, y: 50.0 }) and scene.headcount().outside == 21
+}
+
+test "nobody is slid into a door that was paused at 60 rpm, at any angle" {
+  var scene = World(21, 1)
+  for _ in 0..each(120, 127, 134, 141) {
+    scene.flywheel.fling(:clockwise)
+    scene.tick()
+  }
+
+  for y in [0.0, -70.0, 70.0] {
+    pointer = Vector { x: -120.0, y }
+    scene.slide(ada, pointer)
+    expect scene.people[ada].position().distance_to(pointer.with_length(208.0)) < 10.0
+    expect scene.people[ada].position().length() > 207.9
+  }
+}
+
+test "sliding a tumbler ends their toss and no other, and they set off at a walk" {
+  var scene = World(21, 1)
+  expect scene.toss_toward_axle(greta) and scene.toss_toward_axle(hugo)
+  scene.slide(greta, Vector { x: -300.0, y: 252.0 })
+  expect not scene.is_tumbling(greta) and scene.is_tumbling(hugo)
+  expect not run_until(edit scene, 1, now => {
+    now.people[greta].body.velocity.length() > F64(now.people[greta].profile.build.pace)
+  })
+}
