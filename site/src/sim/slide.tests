@@ -1,6 +1,7 @@
 import ./cast { guide }
-import ./playing { ada, greta, hugo, run_for, run_until }
-import ./world { World }
+import ./pair
+import ./playing { ada, bao, greta, hugo, run_for, run_until }
+import ./world { Tally, World }
 
 fn is_at(scene: World, who: Int, point: Vector) -> Bool {
   scene.people[who].position().distance_to(point) < 0.05
@@ -102,4 +103,47 @@ test "sliding a tumbler ends their toss and no other, and they set off at a walk
   expect not run_until(edit scene, 1, now => {
     now.people[greta].body.velocity.length() > F64(now.people[greta].profile.build.pace)
   })
+}
+
+test "a grip breaks as it's overstretched, is counted once, and isn't mended during the pause" {
+  var scene = World(21, 1)
+  (start, companion) = (scene.people[hugo].position(), copy scene.people[bao])
+  for centimeters in 0..=120 {
+    scene.slide(hugo, start - Vector { y: F64(centimeters) })
+    is_too_far = pair.gap_between(scene.people[hugo], companion) >= 62.0
+    expect scene.held_by(hugo).is_empty() == is_too_far
+    expect scene.tally.lost_grips == if is_too_far { 1 } else { 0 }
+  }
+
+  for _ in 0..200 {
+    for aside in [120.0, 0.0] { scene.slide(hugo, start - Vector { y: aside }) }
+  }
+
+  expect scene.tally == Tally { lost_grips: 1 } and scene.people[bao] == companion
+  expect run_until(edit scene, 10, now => now.held_by(hugo) == [bao])
+}
+
+test "someone who's slid from the middle of a family loses both grips" {
+  var scene = World(21, 1)
+  expect scene.held_by(4) == [3, 5]
+  scene.slide(4, Vector { x: -511.0, y: 252.0 })
+  expect scene.held_by(4).is_empty() and scene.tally.lost_grips == 2
+}
+
+test "a grip breaks if a wing comes between two companions, however near they are" {
+  var scene = World(21, 1)
+
+  // They go a few centimeters at a time, in turn, until he's just inside the door.
+  places = [(hugo, Vector { x: -150.0, y: -110.0 }), (bao, Vector { x: -190.0, y: -160.0 })]
+  for _ in 0..50 {
+    for (who, place) in places {
+      here = scene.people[who].position()
+      scene.slide(who, here + (place - here).limited_to(10.0))
+    }
+  }
+
+  expect scene.people[hugo].place == :door(2) and scene.held_by(hugo) == [bao]
+  scene.slide(bao, Vector { x: -135.0, y: -163.0 })
+  expect pair.gap_between(scene.people[hugo], scene.people[bao]) < 10.0
+  expect scene.held_by(hugo).is_empty() and scene.tally.lost_grips == 1
 }

@@ -208,8 +208,16 @@ pub fn World.slide(edit self, who: Int, pointer: Vector) {
     @people[who].arrive(@floor.walkers[who].spot, @floor.place_of(who))
   }
 
-  @people[who].stand_still(Wings.of(@floor.door))
+  wings = Wings.of(@floor.door)
+  @people[who].stand_still(wings)
   @end_toss(who)
+
+  // A grip breaks at once, but it takes time to join hands again.
+  for n in 0..@pairs.size {
+    if @pairs[n].bond is :holding and @pairs[n].partner_of(who) is not none {
+      @update_pair(n, wings)
+    }
+  }
 }
 
 fn World.end_toss(edit self, who: Int) { @tosses.retain(thrown => thrown.who != who) }
@@ -432,19 +440,21 @@ fn World.update_hands(edit self) {
   claim @floor == old @floor and @tally.bowled_over == old @tally.bowled_over
 
   wings = Wings.of(@floor.door)
-  for n in 0..@pairs.size {
-    change = @pairs[n].tick(@people, wings) else continue
-    (first, second) = (@pairs[n].first, @pairs[n].second)
-    match change {
-      :lost_grip => {
-        @tally.lost_grips += 1
-        @chatter.say(first, :lost(@people[second].profile.name), @people)
-      }
-      :reunited => {
-        @tally.reunions += 1
-        for who in [first, second] { @people[who].seconds_of_joy = 1.6 }
-        @chatter.say(second, :found(@people[first].profile.name), @people)
-      }
+  for n in 0..@pairs.size { @update_pair(n, wings) }
+}
+
+fn World.update_pair(edit self, n: Int, wings: Wings) {
+  change = @pairs[n].tick(@people, wings) else return
+  (first, second) = (@pairs[n].first, @pairs[n].second)
+  match change {
+    :lost_grip => {
+      @tally.lost_grips += 1
+      @chatter.say(first, :lost(@people[second].profile.name), @people)
+    }
+    :reunited => {
+      @tally.reunions += 1
+      for who in [first, second] { @people[who].seconds_of_joy = 1.6 }
+      @chatter.say(second, :found(@people[first].profile.name), @people)
     }
   }
 }
