@@ -10,6 +10,9 @@ const soft_stiffness = 2200.0
 const firm_stiffness = 40_000.0
 const contact_damping = 22.0
 
+// A body that's put down in a tight spot would shoot out of it, so it takes this long to firm up.
+const seconds_to_firm_up = 1.0
+
 // A squashed body bulges sideways, and wobbles like a jelly when it's let go.
 const greatest_bulge = 0.36
 const wobble_stiffness = 420.0
@@ -24,6 +27,7 @@ pub data Body {
   touches: List<Touch> = [],
   bulge: Vector = Vector {},
   bulge_rate: Vector = Vector {},
+  firmness: F64 = 1.0,
 }
 
 pub fn Body.mass(self) -> F64 { @radius / adult_radius }
@@ -31,15 +35,27 @@ pub fn Body.mass(self) -> F64 { @radius / adult_radius }
 // How far from its middle the body can bulge.
 pub fn Body.reach(self) -> F64 { @radius * (1.0 + greatest_bulge) }
 
-// Two bodies meet at a flat face, which divides the distance between them by their sizes.
-pub fn Body.touch_of(self, other: Body) -> Touch? {
+// Two bodies meet at a flat face, which divides the distance between them by their sizes. If
+// they're on the very same spot, the first is taken to be north of the other.
+pub fn Body.touch_of(self, other: Body, is_first: Bool = true) -> Touch? {
   (x, y) = (other.position.x - @position.x, other.position.y - @position.y)
   range = @reach() + other.reach()
   if x * x + y * y >= range * range { return none }
 
   offset = Vector { x, y }
   room = offset.length() * @radius / (@radius + other.radius)
-  Touch { direction: offset.with_length(1.0), room, velocity: other.velocity }
+  toward = if offset == Vector {} {
+    Vector { y: if is_first { 1.0 } else { -1.0 } }
+  } else {
+    offset
+  }
+
+  Touch {
+    direction: toward.with_length(1.0),
+    room,
+    velocity: other.velocity,
+    firmness: other.firmness,
+  }
 }
 
 // This goes from 0, for barely touching, to 1, for pressed in as far as the middle.
@@ -50,7 +66,8 @@ pub fn Body.squash(self) -> F64 { @touches.sum(touch => @dent_from(touch)) }
 fn Body.push_from(self, touch: Touch) -> Vector {
   dent = @dent_from(touch)
   closing_speed = (@velocity - touch.velocity).dot(touch.direction)
-  stiffness = soft_stiffness + firm_stiffness * dent * dent * dent + contact_damping * closing_speed
+  firm = firm_stiffness * min(@firmness, touch.firmness)
+  stiffness = soft_stiffness + firm * dent * dent * dent + contact_damping * closing_speed
   touch.direction * -max(0.0, stiffness * dent)
 }
 
@@ -76,6 +93,7 @@ pub fn Body.move_to(edit self, position: Vector) {
 
 pub fn Body.feel(edit self, take touches: List<Touch>) {
   @touches = touches
+  @firmness = min(@firmness + tick_seconds / seconds_to_firm_up, 1.0)
   var resting = Vector {}
   for touch in @touches {
     resting -= doubled(touch.direction) * (@dent_from(touch) * 0.55)

@@ -118,7 +118,7 @@ pub fn Person.tumble(edit self) {
 // Walls and glass flatten someone who's put down, but other people don't until play goes on.
 pub fn Person.stand_still(edit self, wings: Wings) {
   touches = touch.surfaces_near(@position(), @body.reach(), wings)
-  @body = Body { radius: @body.radius, position: @body.position, touches }
+  @body = Body { radius: @body.radius, position: @body.position, touches, firmness: 0.0 }
   @wanted = Vector {}
 }
 

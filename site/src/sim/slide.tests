@@ -147,3 +147,43 @@ test "a grip breaks if a wing comes between two companions, however near they ar
   expect pair.gap_between(scene.people[hugo], scene.people[bao]) < 10.0
   expect scene.held_by(hugo).is_empty() and scene.tally.lost_grips == 1
 }
+
+fn speed_of(scene: World, who: Int) -> F64 { scene.people[who].body.velocity.length() }
+
+fn distance_between(scene: World, first: Int, second: Int) -> F64 {
+  scene.people[first].position().distance_to(scene.people[second].position())
+}
+
+test "Greta and Ada squash apart from the very same spot, more slowly than a toss, and get in" {
+  set_time_limit(120s)
+  var scene = World(21, 1)
+  scene.slide(greta, scene.people[ada].position())
+  expect scene.people[greta].spot == scene.people[ada].spot
+  expect not run_until(edit scene, 1, now => max(speed_of(now, greta), speed_of(now, ada)) >= 300.0)
+  expect distance_between(scene, greta, ada) > 30.0
+  expect run_until(edit scene, 120, now => now.headcount().inside == 21)
+  expect scene.tally.bowled_over == 0
+}
+
+test "someone who's left flat against a wall, or in a corner, isn't shot off it" {
+  var scene = World(21, 1)
+  (x, y) = each((-400.0, 400.0), (-600.0, 400.0), (0.0, 260.0), (-80.0, 185.0))
+  scene.slide(greta, Vector { x, y })
+  expect scene.people[greta].body.squash() > 0.9
+  expect not run_until(edit scene, 1, now => speed_of(now, greta) >= 300.0)
+  expect scene.people[greta].body.squash() < 0.3
+}
+
+// Nothing in how these two walk would ever tell them apart.
+test "two companions with the same pace don't stay merged on one spot" {
+  var seed = 0
+  while World(3, seed).people[1].profile.build.pace != World(3, seed).people[2].profile.build.pace {
+    seed += 1
+  }
+
+  var scene = World(3, seed)
+  scene.send_guide_to(Vector { x: -430.0 })
+  for who in [1, 2] { scene.slide(who, Vector { x: -400.0, y: 200.0 }) }
+  expect scene.people[1].spot == scene.people[2].spot
+  expect run_until(edit scene, 1, now => distance_between(now, 1, 2) > 30.0)
+}

@@ -424,7 +424,7 @@ fn World.find_touches(edit self) {
     var touches = touch.surfaces_near(person.position(), person.body.reach(), wings)
     for neighbor, other in @people {
       if neighbor == who { continue }
-      contact = person.body.touch_of(other.body) else continue
+      contact = person.body.touch_of(other.body, is_first: who < neighbor) else continue
 
       // Someone who's slammed into the glass is flat enough to reach whoever is behind it.
       is_shielded = (@is_handled(who) or @is_handled(neighbor))
