@@ -1,5 +1,5 @@
 // Helpers that drag people about on a fresh page. Points are the world's, however it's turned.
-import test_tabs { BrowserTab, css, open_tab, wait }
+import test_tabs { BrowserTab, css, open_blank_tab, wait }
 import ./reading { position_of }
 import ./sim/space { Vector }
 
@@ -7,8 +7,10 @@ const frame = 100ms
 
 pub type Mouse { pub readonly tab: BrowserTab, is_upright: Bool, point: Vector = Vector {} }
 
-pub fn Mouse.new(width: Int, height: Int) -> Mouse {
-  tab = open_tab("/")
+pub fn Mouse.new(width: Int, height: Int, starts_paused: Bool = false) -> Mouse {
+  tab = open_blank_tab()
+  tab.set_reduced_motion(starts_paused)
+  tab.visit("/")
   tab.resize(width, height)
   tab.set_frame_rate(10)
   Mouse { tab, is_upright: height > width }

@@ -15,13 +15,19 @@ pub table Booking | label: Str  | size: GroupSize {
 
 type Target = person(who: Int) | floor(point: Vector)
 
+// A slide is part of a pause, so whatever ends the pause lets go.
+type Playback = playing | paused | sliding(who: Int)
+
 // Every visit begins with the same group, and later ones are random.
 pub var scene = World(Booking.coach.size, 1)
-pub var is_paused = Window.matches_media("(prefers-reduced-motion: reduce)")
+var playback: Playback =
+  if Window.matches_media("(prefers-reduced-motion: reduce)") { :paused } else { :playing }
 pub var has_played = false
 pub var followed: Int? = none
 var target: Target? = none
 
+pub live is_paused = @playback is not :playing
+pub live is_sliding = @playback is :sliding(_)
 pub live is_aimed_at_person = @target is some(:person(_))
 
 pub live is_aimed_at_walker =
@@ -46,11 +52,12 @@ task run_clock {
 }
 
 pub fn toggle_pause() {
-  @is_paused = not @is_paused
+  @playback = if @is_paused { :playing } else { :paused }
   drop_collar()
 }
 
 pub fn book(booking: Booking) {
+  drop_collar()
   has_hand_on = @scene.flywheel.has_hand_on
   @scene = World(booking.size, Random.below(1_000_000))
   if has_hand_on { grab() }
@@ -67,7 +74,7 @@ pub fn stop_following() { @followed = none }
 // Someone who turns the door wants to see it move.
 fn start_playing() {
   @has_played = true
-  @is_paused = false
+  @playback = :playing
 }
 
 pub fn fling(direction: Direction) {
@@ -102,19 +109,32 @@ pub fn tap() {
   }
 }
 
+// During a pause, a hand on someone's collar slides them instead of tugging them.
 pub fn take_collar(pointer: Vector) {
   some(:person(who)) = @target else return
-  @scene.take_collar(who, pointer)
-  @is_paused = false
+  if @is_paused {
+    @playback = :sliding(who)
+    @scene.slide(who, pointer)
+  } else {
+    @scene.take_collar(who, pointer)
+  }
 }
 
-pub fn pull_collar_to(pointer: Vector) { @scene.pull_collar_to(pointer) }
-pub fn drop_collar() { @scene.drop_collar() }
+pub fn pull_collar_to(pointer: Vector) {
+  if @playback is :sliding(who) { @scene.slide(who, pointer) } else { @scene.pull_collar_to(pointer) }
+}
+
+pub fn drop_collar() {
+  @scene.drop_collar()
+  if @is_sliding { @playback = :paused }
+}
+
 pub fn release_collar() { @scene.release_collar() }
 
 pub fn toss_followed() {
   who = @followed else return
-  if @scene.toss_toward_axle(who) { @is_paused = false }
+  if @playback == :sliding(who) { return }
+  if @scene.toss_toward_axle(who) { @playback = :playing }
 }
 
 pub fn send_guide_across() { @scene.send_guide_across() }

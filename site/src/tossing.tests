@@ -39,6 +39,7 @@ test "T does nothing with no card open, or for someone who's riding or held" {
   expect tab.is_visible("Play") and tab.count(css(".mood-startled")) == 0
 
   open_card(tab, guide)
+  tab.press("p")
   mouse.press_on(guide)
   mouse.glide_to(Vector { x: -245.0, y: 60.0 }, 100ms)
   wait(500ms)

@@ -16,6 +16,6 @@
 }
 
 .handle { fill: transparent; cursor: grab }
-.grabbing, .grabbing .handle, .tugging, .tugging .handle { cursor: grabbing }
+.grabbing, .grabbing .handle, .tugging, .tugging .handle, .sliding, .sliding .handle { cursor: grabbing }
 
 .meeting-point { fill: #ffd21f33; stroke: #e8a500; stroke-width: 4; stroke-dasharray: 8 4.57 }

@@ -51,6 +51,7 @@ pub view Stage() {
       id="stage"
       class.grabbing={pointer.is_holding_door}
       class.tugging={hotel.scene.tug is not none}
+      class.sliding={hotel.is_sliding}
       viewBox={@shot.view_box()}
       role="img"
       aria-label="A tour group at a hotel's revolving door, seen from above"

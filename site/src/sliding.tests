@@ -1,0 +1,224 @@
+// The ticket's cases and the other rules for sliding, on the page.
+import test_tabs { BrowserTab, becomes_true, css, wait }
+import ./dragging { Mouse, open_card, story }
+import ./reading { door_degrees, meeting_point, numbers_shown, position_of }
+import ./sim/cast { guide }
+import ./sim/playing { ada, bao, greta, hugo }
+import ./sim/space { Vector }
+
+with test_tabs
+
+// This is 1.2 m sideways from where Greta starts.
+const aside = Vector { x: -511.0, y: 252.0 }
+
+fn paused_page() -> Mouse { Mouse(1280, 800, starts_paused: true) }
+
+fn slide(edit mouse: Mouse, who: Int, to: Vector) {
+  mouse.press_on(who)
+  mouse.glide_to(to, 400ms)
+  mouse.tab.pointer_up()
+}
+
+fn is_at(tab: BrowserTab, who: Int, point: Vector) -> Bool {
+  position_of(tab, who).distance_to(point) < 2.0
+}
+
+fn all_but(tab: BrowserTab, slid: Int) -> List<Vector> {
+  List.filled_by(21, who => who).filter(who => who != slid).map(who => position_of(tab, who))
+}
+
+fn figures(tab: BrowserTab) -> List<Text> { tab.texts(css("header dd, .speed")) }
+fn grips_lost(tab: BrowserTab) -> Int { numbers_shown(tab, ".mishaps dd")[0] }
+fn bowled_over(tab: BrowserTab) -> Int { numbers_shown(tab, "#bowled-over")[0] }
+
+test "Greta follows the pointer at once with no band, and all else stays as it was" {
+  set_time_limit(120s)
+  (width, height) = each((1280, 800), (320, 568))
+  var mouse = Mouse(width, height, starts_paused: true)
+  tab = mouse.tab
+  (others, shown) = (all_but(tab, greta), figures(tab))
+  mouse.press_on(greta)
+  mouse.jump_to(aside)
+  expect is_at(tab, greta, aside) and tab.count(css(".band")) == 0
+  expect tab.count(css(".sliding")) == 1
+  tab.pointer_up()
+  wait(1s)
+  expect is_at(tab, greta, aside) and tab.is_visible("Play")
+  expect tab.count(css(".tourist, .sliding")) == 0
+  expect all_but(tab, greta) == others and figures(tab) == shown and door_degrees(tab) == 45.0
+}
+
+test "Greta stays where she's whipped to, and sets off at a walk" {
+  set_time_limit(120s)
+  var mouse = paused_page()
+  (tab, end) = (mouse.tab, aside + Vector { x: 300.0 })
+  slide(edit mouse, greta, aside)
+  mouse.press_on(greta)
+  mouse.glide_to(end, 100ms)
+  tab.pointer_up()
+  wait(500ms)
+  expect is_at(tab, greta, end)
+  tab.press("p")
+  wait(500ms)
+  expect 10.0 < position_of(tab, greta).distance_to(end) < 60.0
+  wait(2s)
+  expect bowled_over(tab) == 0
+}
+
+test "Hugo's grip breaks during the pause, Bao stays put, and they then find each other" {
+  set_time_limit(120s)
+  var mouse = paused_page()
+  tab = mouse.tab
+  (start, others) = (position_of(tab, hugo), all_but(tab, hugo))
+  open_card(tab, hugo)
+  mouse.press_on(hugo)
+  mouse.glide_to(start - Vector { y: 20.0 }, 100ms)
+  expect is_at(tab, hugo, start - Vector { y: 20.0 })
+  expect story(tab).ends_with("holding on to Bao.") and grips_lost(tab) == 0
+  mouse.glide_to(start - Vector { y: 120.0 }, 1s)
+  expect story(tab) == "Looking for Bao." and grips_lost(tab) == 1 and tab.is_visible("Play")
+  expect position_of(tab, bao) == others[bao] and tab.count(css(".arms")) == 9
+  tab.pointer_up()
+  tab.press("p")
+  expect becomes_true(10s, () => story(tab).ends_with("holding on to Bao."))
+}
+
+test "Hugo is slid through the crowd into Greta's line, and T bowls him over" {
+  set_time_limit(120s)
+  var mouse = paused_page()
+  (tab, in_line) = (mouse.tab, aside - aside.with_length(80.0))
+  slide(edit mouse, greta, aside)
+  others = all_but(tab, hugo)
+  slide(edit mouse, hugo, in_line)
+  expect is_at(tab, hugo, in_line) and all_but(tab, hugo) == others
+  open_card(tab, greta)
+  tab.press("t")
+  wait(200ms)
+  expect tab.is_visible("Pause") and bowled_over(tab) >= 1
+  expect tab.count(css("#person-{hugo} .mood-dizzy")) == 1
+}
+
+test "Greta is dropped on Ada, they squash apart, and the whole group gets to the lobby" {
+  set_time_limit(240s)
+  var mouse = paused_page()
+  tab = mouse.tab
+  adas = position_of(tab, ada)
+  slide(edit mouse, greta, adas)
+  expect is_at(tab, greta, adas) and position_of(tab, ada) == adas
+  tab.press("p")
+  expect becomes_true(2s, () => position_of(tab, greta).distance_to(position_of(tab, ada)) > 30.0)
+  tab.set_frame_rate(4)
+  expect becomes_true(90s, () => numbers_shown(tab, "#inside") == [21])
+  expect bowled_over(tab) == 0
+}
+
+test "P lets go of the guide where she is, the rest of that drag does nothing, and the next tugs" {
+  set_time_limit(120s)
+  var mouse = paused_page()
+  (tab, there) = (mouse.tab, Vector { x: -245.0, y: 150.0 })
+  mouse.press_on(guide)
+  mouse.glide_to(there, 300ms)
+  tab.press("p")
+  expect is_at(tab, guide, there) and tab.is_visible("Pause")
+  for point in [Vector { x: -500.0, y: 260.0 }, Vector { x: -100.0 }, Vector { y: -100.0 }] {
+    mouse.glide_to(point, 100ms)
+    expect position_of(tab, guide).distance_to(there) < 45.0 and door_degrees(tab) == 45.0
+    expect tab.count(css(".band, .grabbing, .sliding")) == 0
+  }
+
+  tab.pointer_up()
+  expect meeting_point(tab) == Vector { x: 430.0 }
+  mouse.press_on(greta)
+  mouse.jump_to(aside)
+  expect tab.count(css(".band")) == 1 and not is_at(tab, greta, aside)
+}
+
+test "a drag right across the door leaves Greta in the compartment that she went into" {
+  set_time_limit(120s)
+  var mouse = paused_page()
+  tab = mouse.tab
+  open_card(tab, greta)
+  mouse.press_on(greta)
+  mouse.glide_to(Vector { x: -120.0 }, 300ms)
+  expect is_at(tab, greta, Vector { x: -120.0 })
+  mouse.glide_to(Vector { x: 400.0 }, 500ms)
+  expect tab.texts(css(".verdict")) == ["In compartment C."] and door_degrees(tab) == 45.0
+  expect numbers_shown(tab, "#outside, .riders b, #inside") == [20, 0, 0, 1, 0, 0]
+  mouse.glide_to(aside, 500ms)
+  expect is_at(tab, greta, aside) and tab.is_visible("Play")
+}
+
+test "T does nothing to someone who's being slid, and the keys that leave the pause on don't let go" {
+  set_time_limit(120s)
+  var mouse = paused_page()
+  tab = mouse.tab
+  open_card(tab, greta)
+  mouse.press_on(greta)
+  mouse.jump_to(aside)
+  for key in ["t", "b", "g", "s"] { tab.press(key) }
+  expect tab.is_visible("Play") and story(tab) != "Tumbling along."
+  mouse.jump_to(Vector { x: -300.0, y: 252.0 })
+  expect is_at(tab, greta, Vector { x: -300.0, y: 252.0 })
+  tab.pointer_up()
+  tab.press("t")
+  expect tab.is_visible("Pause") and story(tab) == "Tumbling along."
+}
+
+type Ending = play | fling | reverse | toss_another | resize | help | hide | context_menu
+
+test "whatever ends the pause or interrupts a tug lets go, and a new pause doesn't take hold again" {
+  set_time_limit(240s)
+  var mouse = paused_page()
+  (tab, ending) = (mouse.tab, each(Ending.all))
+  mouse.press_on(greta)
+  mouse.jump_to(aside)
+  match ending {
+    :play => tab.press_in("Play", "enter")
+    :fling => tab.press("left")
+    :reverse => tab.press("r")
+    :toss_another => for key in ["m", "t"] { tab.press(key) }
+    :resize => tab.resize(1200, 800)
+    :help => for key in ["?", "escape"] { tab.press(key) }
+    :hide => {
+      tab.hide()
+      tab.show()
+    }
+    :context_menu => tab.fire_event(css("#stage"), "contextmenu")
+  }
+
+  ends_pause = ending is :play | :fling | :reverse | :toss_another
+  expect tab.is_visible("Pause") == ends_pause
+  mouse.jump_to(Vector { x: -300.0, y: 252.0 })
+  expect tab.count(css(".band, .grabbing, .sliding")) == 0
+  if ends_pause { tab.press("p") }
+  mouse.glide_to(Vector { x: -100.0, y: 100.0 }, 100ms)
+  tab.pointer_up()
+  expect is_at(tab, greta, aside) and tab.is_visible("Play")
+}
+
+test "a new group lets go, and the rest of that drag slides none of them" {
+  set_time_limit(120s)
+  var mouse = paused_page()
+  tab = mouse.tab
+  mouse.press_on(each(guide, hugo))
+  mouse.jump_to(aside)
+  for label in ["New group", "A minibus of 9"] { tab.press_in(label, "enter") }
+  places = List.filled_by(9, who => position_of(tab, who))
+  mouse.glide_to(Vector { x: -300.0, y: 252.0 }, 100ms)
+  expect List.filled_by(9, who => position_of(tab, who)) == places and tab.is_visible("Play")
+}
+
+test "a finger can slide, a second one changes nothing, and a canceled touch lets go" {
+  set_time_limit(120s)
+  (tab, stage) = (paused_page().tab, css("#stage"))
+  others = all_but(tab, greta)
+  tab.finger_down(stage, -511.0, 132.0)
+  tab.finger_move(stage, -511.0, 200.0)
+  tab.finger_down(stage, -100.0, 0.0, finger: 2)
+  tab.finger_move(stage, -100.0, -80.0, finger: 2)
+  tab.finger_up(finger: 2)
+  tab.finger_move(stage, aside.x, aside.y)
+  tab.cancel_touch()
+  expect is_at(tab, greta, aside) and tab.count(css(".sliding")) == 0
+  expect all_but(tab, greta) == others and door_degrees(tab) == 45.0 and tab.is_visible("Play")
+}
