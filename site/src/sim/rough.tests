@@ -6,6 +6,7 @@ import ./cast
 import ./flywheel { Direction }
 import ./person { Person }
 import ./playing { run_until }
+import ./slide
 import ./space { Vector }
 import ./world { World }
 
@@ -245,4 +246,65 @@ test "the foot of someone who's squeezed as long as they go doesn't reach throug
   handle(edit scene, :throw(8, Aim { x: -91, y: 30, is_far: true }))
   handle(edit scene, :prank(:watch))
   handle(edit scene, :tug(2, Aim { x: 10, y: -43, is_far: true }))
+}
+
+// Checks each step of the way, and then the picture that the pause is left showing.
+fn check_slide(edit scene: World, who: Int, pointer: Vector) {
+  (before, panes) = (copy scene, wings_of(scene))
+  door = before.floor.door
+  next_wing = Vector.toward(space.radians(door.angle + door.turn))
+  var slider = copy before.people[who]
+  for step in slide.route(door, before.floor.walkers[who], pointer) {
+    check_move(slider.position(), panes, space.position_of(step), panes)
+    check_walls(slider.position(), space.position_of(step))
+    if step.is_in_drum() and not slider.spot.is_in_drum() {
+      check_entry(slider, panes, [next_wing, next_wing.to_right()])
+    }
+
+    slider.arrive(step, door.place_of(step))
+  }
+
+  scene.slide(who, pointer)
+  expect scene.people[who].position().distance_to(slider.position()) < 4.1
+  check_drawing(scene.people[who], panes)
+  if scene.is_hanging_on(who) { check_handhold(scene.people[who], panes) }
+  check_arms(scene)
+  for other, person in scene.people { expect other == who or person == before.people[other] }
+  expect scene.floor.door == door and scene.tally.bowled_over == before.tally.bowled_over
+}
+
+// Each of these slides is a drag through four points. Two are near the door, where it's tight.
+data Shot { before: Handling, slides: [(u8, [Aim; 4]); 3] }
+
+test "however people are slid between bouts of play, the rules hold, and they get back together" (
+  seed: u8,
+  shots: [Shot; 4],
+) {
+  set_time_limit(240s)
+  var scene = World(9, seed)
+  for shot in shots {
+    handle(edit scene, shot.before)
+    scene.drop_collar()
+    for (who, aims) in shot.slides {
+      for n, aim in aims {
+        near_door = Vector { x: F64(aim.x), y: F64(aim.y) } * 1.8
+        check_slide(edit scene, who % 9, if n % 2 == 0 { point_of(aim) } else { near_door })
+      }
+    }
+  }
+
+  check_regathering(edit scene)
+}
+
+test "the largest group can be piled on one spot, in the open, a corner, a nook or the door" {
+  set_time_limit(240s)
+  var scene = World(33, 1)
+  (x, y) = each((-400.0, 0.0), (-600.0, 400.0), (-1.0, 201.0), (-120.0, 0.0), (0.0, 0.0))
+  for who in 0..33 {
+    for point in [Vector { x: -400.0 }, Vector { x, y }] { check_slide(edit scene, who, point) }
+  }
+
+  for _ in 0..3 * ticks_per_second { check_tick(edit scene) }
+  expect scene.tosses.is_empty() and scene.tally.bowled_over == 0
+  check_regathering(edit scene)
 }
