@@ -20,8 +20,13 @@ type Playback = playing | paused | sliding(who: Int)
 
 // Every visit begins with the same group, and later ones are random.
 pub var scene = World(Booking.coach.size, 1)
-var playback: Playback =
-  if Window.matches_media("(prefers-reduced-motion: reduce)") { :paused } else { :playing }
+
+var playback: Playback = if Window.matches_media("(prefers-reduced-motion: reduce)") {
+  :paused
+} else {
+  :playing
+}
+
 pub var has_played = false
 pub var followed: Int? = none
 var target: Target? = none
@@ -121,7 +126,11 @@ pub fn take_collar(pointer: Vector) {
 }
 
 pub fn pull_collar_to(pointer: Vector) {
-  if @playback is :sliding(who) { @scene.slide(who, pointer) } else { @scene.pull_collar_to(pointer) }
+  if @playback is :sliding(who) {
+    @scene.slide(who, pointer)
+  } else {
+    @scene.pull_collar_to(pointer)
+  }
 }
 
 pub fn drop_collar() {

@@ -146,13 +146,29 @@ pub fn settle(door: Door, build: Build, from: Spot, wish: Spot) -> Spot {
   if wish.side() == from.side() and misses_drum(from, wish) { wish } else { from }
 }
 
-// The same while time stands still. The wings don't turn, but an opening looks no wider for that.
+// Whether a spot is on one side's floor, or in a compartment that's open to that side.
+pub spec fn is_reached_from(side: plan.Side, door: Door, spot: Spot) -> Bool {
+  match door.place_of(spot) {
+    :floor(here) => here == side
+    :door(n) => any bearing: Bearing {
+      side.mouth().has(bearing) and door.compartment_at(bearing) == n
+    }
+  }
+}
+
+// The same as `settle`, while time stands still. The wings don't turn, but an opening looks no
+// wider for that.
 pub fn settle_while_paused(door: Door, build: Build, from: Spot, wish: Spot) -> Spot {
   spec frozen = Door { angle: door.angle }
   spec is_willing = gap.width_seen(door, from) >= gap.width_needed(build, door.turn)
   claim is_clear_of_wings(door, result)
   claim keeps_the_rules(frozen, build, from, result)
   claim from.is_in_drum() or not result.is_in_drum() or is_willing
+
+  // No compartment is open to both sides, so there's no way across until the door turns.
+  claim every side: plan.Side {
+    if is_reached_from(side, door, from) { is_reached_from(side, door, result) }
+  }
 
   // Here too, the referee doesn't interfere with a move that breaks no rule.
   claim if is_fair(frozen, build, from, wish)

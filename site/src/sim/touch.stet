@@ -11,7 +11,13 @@ const facade_skin = 14.0
 const drum_end: Vector = Vector.toward(space.radians(plan.Side.inside.mouth().to)) * drum_radius
 
 // A surface that's `room` away from the middle of a body, along the unit vector `direction`.
-pub data Touch { direction: Vector, room: F64, velocity: Vector = Vector {}, is_wing: Bool = false, firmness: F64 = 1.0 }
+pub data Touch {
+  direction: Vector,
+  room: F64,
+  velocity: Vector = Vector {},
+  is_wing: Bool = false,
+  firmness: F64 = 1.0,
+}
 
 // The direction of each wing, and how fast they turn.
 pub data Wings { directions: [Vector; 4], spin: F64 }
