@@ -103,9 +103,8 @@ test "the help lists the keys, which do nothing until it's closed" {
   tab = open_tab("/")
   tab.click("Help")
   expect tab.has_text(css("dialog"), "Reverse the door")
-  for words in ["by the collar", "bowled over", "hang on", "Toss whoever's card is open"] {
-    expect tab.has_text(css("dialog"), words)
-  }
+  topics = ["by the collar", "bowled over", "hang on", "slides them", "Toss whoever's card is open"]
+  for words in topics { expect tab.has_text(css("dialog"), words) }
 
   tab.press("b")
   tab.click("Back to the door")

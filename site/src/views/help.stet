@@ -30,7 +30,7 @@ pub view Help(children: view(), on.close) {
       </p>
       <p>
         "The collar slips after a second at over 3 m from the pointer. "
-        "A tug ends a pause, and the keys still work during one. "
+        "The keys still work during a tug. "
         "Pausing, a new group or any other interruption lets go."
       </p>
       <h3>"Tossing"</h3>
@@ -39,6 +39,19 @@ pub view Help(children: view(), on.close) {
         "They tumble on and bounce off walls, until they slow down, enter the door or are caught. "
         "Anyone they hit is bowled over, and counted once in each toss. "
         "T tosses whoever's card is open toward the axle, unless they're riding or held."
+      </p>
+      <h3>"Setting up a shot"</h3>
+      <p>
+        "While it's paused, dragging someone slides them instead, and the pause goes on. "
+        "They stand still where you let go, and sliding a tumbler ends their toss. "
+        "Walls, glass and an opening that looks too narrow stop them, but other people don't. "
+        "Any who overlap squash apart once play goes on."
+      </p>
+      <p>
+        "Companions stay where they are, and lose their grip if it's stretched too far. "
+        "The guide's meeting point stays put. "
+        "Ending the pause, or any other interruption, lets go. "
+        "T does nothing to someone who's being slid, so let go first, and then take your shot."
       </p>
       children()
       <button class="primary" on.click={on.close()}>"Back to the door"</button>
