@@ -7,8 +7,9 @@ const frame = 100ms
 
 pub type Mouse { pub readonly tab: BrowserTab, is_upright: Bool, point: Vector = Vector {} }
 
-pub fn Mouse.new(width: Int, height: Int, starts_paused: Bool = false) -> Mouse {
+pub fn Mouse.new(width: Int, height: Int, starts_paused: Bool = false, has_touch_screen: Bool = false) -> Mouse {
   tab = open_blank_tab()
+  if has_touch_screen { tab.add_touch_screen() }
   tab.set_reduced_motion(starts_paused)
   tab.visit("/")
   tab.resize(width, height)
@@ -18,8 +19,12 @@ pub fn Mouse.new(width: Int, height: Int, starts_paused: Bool = false) -> Mouse 
 
 pub fn Mouse.jump_to(edit self, point: Vector) {
   @point = point
-  (x, y) = if @is_upright { (point.y, -point.x) } else { (point.x, point.y) }
+  (x, y) = @in_view_box(point)
   @tab.point_at(css("#stage"), x, y)
+}
+
+fn Mouse.in_view_box(self, point: Vector) -> (F64, F64) {
+  if @is_upright { (point.y, -point.x) } else { (point.x, point.y) }
 }
 
 pub fn Mouse.press_at(edit self, point: Vector) {
@@ -36,6 +41,24 @@ pub fn Mouse.glide_to(edit self, to: Vector, time: Duration) {
     @jump_to(from + (to - from) * (F64(step) / F64(steps)))
     wait(frame)
   }
+}
+
+pub fn Mouse.slide(edit self, who: Int, to: Vector) {
+  @press_on(who)
+  @glide_to(to, 400ms)
+  @tab.pointer_up()
+}
+
+pub fn Mouse.click_at(edit self, point: Vector) {
+  @press_at(point)
+  @tab.pointer_up()
+}
+
+// This leaves the mouse where it is.
+pub fn Mouse.tap_with_finger(self, point: Vector) {
+  (x, y) = @in_view_box(point)
+  @tab.finger_down(css("#stage"), x, y)
+  @tab.finger_up()
 }
 
 // No card must be open yet.

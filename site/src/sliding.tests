@@ -13,12 +13,6 @@ const aside = Vector { x: -511.0, y: 252.0 }
 
 fn paused_page() -> Mouse { Mouse(1280, 800, starts_paused: true) }
 
-fn slide(edit mouse: Mouse, who: Int, to: Vector) {
-  mouse.press_on(who)
-  mouse.glide_to(to, 400ms)
-  mouse.tab.pointer_up()
-}
-
 fn is_at(tab: BrowserTab, who: Int, point: Vector) -> Bool {
   position_of(tab, who).distance_to(point) < 2.0
 }
@@ -52,7 +46,7 @@ test "Greta stays where she's whipped to, and sets off at a walk" {
   set_time_limit(120s)
   var mouse = paused_page()
   (tab, end) = (mouse.tab, aside + Vector { x: 300.0 })
-  slide(edit mouse, greta, aside)
+  mouse.slide(greta, aside)
   mouse.press_on(greta)
   mouse.glide_to(end, 100ms)
   tab.pointer_up()
@@ -87,9 +81,9 @@ test "Hugo is slid through the crowd into Greta's line, and T bowls him over" {
   set_time_limit(120s)
   var mouse = paused_page()
   (tab, in_line) = (mouse.tab, aside - aside.with_length(80.0))
-  slide(edit mouse, greta, aside)
+  mouse.slide(greta, aside)
   others = all_but(tab, hugo)
-  slide(edit mouse, hugo, in_line)
+  mouse.slide(hugo, in_line)
   expect is_at(tab, hugo, in_line) and all_but(tab, hugo) == others
   open_card(tab, greta)
   tab.press("t")
@@ -103,7 +97,7 @@ test "Greta is dropped on Ada, they squash apart, and the whole group gets to th
   var mouse = paused_page()
   tab = mouse.tab
   adas = position_of(tab, ada)
-  slide(edit mouse, greta, adas)
+  mouse.slide(greta, adas)
   expect is_at(tab, greta, adas) and position_of(tab, ada) == adas
   tab.press("p")
   expect becomes_true(2s, () => position_of(tab, greta).distance_to(position_of(tab, ada)) > 30.0)

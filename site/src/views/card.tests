@@ -1,6 +1,8 @@
-import test_tabs { BoundingBox, BrowserTab, css, open_tab, wait }
+import test_tabs { BoundingBox, BrowserTab, becomes_true, css, open_tab, wait }
+import ../dragging { Mouse }
 import ../hotel { Booking }
 import ../reading { is_legible, meeting_point, numbers_in, numbers_of, position_of, rpm }
+import ../sim/playing { greta, hugo }
 import ../sim/space { Vector }
 import ../twin { Twin }
 import ../windows { is_within }
@@ -204,4 +206,49 @@ test "from the street to the lobby, the card keeps off the door, and its side un
     "riding, with the card over the lobby",
     "inside, with the card over the street",
   ]
+}
+
+test "Greta's card leaves her shot at Hugo in view, and changes sides once she's in the lobby" {
+  set_time_limit(240s)
+  (width, height) = each((1280, 800), (1024, 768), (1920, 1080))
+  var mouse = Mouse(width, height, starts_paused: true)
+  (tab, hers, his) = (mouse.tab, Vector { x: -511.0, y: 252.0 }, Vector { x: -439.0, y: 217.0 })
+  mouse.slide(greta, hers)
+  mouse.slide(hugo, his)
+  mouse.click_at(hers)
+  card = tab.bounding_box(css(".tourist"))
+  expect tab.texts(css(".tourist h2")) == ["Greta"] and card.x > door_box(tab).x
+  for who in [greta, hugo] {
+    expect not card.overlaps(tab.bounding_box(css("#person-{who}")))
+  }
+
+  if width != 1280 { return }
+
+  for point in [his - Vector { y: 20.0 }, his] {
+    mouse.slide(hugo, point)
+    expect position_of(tab, hugo).distance_to(point) < 2.0
+  }
+
+  tab.press("t")
+  wait(200ms)
+  expect tab.count(css("#person-{hugo} .mood-dizzy")) == 1
+  tab.set_frame_rate(4)
+  expect becomes_true(60s, () => position_of(tab, greta).x > 201.0)
+  expect tab.bounding_box(css(".tourist")).x < door_box(tab).x
+}
+
+test "on a tablet, each tap on Greta beside the street's mouth leaves her card open" {
+  set_time_limit(120s)
+  var mouse = Mouse(1024, 768, starts_paused: true, has_touch_screen: true)
+  there = Vector { x: -244.0, y: 233.0 }
+  mouse.slide(greta, there)
+  for (x, y) in [(0.0, 0.0), (10.0, 0.0), (-10.0, 0.0), (0.0, 10.0), (0.0, -10.0)] {
+    // Any sooner after the last press, and the page would drop a stray click as a double press.
+    wait(1s)
+    mouse.tap_with_finger(there + Vector { x, y })
+    wait(1s)
+    expect mouse.tab.texts(css(".tourist h2")) == ["Greta"]
+    mouse.tab.tap("Stop following")
+    expect mouse.tab.count(css(".tourist")) == 0
+  }
 }
