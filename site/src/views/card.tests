@@ -1,7 +1,9 @@
 import test_tabs { BoundingBox, BrowserTab, becomes_true, css, open_tab, wait }
 import ../dragging { Mouse }
 import ../hotel { Booking }
+import ../picture { laid_out }
 import ../reading { is_legible, meeting_point, numbers_in, numbers_of, position_of, rpm }
+import ../sim/cast { guide }
 import ../sim/playing { greta, hugo }
 import ../sim/space { Vector }
 import ../twin { Twin }
@@ -147,6 +149,19 @@ test "on the smallest phones, the card doesn't hide the door" {
   expect not tab.bounding_box(css(".tourist")).overlaps(door_box(tab))
 }
 
+// The side of the door that the whole card is on. In a tall window, the lobby is on top.
+fn side_of_card(tab: BrowserTab, is_upright: Bool) -> plan.Side {
+  (card, door) = (tab.bounding_box(css(".tourist")), door_box(tab))
+  (is_over_lobby, is_over_street) = if is_upright {
+    (card.y + card.height <= door.y, card.y >= door.y + door.height)
+  } else {
+    (card.x >= door.x + door.width, card.x + card.width <= door.x)
+  }
+
+  expect is_over_lobby or is_over_street
+  if is_over_lobby { :inside } else { :outside }
+}
+
 // The figures and the buttons are all outside the stage, as app.tests checks.
 fn check_card(tab: BrowserTab) {
   card = tab.bounding_box(css(".tourist"))
@@ -163,7 +178,7 @@ fn check_card(tab: BrowserTab) {
   }
 }
 
-test "in every window, the card is whole, legible and clear of the door, on either side" {
+test "in every window, the card is whole and legible, and across the door from its person" {
   set_time_limit(480s)
   (tenths, side) = each((0, plan.Side.outside), (200, plan.Side.inside))
 
@@ -180,13 +195,14 @@ test "in every window, the card is whole, legible and clear of the door, on eith
     for (width, height) in windows.sizes {
       both.tab.resize(width, height)
       check_card(both.tab)
+      expect side_of_card(both.tab, height > width) != side
     }
   }
 }
 
 test "from the street to the lobby, the card keeps off the door, and its side until the ride ends" {
   set_time_limit(240s)
-  (width, height) = each((320, 480), (568, 280))
+  (width, height) = each((320, 480), (568, 280), (1280, 800))
   var both = Twin(width, height), stages = List<Text>()
   for _ in 0..=4 { both.tab.press("m") }
   for _ in 0..45 {
@@ -251,4 +267,37 @@ test "on a tablet, each tap on Greta beside the street's mouth leaves her card o
     mouse.tab.tap("Stop following")
     expect mouse.tab.count(css(".tourist")) == 0
   }
+}
+
+// The card keeps its side during a ride, so a rider who comes round to the far mouth is beside it.
+test "a tap on or near a rider leaves their card open, though it comes up under the finger" {
+  set_time_limit(120s)
+  var mouse = Mouse(568, 280, has_touch_screen: true), taps_under_button = 0
+  tab = mouse.tab
+  while position_of(tab, guide).x < 200.0 { wait(100ms) }
+  for key in ["g", "right"] { tab.press(key) }
+  while position_of(tab, guide).x > -170.0 { wait(100ms) }
+  tab.press("p")
+
+  // Those who are waiting beside her would take some of the taps.
+  rider = position_of(tab, guide)
+  for who in 0..21 {
+    here = position_of(tab, who)
+    if here.length() > 200.0 and here.distance_to(rider) < 130.0 {
+      mouse.slide(who, Vector { x: -450.0, y: -200.0 })
+    }
+  }
+
+  for centimeters in [0.0, 20.0, 40.0, 60.0] {
+    point = rider - Vector { x: centimeters }
+    wait(1s)
+    mouse.tap_with_finger(point)
+    wait(1s)
+    expect tab.texts(css(".tourist h2")) == ["Marguerite"]
+    [low, high] = laid_out(tab, ".tourist button")[0]
+    if low.x < point.x < high.x and low.y < point.y < high.y { taps_under_button += 1 }
+    tab.tap("Stop following")
+  }
+
+  expect taps_under_button > 0
 }
