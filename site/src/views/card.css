@@ -13,11 +13,8 @@
 
 /* The card is beside the door in a wide picture, and above or below it in a tall one. */
 .wide-shot { max-width: calc(50% - var(--door-radius) - 2 * var(--margin)) }
+.makes-way { right: var(--margin); left: auto }
 .tall-shot.makes-way { top: var(--margin); bottom: auto }
-
-@media (orientation: portrait), (max-height: 40rem) {
-  .makes-way { right: var(--margin); left: auto }
-}
 
 h2 { width: fit-content; margin: 0; color: var(--coat); font-size: 1.35rem }
 p { margin: 0 }

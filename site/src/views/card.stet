@@ -13,7 +13,7 @@ import ./shapes
 // The gauge is as long as this many centimeters, which is a little more than a whole mouth.
 const gauge_length = 300
 
-// On a small stage, the card moves over to the lobby while the person is in the street. During a
+// The card is over the lobby while the person is in the street, and the other way round. During a
 // ride, it stays where it was.
 pub view Card(scene: World, who: Int, shot: Camera, on.close) {
   person = scene.people[who]

@@ -62,6 +62,8 @@ pub view Stage() {
       on.pointermove={pointer.move(event.id, @shot.to_world(event))}
       on.pointerup={pointer.up(event.id)}
       on.pointercancel={pointer.cancel(event.id)}
+      // Otherwise a click follows a finger's tap, and lands on the card that the tap has opened.
+      on.touchend={event.prevent_default()}
     >
       <g transform="rotate({@shot.degrees})"><MovingParts/></g>
       <Captions scene={hotel.scene} shot={@shot} room={@room}/>
