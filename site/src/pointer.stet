@@ -17,11 +17,23 @@ const full_leverage_distance = 60.0
 
 type Hand = off_door | waiting | holding | at_collar
 
-data Press { pointer_id: Int, point: Vector, slop: F64, hand: Hand, has_moved: Bool = false }
+data Press {
+  pointer_id: Int,
+  point: Vector,
+  slop: F64,
+  hand: Hand,
+  is_on_person: Bool,
+  has_moved: Bool = false,
+}
 
 var press: Press? = none
 
 pub live is_holding_door = @press is some(held) and held.hand == :holding
+
+// During a pause, a press that picked someone can only slide them, wherever they are.
+live is_setting_up = hotel.is_paused and @press is some(held) and held.is_on_person
+
+tested claim if @is_setting_up { not hotel.scene.flywheel.has_hand_on }
 
 // The first finger keeps the door or the collar, and any others are ignored.
 pub fn down(pointer_id: Int, point: Vector, pixel_size: F64) {
@@ -37,8 +49,9 @@ pub fn down(pointer_id: Int, point: Vector, pixel_size: F64) {
     :off_door
   }
 
-  @press = Press { pointer_id, point, slop: tap_slop * pixel_size, hand }
-  if hotel.is_aimed_at_person { take_hold_after_tap_time() } else { take_hold() }
+  is_on_person = hotel.is_aimed_at_person
+  @press = Press { pointer_id, point, slop: tap_slop * pixel_size, hand, is_on_person }
+  if is_on_person { take_hold_after_tap_time() } else { take_hold() }
 }
 
 action take_hold_after_tap_time() {
@@ -49,9 +62,22 @@ action take_hold_after_tap_time() {
 }
 
 fn take_hold() {
+  if @is_setting_up { return }
   if edit @press is some(last) and last.hand == :waiting {
     last.hand = :holding
     hotel.grab()
+  }
+}
+
+// A press can outlast the pause or the play that it began in.
+task follow_pause {
+  restart on hotel.is_paused
+
+  if not hotel.is_paused {
+    take_hold_after_tap_time()
+  } else if edit @press is some(last) and last.is_on_person and last.hand == :holding {
+    last.hand = if last.has_moved { :off_door } else { :waiting }
+    hotel.let_go()
   }
 }
 
@@ -60,11 +86,12 @@ pub fn move(pointer_id: Int, point: Vector) {
   if last.pointer_id != pointer_id { return }
   if not last.has_moved and last.point.distance_to(point) < last.slop { return }
 
-  @press = Press { ..last, point, has_moved: true }
-  if last.hand == :at_collar {
+  hand: Hand = if @is_setting_up { :at_collar } else { last.hand }
+  @press = Press { ..last, point, hand, has_moved: true }
+  if hand == :at_collar {
     // Only the start of a drag takes the collar, so once that's lost the rest does nothing.
     if last.has_moved { hotel.pull_collar_to(point) } else { hotel.take_collar(point) }
-  } else if last.hand != :off_door {
+  } else if hand != :off_door {
     take_hold()
     leverage = min(((last.point + point) / 2.0).length() / full_leverage_distance, 1.0)
     hotel.drag(angle_between(last.point.bearing(), point.bearing()) * leverage)

@@ -1,7 +1,7 @@
 // The ticket's cases and the other rules for sliding, on the page.
 import test_tabs { BrowserTab, becomes_true, css, wait }
 import ./dragging { Mouse, open_card, story }
-import ./reading { door_degrees, meeting_point, numbers_shown, position_of }
+import ./reading { door_degrees, meeting_point, numbers_shown, position_of, rpm }
 import ./sim/cast { guide }
 import ./sim/playing { ada, bao, greta, hugo }
 import ./sim/space { Vector }
@@ -11,17 +11,22 @@ with test_tabs
 // This is 1.2 m sideways from where Greta starts.
 const aside = Vector { x: -511.0, y: 252.0 }
 
+const in_c = Vector { x: -110.0 }
+
 fn paused_page() -> Mouse { Mouse(1280, 800, starts_paused: true) }
 
 fn is_at(tab: BrowserTab, who: Int, point: Vector) -> Bool {
   position_of(tab, who).distance_to(point) < 2.0
 }
 
+fn everyone(tab: BrowserTab) -> List<Vector> { List.filled_by(21, who => position_of(tab, who)) }
+
 fn all_but(tab: BrowserTab, slid: Int) -> List<Vector> {
   List.filled_by(21, who => who).filter(who => who != slid).map(who => position_of(tab, who))
 }
 
 fn figures(tab: BrowserTab) -> List<Text> { tab.texts(css("header dd, .speed")) }
+fn headcount(tab: BrowserTab) -> List<Int> { numbers_shown(tab, "#outside, .riders b, #inside") }
 fn grips_lost(tab: BrowserTab) -> Int { numbers_shown(tab, ".mishaps dd")[0] }
 fn bowled_over(tab: BrowserTab) -> Int { numbers_shown(tab, "#bowled-over")[0] }
 
@@ -137,7 +142,7 @@ test "a drag right across the door leaves Greta in the compartment that she went
   expect is_at(tab, greta, Vector { x: -120.0 })
   mouse.glide_to(Vector { x: 400.0 }, 500ms)
   expect tab.texts(css(".verdict")) == ["In compartment C."] and door_degrees(tab) == 45.0
-  expect numbers_shown(tab, "#outside, .riders b, #inside") == [20, 0, 0, 1, 0, 0]
+  expect headcount(tab) == [20, 0, 0, 1, 0, 0]
   mouse.glide_to(aside, 500ms)
   expect is_at(tab, greta, aside) and tab.is_visible("Play")
 }
@@ -215,4 +220,112 @@ test "a finger can slide, a second one changes nothing, and a canceled touch let
   tab.cancel_touch()
   expect is_at(tab, greta, aside) and tab.count(css(".sliding")) == 0
   expect all_but(tab, greta) == others and door_degrees(tab) == 45.0 and tab.is_visible("Play")
+}
+
+test "Greta is left in compartment C, and a new drag slides her out again" {
+  set_time_limit(120s)
+  (width, height) = each((1280, 800), (320, 568))
+  var mouse = Mouse(width, height, starts_paused: true)
+  (tab, street) = (mouse.tab, Vector { x: -300.0, y: 250.0 })
+  others = all_but(tab, greta)
+  mouse.slide(greta, in_c)
+  expect headcount(tab) == [20, 0, 0, 1, 0, 0]
+  mouse.slide(greta, street)
+  expect is_at(tab, greta, street) and headcount(tab) == [21, 0, 0, 0, 0, 0]
+  expect tab.is_visible("Play") and door_degrees(tab) == 45.0 and all_but(tab, greta) == others
+}
+
+test "a long press on Greta in C opens her card, a drag keeps her there, and the bare door turns" {
+  set_time_limit(120s)
+  var mouse = paused_page()
+  tab = mouse.tab
+  mouse.slide(greta, in_c)
+  mouse.press_on(greta)
+  wait(1s)
+  expect tab.count(css(".grabbing")) == 0
+  tab.pointer_up()
+  expect tab.texts(css(".tourist h2")) == ["Greta"] and tab.is_visible("Play")
+  mouse.slide(greta, Vector { x: 400.0 })
+  expect headcount(tab) == [20, 0, 0, 1, 0, 0] and position_of(tab, greta).x > -30.0
+  expect tab.is_visible("Play") and door_degrees(tab) == 45.0
+  mouse.press_at(Vector { x: 130.0 })
+  mouse.glide_to(Vector { x: 110.0, y: 70.0 }, 400ms)
+  expect tab.is_visible("Pause") and door_degrees(tab) > 55.0
+}
+
+// The arrow is 170 cm from the axle, and runs 32 degrees each way from north.
+fn is_near_arrow(here: Vector) -> Bool {
+  150.0 < here.length() < 190.0 and here.bearing().abs() < 0.5
+}
+
+test "a drag on someone who's under the hint's arrow slides them" {
+  set_time_limit(120s)
+  var mouse = Mouse(1280, 800)
+  tab = mouse.tab
+
+  // Left alone, the group shoves the door round, and the hint stays.
+  expect becomes_true(30s, () => everyone(tab).any(is_near_arrow))
+  tab.press("p")
+  who = everyone(tab).find_where(is_near_arrow) else panic("they've gone")
+  (start, others, angle) = (position_of(tab, who), all_but(tab, who), door_degrees(tab))
+  mouse.press_at(start.with_length(170.0))
+  mouse.glide_to(start.with_length(80.0), 200ms)
+  tab.pointer_up()
+  expect is_at(tab, who, start.with_length(80.0)) and all_but(tab, who) == others
+  expect tab.is_visible("Play") and door_degrees(tab) == angle and tab.count(css("g.hint")) == 1
+}
+
+// What a press on a rider has done, during play, by the time that the pause begins.
+type Start = not_yet | landed | held | dragged
+
+test "however a press on a rider began, it leaves the door and the rest alone during a pause" {
+  set_time_limit(240s)
+  var mouse = paused_page()
+  (tab, start, is_drag) = (mouse.tab, each(Start.all), each(false, true))
+  mouse.slide(greta, in_c)
+  if start != :not_yet { tab.press("p") }
+  mouse.press_on(greta)
+  if start == :held { wait(300ms) }
+  if start == :dragged { mouse.jump_to(Vector { x: -110.0, y: 20.0 }) }
+  expect tab.count(css(".grabbing")) == if start is :held | :dragged { 1 } else { 0 }
+  if start != :not_yet { tab.press("p") }
+
+  (hers, others, angle) = (position_of(tab, greta), all_but(tab, greta), door_degrees(tab))
+  wait(1s)
+  if is_drag { mouse.glide_to(aside, 200ms) }
+  expect tab.count(css(".grabbing, .band")) == 0
+  tab.pointer_up()
+  expect tab.is_visible("Play") and door_degrees(tab) == angle and all_but(tab, greta) == others
+  expect is_at(tab, greta, if is_drag and start != :dragged { aside } else { hers })
+  expect tab.count(css(".tourist")) == if is_drag or start == :dragged { 0 } else { 1 }
+}
+
+test "once play goes on, a press that has kept still on a rider has the door, and not their collar" {
+  set_time_limit(120s)
+  var mouse = paused_page()
+  tab = mouse.tab
+  mouse.slide(greta, in_c)
+  mouse.press_on(greta)
+  wait(1s)
+  tab.press("p")
+  if each(false, true) {
+    wait(300ms)
+    expect tab.count(css(".grabbing")) == 1
+  }
+
+  mouse.glide_to(Vector { x: -100.0, y: -60.0 }, 200ms)
+  expect tab.count(css(".grabbing")) == 1 and tab.count(css(".band")) == 0 and rpm(tab) > 2.0
+}
+
+test "a drag on a rider whose group has left since the press doesn't end the pause" {
+  set_time_limit(120s)
+  var mouse = paused_page()
+  tab = mouse.tab
+  mouse.slide(greta, in_c)
+  mouse.press_on(greta)
+  for label in ["New group", "A coach of 21"] { tab.press_in(label, "enter") }
+  places = everyone(tab)
+  wait(1s)
+  mouse.glide_to(Vector { y: -110.0 }, 200ms)
+  expect tab.is_visible("Play") and tab.count(css(".grabbing")) == 0 and everyone(tab) == places
 }

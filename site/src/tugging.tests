@@ -125,7 +125,7 @@ test "the guide can't budge a braked door, and turns it her way once the brake i
   expect meeting_point(tab) == Vector { x: 430.0 }
 }
 
-test "a press on the guide holds the door only if it's inside the drum, and otherwise can slide her" {
+test "during a pause, a press on the guide never holds the door, even inside the drum" {
   set_time_limit(120s)
   var mouse = Mouse(320, 568)
   (tab, x, is_drag) = (mouse.tab, each(-197.0, -203.0, -245.0), each(false, true))
@@ -134,9 +134,8 @@ test "a press on the guide holds the door only if it's inside the drum, and othe
   wait(1s)
   expect is_nobody_held(tab) and tab.is_visible("Play")
   if is_drag { mouse.jump_to(Vector { x, y: 60.0 }) }
-  expect tab.count(css(".grabbing")) == if x > -200.0 { 1 } else { 0 }
-  expect (position_of(tab, guide).y > 50.0) == (is_drag and x < -200.0) and is_nobody_held(tab)
-  expect tab.is_visible("Pause") == (is_drag and x > -200.0)
+  expect tab.count(css(".grabbing")) == 0 and tab.is_visible("Play")
+  expect (position_of(tab, guide).y > 50.0) == is_drag and is_nobody_held(tab)
   tab.pointer_up()
   expect tab.texts(css(".tourist h2")).size == if is_drag { 0 } else { 1 }
 }

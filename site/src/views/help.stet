@@ -22,7 +22,8 @@ pub view Help(children: view(), on.close) {
       </p>
       <h3>"Tugging"</h3>
       <p>
-        "Drag anyone who isn't riding, starting outside the door, to pull them along by the collar. "
+        "During play, drag anyone who isn't riding, starting outside the door, to pull them along "
+        "by the collar. "
         "Companions go along with a gentle pull, and a yank breaks their grip. "
         "A pull lends no nerve, so they balk at an opening that looks too narrow. "
         "Pull them against a wing to shove the door, which never takes the brake off. "
@@ -42,7 +43,9 @@ pub view Help(children: view(), on.close) {
       </p>
       <h3>"Setting up a shot"</h3>
       <p>
-        "While it's paused, dragging someone slides them instead, and the pause goes on. "
+        "While it's paused, dragging anyone slides them, riding or not, and the pause goes on. "
+        "A rider stays in their compartment until you lead them out by its mouth. "
+        "To turn the door, drag a bare part of it, which ends the pause. "
         "They stand still where you let go, and sliding a tumbler ends their toss. "
         "Walls, glass and an opening that looks too narrow stop them, but other people don't. "
         "Any who overlap squash apart once play goes on."
