@@ -156,6 +156,10 @@ pub spec fn is_reached_from(side: plan.Side, door: Door, spot: Spot) -> Bool {
   }
 }
 
+pub spec fn is_shut_in(door: Door, spot: Spot) -> Bool {
+  not is_reached_from(:outside, door, spot) and not is_reached_from(:inside, door, spot)
+}
+
 // The same as `settle`, while time stands still. The wings don't turn, but an opening looks no
 // wider for that.
 pub fn settle_while_paused(door: Door, build: Build, from: Spot, wish: Spot) -> Spot {
@@ -169,6 +173,8 @@ pub fn settle_while_paused(door: Door, build: Build, from: Spot, wish: Spot) -> 
   claim every side: plan.Side {
     if is_reached_from(side, door, from) { is_reached_from(side, door, result) }
   }
+
+  claim if is_shut_in(door, from) { door.place_of(result) == door.place_of(from) }
 
   // Here too, the referee doesn't interfere with a move that breaks no rule.
   claim if is_fair(frozen, build, from, wish)

@@ -80,6 +80,38 @@ test "they go in by a wide opening, keep to that compartment, and come out by it
   expect is_at(scene, greta, Vector { x: -400.0, y: 50.0 }) and scene.headcount().outside == 21
 }
 
+test "a rider who was paused in mid-ride goes anywhere in their compartment, and out if it's open" {
+  set_time_limit(120s)
+  var scene = World(21, 1), shut_in = 0, led_out = 0
+  run_for(edit scene, 5)
+  for _ in 0..each(0, 4) { scene.flywheel.fling(:counterclockwise) }
+  for _ in 0..300 {
+    scene.tick()
+    for who, person in scene.people {
+      :door(n) = person.place else continue
+      if (who + scene.floor.door.angle) % 7 != 0 { continue }
+      middle = Vector.toward(space.radians(scene.floor.door.angle + (90 * n + 45) * plan.degree))
+      var slid = copy scene
+      slid.slide(who, middle * 120.0)
+      expect is_at(slid, who, middle * 120.0)
+
+      // The glass spans 96 degrees, which shuts a compartment that's within 3 of its middle.
+      off_north = (middle.x / middle.y).atan().to_degrees().abs()
+      if off_north < 3.0 {
+        for x in [-400.0, 400.0] { slid.slide(who, Vector { x, y: middle.y * 150.0 }) }
+        expect slid.people[who].place == person.place
+        shut_in += 1
+      } else if off_north > 55.0 {
+        slid.slide(who, middle * 280.0)
+        expect is_at(slid, who, middle * 280.0)
+        led_out += 1
+      }
+    }
+  }
+
+  expect shut_in > 0 and led_out > 0
+}
+
 test "nobody is slid into a door that was paused at 60 rpm, at any angle" {
   var scene = World(21, 1)
   for _ in 0..each(120, 127, 134, 141) {

@@ -227,11 +227,16 @@ pub fn World.slide(edit self, who: Int, pointer: Vector) {
     @people[who].place == old @people[who].place
   }
 
+  // Wherever the pointer is, nobody leaves a compartment that's open to neither side.
+  claim if moves.is_shut_in(@floor.door, from) { @people[who].place == old @people[who].place }
+
   for step in slide.route(@floor.door, @floor.walkers[who], pointer) {
     invariant every other, was in old @people { other == who or identical(@people[other], was) }
     invariant if from.is_in_drum() and pointer.length() <= 200.0 {
       @people[who].place == old @people[who].place
     }
+
+    invariant if moves.is_shut_in(@floor.door, from) { @people[who].place == old @people[who].place }
 
     here = @floor.walkers[who].spot
     is_kept_aboard = here.is_in_drum() and pointer.length() <= space.drum_radius
