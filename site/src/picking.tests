@@ -1,9 +1,14 @@
 // Whom a press picks, held against the picture.
-import test_tabs { css }
+import math { tau }
+import random
+import test_tabs { BrowserTab, css, wait }
 import ./dragging { Mouse }
+import ./picture { shapes_of }
 import ./reading { position_of }
-import ./sim/playing { greta, hugo }
-import ./sim/space { Vector }
+import ./sim/cast { guide }
+import ./sim/playing { ada, greta, hugo }
+import ./sim/space { Vector, angle_between }
+import ./sim/world { World }
 
 with test_tabs
 
@@ -19,4 +24,78 @@ test "a press on Hugo, who's on top of Greta, picks him, and one where only she 
   expect tab.texts(css(".tourist h2")) == ["Greta"]
   mouse.slide(hugo, aside)
   expect position_of(tab, hugo).distance_to(aside) < 2.0 and position_of(tab, greta) == hers
+}
+
+// `seam` is the middle of the line round a body, which is 2.5 cm thick.
+data Drawn { name: Text, seam: List<Vector> }
+
+// These go from the bottom of the picture to the top.
+fn bodies_on(tab: BrowserTab) -> List<Drawn> {
+  people = World(21, 1).people
+  List.filled_by(21, layer => {
+    id = tab.attribute(css(":nth-child({layer + 1} of .person)"), "id") else panic("there's no id")
+    who = id.replace("person-", "").to_int() else panic("it has no number")
+    Drawn {
+      name: people[who].profile.name,
+      seam: shapes_of(tab, "#{id} .body", steps: 32)[0].points,
+    }
+  })
+}
+
+// This is negative for a point that's on the body.
+fn Drawn.gap_to(self, point: Vector) -> F64 {
+  bearings = @seam.map(at => (at - point).bearing())
+  var turn = 0.0
+  for n in 1..bearings.size { turn += angle_between(bearings[n - 1], bearings[n]) }
+  nearest = @seam.map(at => at.distance_to(point)).min() else panic("there's no seam")
+  (if turn.abs() > 1.0 { -nearest } else { nearest }) - 1.25
+}
+
+// The last two are during play, which stands still while a test doesn't wait.
+type Crush = piled | against_brake | flung
+
+test "a tap picks the body that's on top, or else the nearest within 10 pixels, or else nobody" {
+  set_time_limit(240s)
+  var mouse = Mouse(1280, 800, starts_paused: true), rng = random.new(1), kinds = Set<Text>()
+  (tab, crush) = (mouse.tab, each(Crush.all))
+  if crush == :piled {
+    for n, who in [hugo, 3, ada, 9, guide, greta] {
+      mouse.slide(who, Vector { x: -150.0, y: -90.0 } + Vector.toward(F64(n) * 2.4) * F64(n * 8))
+    }
+  } else {
+    tab.press("p")
+    wait(6s)
+    for key in if crush == :flung { ["left", "left"] } else { ["left", "b"] } { tab.press(key) }
+    wait(400ms)
+  }
+
+  bodies = bodies_on(tab)
+  riders = bodies.filter(body => body.seam[0].length() < 200.0)
+  reach = 10.0 * 400.0 / tab.bounding_box(css(".handle")).width
+  for _ in 0..60 {
+    seam = riders[rng.below(riders.size)].seam
+    point = seam[rng.below(seam.size)] + Vector.toward(rng.float() * tau) * (rng.float() * 20.0)
+    gaps = bodies.map(body => body.gap_to(point))
+    [least, next, ..] = gaps.sorted() else panic("there's nobody")
+
+    // The page rounds its figures, so these could go either way.
+    if gaps.any(gap => gap.abs() < 0.3) or (least - reach).abs() < 0.3 { continue }
+    if least > 0.0 and next - least < 0.3 { continue }
+
+    (kind, names): (Text, List<Text>) = if bodies.last_where(body => body.gap_to(point) < 0.0)
+        is some(top) {
+      ("on a body", [top.name])
+    } else if least < reach {
+      ("near one", bodies.filter(body => body.gap_to(point) == least).map(body => body.name))
+    } else {
+      ("on nobody", [])
+    }
+
+    mouse.click_at(point)
+    expect tab.texts(css(".tourist h2")) == names
+    if not names.is_empty() { tab.click("Stop following") }
+    _ = kinds.add(kind)
+  }
+
+  expect kinds.size == 3
 }
