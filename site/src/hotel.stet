@@ -1,4 +1,5 @@
 // The page's state: the world, the clock that runs it, and what the controls do to it.
+import ./picking
 import ./sim/cast { GroupSize }
 import ./sim/flywheel { Direction }
 import ./sim/space { Vector, tick_seconds }
@@ -99,7 +100,7 @@ pub fn reverse() {
 
 // People move on during a press, so a tap's target is chosen as it lands.
 pub fn aim_at(point: Vector, reach: F64, is_on_door: Bool) {
-  @target = match @scene.person_at(point, reach) {
+  @target = match picking.person_at(@scene.people, point, reach) {
     some(who) => :person(who)
     none if is_on_door => none
     none => :floor(point)

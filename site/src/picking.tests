@@ -82,15 +82,15 @@ test "a tap picks the body that's on top, or else the nearest within 10 pixels, 
     if gaps.any(gap => gap.abs() < 0.3) or (least - reach).abs() < 0.3 { continue }
     if least > 0.0 and next - least < 0.3 { continue }
 
-    (kind, names): (Text, List<Text>) = if bodies.last_where(body => body.gap_to(point) < 0.0)
-        is some(top) {
-      ("on a body", [top.name])
+    (kind, layer): (Text, Int?) = if least < 0.0 {
+      ("on a body", gaps.find_last_where(gap => gap < 0.0))
     } else if least < reach {
-      ("near one", bodies.filter(body => body.gap_to(point) == least).map(body => body.name))
+      ("near one", gaps.find(least))
     } else {
-      ("on nobody", [])
+      ("on nobody", none)
     }
 
+    names: List<Text> = if layer is some(picked) { [bodies[picked].name] } else { [] }
     mouse.click_at(point)
     expect tab.texts(css(".tourist h2")) == names
     if not names.is_empty() { tab.click("Stop following") }

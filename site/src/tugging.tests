@@ -1,6 +1,7 @@
 // The ticket's cases and the other rules for tugging, on the page.
 import test_tabs { BrowserTab, becomes_true, css, open_tab, wait }
 import ./dragging { Mouse, open_card, story }
+import ./picking
 import ./reading { door_degrees, meeting_point, numbers_of, numbers_shown, position_of, rpm }
 import ./sim/cast { guide }
 import ./sim/playing { ada, bao, greta, hugo }
@@ -155,7 +156,7 @@ test "a drag from outside the drum that picks a rider still turns the door" {
   var both = Twin(1280, 800)
   while both.scene.people[guide].place is :floor(_) { both.play(1) }
   start = both.spot_of(guide).with_length(203.0)
-  expect both.scene.person_at(start, 0.0) == guide
+  expect picking.person_at(both.scene.people, start, 0.0) == guide
   both.tab.point_at(css("#stage"), start.x, start.y)
   both.tab.pointer_down()
   both.tab.point_at(css("#stage"), start.x, start.y + 40.0)

@@ -310,13 +310,6 @@ spec fn World.count_at(self, place: plan.Place) -> Int {
   @people.count(person => person.place == place)
 }
 
-// Whoever is at a point, or within `reach` of it.
-pub fn World.person_at(self, point: Vector, reach: F64) -> Int? {
-  gaps = @people.map(person => person.position().distance_to(point) - person.body.radius)
-  nearest = try gaps.min()
-  if nearest < reach { gaps.find(nearest) } else { none }
-}
-
 // The companion whom someone is looking for.
 pub fn World.sought_by(self, who: Int) -> Int? {
   for companions in @pairs {

@@ -23,6 +23,21 @@ pub fn blob(corners: [Vector]) -> Text {
   path + " Z"
 }
 
+// Points along the line that `blob` draws, four to each corner.
+pub fn points_of_blob(corners: [Vector]) -> List<Vector> {
+  var points = List<Vector>()
+  for i, corner in corners {
+    from = (corners[(i - 1).floor_mod(corners.size)] + corner) / 2.0
+    to = (corner + corners[(i + 1) % corners.size]) / 2.0
+    for share in [0.0, 0.25, 0.5, 0.75] {
+      rest = 1.0 - share
+      points.push(from * (rest * rest) + corner * (2.0 * rest * share) + to * (share * share))
+    }
+  }
+
+  points
+}
+
 pub fn disk(middle: Vector, radius: F64) -> Text {
   (top, bottom) = (point(middle - Vector { y: radius }), point(middle + Vector { y: radius }))
   "M {top} A 1 1 0 0 1 {bottom} A 1 1 0 0 1 {top}"
