@@ -54,19 +54,20 @@ test "T does nothing with no card open, or for someone who's riding or held" {
   expect tab.is_visible("Play") and tab.count(css(".mood-startled")) == 0
 }
 
-test "Greta bowls people over if she's released at 6 m/s, but not if the window is resized" {
+test "Greta bowls people over if she's released at 6 m/s, but not after a resize or Help" {
   set_time_limit(120s)
   var mouse = Mouse(1280, 800)
-  (tab, is_resized) = (mouse.tab, each(false, true))
+  (tab, interruption) = (mouse.tab, each("none", "resize", "help"))
   mouse.press_on(greta)
   mouse.glide_to(Vector { x: -511.0, y: 252.0 }, 100ms)
   wait(1500ms)
   mouse.glide_to(Vector { x: -384.0, y: 125.0 }, 300ms)
-  if is_resized { tab.resize(1200, 800) }
+  if interruption == "resize" { tab.resize(1200, 800) }
+  if interruption == "help" { tab.press("?") }
   tab.pointer_up()
   expect tab.count(css(".band")) == 0
   wait(2s)
-  expect (bowled_over(tab) == 0) == is_resized
+  expect (bowled_over(tab) == 0) == (interruption != "none")
 }
 
 fn check_everyone_is_in_view(tab: BrowserTab) {
