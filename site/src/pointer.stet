@@ -19,6 +19,7 @@ type Hand = off_door | waiting | holding | at_collar
 
 data Press {
   pointer_id: Int,
+  is_mouse: Bool,
   point: Vector,
   slop: F64,
   hand: Hand,
@@ -36,7 +37,7 @@ live is_setting_up = hotel.is_paused and @press is some(held) and held.is_on_per
 tested claim if @is_setting_up { not hotel.scene.flywheel.has_hand_on }
 
 // The first finger keeps the door or the collar, and any others are ignored.
-pub fn down(pointer_id: Int, point: Vector, pixel_size: F64) {
+pub fn down(pointer_id: Int, is_mouse: Bool, point: Vector, pixel_size: F64) {
   if @press is some(first) and first.pointer_id != pointer_id { return }
   is_on_door = point.length() < grabbing_distance
   hotel.drop_collar()
@@ -50,7 +51,7 @@ pub fn down(pointer_id: Int, point: Vector, pixel_size: F64) {
   }
 
   is_on_person = hotel.is_aimed_at_person
-  @press = Press { pointer_id, point, slop: tap_slop * pixel_size, hand, is_on_person }
+  @press = Press { pointer_id, is_mouse, point, slop: tap_slop * pixel_size, hand, is_on_person }
   if is_on_person { take_hold_after_tap_time() } else { take_hold() }
 }
 
@@ -110,7 +111,8 @@ pub fn cancel(pointer_id: Int) {
   if @press is some(last) and last.pointer_id == pointer_id { release() }
 }
 
-fn release() {
+// Ends any press, with no tap and no toss. The rest of it does nothing.
+pub fn release() {
   @press = none
   hotel.let_go()
   hotel.drop_collar()
@@ -125,10 +127,14 @@ task release_if_interrupted {
   }
 }
 
-// The pointer isn't followed behind another tab, or under the browser's menu.
+// The pointer isn't followed behind another tab, or under the browser's menu. A finger asks for the
+// menu just by keeping still, so its press goes on.
 task drop_collar_if_covered {
   loop {
     await Window.wait_for(["visibilitychange", "contextmenu"])
     hotel.drop_collar()
+    if @press is some(last) and last.is_mouse and (last.hand == :at_collar or @is_setting_up) {
+      release()
+    }
   }
 }

@@ -4,6 +4,7 @@ import widgets/menus
 import widgets/shortcuts { Command }
 import widgets/tooltips
 import ../hotel { Booking }
+import ../pointer
 import ../rules/plan { Place, Side }
 import ../sim/cast
 import ../sim/flywheel { Flywheel }
@@ -56,7 +57,7 @@ pub fn press_key(event: KeyEvent) {
 
 fn show_help() {
   @shows_help = true
-  hotel.drop_collar()
+  pointer.release()
 }
 
 pub view Controls() {

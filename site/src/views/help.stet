@@ -9,7 +9,9 @@ pub view Help(children: view(), on.close) {
         "Drag the door to turn it, flick it to send it spinning, or hold it back. "
         "A crowd can still inch it along under your hand, but not under the brake. "
         "Tap the floor to send the guide there. She's the one with the flag. "
-        "Tap a tourist to see how they size up the door."
+        "Tap a tourist to see how they size up the door, on a card that keeps out of their way. "
+        "Where people overlap, a press picks whoever is on top. "
+        "Opening this help ends any press."
       </p>
       <p>
         "Tourists only step in when the opening looks wide enough for their speed and nerve. "

@@ -57,7 +57,8 @@ pub view Stage() {
       aria-label="A tour group at a hotel's revolving door, seen from above"
       on.pointerdown={
         if event.button != 0 { return }
-        pointer.down(event.id, @shot.to_world(event), @shot.pixel_size(event))
+        is_mouse = not event.touch and not event.pen
+        pointer.down(event.id, is_mouse, @shot.to_world(event), @shot.pixel_size(event))
       }
       on.pointermove={pointer.move(event.id, @shot.to_world(event))}
       on.pointerup={pointer.up(event.id)}
