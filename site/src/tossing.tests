@@ -70,6 +70,22 @@ test "Greta bowls people over if she's released at 6 m/s, but not after a resize
   expect (bowled_over(tab) == 0) == (interruption != "none")
 }
 
+test "Greta tumbles back if she's released in the tick when she gets to the end of the street" {
+  set_time_limit(120s)
+  var mouse = Mouse(1280, 800, starts_paused: true)
+  tab = mouse.tab
+  mouse.slide(greta, Vector { x: -250.0, y: 240.0 })
+  open_card(tab, greta)
+  tab.set_frame_rate(120)
+  tab.press("p")
+  mouse.press_on(greta)
+  mouse.jump_to(Vector { x: -610.0, y: 240.0 })
+  while position_of(tab, greta).x >= -540.0 { wait(4ms) }
+  tab.pointer_up()
+  wait(333ms)
+  expect story(tab) == "Tumbling along." and position_of(tab, greta).x > -445.0
+}
+
 fn check_everyone_is_in_view(tab: BrowserTab) {
   view_box = numbers_of(tab, "#stage", "viewBox")
   for [low, high] in laid_out(tab, ".body") {

@@ -87,6 +87,26 @@ test "a tumbler bounces off the floor's edges, the hotel's wall and the drum, an
   expect scene.is_tumbling(guide) and scene.people[guide].body.velocity.dot(heading) < -150.0
 }
 
+// How far Greta comes back from the end of the street, in a third of a second after her release.
+fn way_back(take scene: World) -> F64 {
+  scene.release_collar()
+  for _ in 0..40 { scene.tick() }
+  scene.people[greta].position().x + 545.0
+}
+
+test "Greta bounces if she's released as she gets to the end of the street, or a little sooner" {
+  var scene = World(21, 1), ticks = List<World>()
+  scene.slide(greta, Vector { x: -250.0, y: 240.0 })
+  scene.take_collar(greta, Vector { x: -610.0, y: 240.0 })
+  while scene.people[greta].position().x >= -540.0 {
+    scene.tick()
+    ticks.push(scene)
+  }
+
+  expect 450.0 < speed_of(scene, greta) < 600.0
+  for released in ticks[ticks.size - 5..] { expect way_back(released) > 100.0 }
+}
+
 test "a toss at the axle is 8 m/s, and ends in the door, at a narrow opening, or in a catch" {
   var scene = World(1, 1)
   carry(edit scene, guide, Vector { x: -400.0, y: 100.0 })
