@@ -107,6 +107,46 @@ test "Greta bounces if she's released as she gets to the end of the street, or a
   for released in ticks[ticks.size - 5..] { expect way_back(released) > 100.0 }
 }
 
+// Only the door may end a toss that's still going at 3 m/s, by letting them in or keeping them out.
+fn check_rolls_to_a_stop(take scene: World, who: Int, take speed: F64) {
+  for _ in 0..12 {
+    scene.tick()
+    here = scene.people[who].position()
+    if not scene.is_tumbling(who) {
+      expect speed < 300.0 or (here.length() < 215.0 and here.y.abs() < 140.0)
+      return
+    }
+
+    speed = speed_of(scene, who)
+  }
+}
+
+// These reach past the street's edges, the hotel's wall and the curved glass.
+data Target { x: u8, y: i8 }
+
+fn Target.point(self) -> Vector { Vector { x: 100.0 - F64(@x) * 3.0, y: F64(@y) * 3.2 } }
+
+test "wherever a toss starts, by a release or by T, no wall or edge stops it dead" (
+  start: Target,
+  pointer: Target,
+) {
+  set_time_limit(120s)
+  var scene = World(1, 1)
+  scene.slide(guide, start.point())
+  var by_key = copy scene
+  if by_key.toss_toward_axle(guide) { check_rolls_to_a_stop(by_key, guide, 800.0) }
+
+  scene.take_collar(guide, pointer.point())
+  for _ in 0..80 {
+    scene.tick()
+    var released = copy scene
+    released.release_collar()
+    if released.is_tumbling(guide) {
+      check_rolls_to_a_stop(released, guide, speed_of(scene, guide))
+    }
+  }
+}
+
 test "a toss at the axle is 8 m/s, and ends in the door, at a narrow opening, or in a catch" {
   var scene = World(1, 1)
   carry(edit scene, guide, Vector { x: -400.0, y: 100.0 })
