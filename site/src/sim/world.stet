@@ -180,7 +180,7 @@ pub fn World.release_collar(edit self) {
   held = @tug.take() else return
   person = @people[held.who]
   if not person.spot.is_in_drum() and person.body.velocity.length() >= toss.least_throw {
-    @tosses.push(Toss { who: held.who })
+    @start_toss(held.who, person.body.velocity)
   }
 }
 
@@ -190,10 +190,17 @@ pub fn World.toss_toward_axle(edit self, who: Int) -> Bool {
   claim if result { @is_tumbling(who) } else { identical(self, old self) }
 
   if @people[who].spot.is_in_drum() or @is_tugged(who) { return false }
-  @people[who].body.velocity = @people[who].position().with_length(-toss.throw_by_key)
   @end_toss(who)
-  @tosses.push(Toss { who })
+  @start_toss(who, @people[who].position().with_length(-toss.throw_by_key))
   true
+}
+
+// Someone who starts at a wall bounces at once, or their first step into it would stop them dead.
+fn World.start_toss(edit self, who: Int, velocity: Vector) {
+  edit body = @people[who].body
+  body.velocity = velocity
+  body.velocity = toss.rebound(body, Wings.of(@floor.door))
+  @tosses.push(Toss { who })
 }
 
 // Takes someone as near to the pointer as they can get, without any time passing.
