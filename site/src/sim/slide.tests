@@ -112,6 +112,19 @@ test "a rider who was paused in mid-ride goes anywhere in their compartment, and
   expect shut_in > 0 and led_out > 0
 }
 
+test "an extra lap is counted once, even if its rider is slid over the line and back" {
+  var scene = World(1, 1)
+  scene.slide(guide, Vector { x: -100.0 })
+  for _ in 0..4 { scene.flywheel.fling(:clockwise) }
+  expect run_until(edit scene, 5, now => now.people[guide].ridden > 265 * plan.degree)
+  here = scene.people[guide].position()
+  scene.slide(guide, Vector.toward(here.bearing() + 0.5) * 100.0)
+  expect scene.people[guide].ridden > 270 * plan.degree and scene.tally.extra_laps == 0
+  scene.slide(guide, here)
+  expect run_until(edit scene, 5, now => now.people[guide].ridden > 360 * plan.degree)
+  expect scene.tally.extra_laps == 1
+}
+
 test "nobody is slid into a door that was paused at 60 rpm, at any angle" {
   var scene = World(21, 1)
   for _ in 0..each(120, 127, 134, 141) {
