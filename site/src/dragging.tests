@@ -7,7 +7,12 @@ const frame = 100ms
 
 pub type Mouse { pub readonly tab: BrowserTab, is_upright: Bool, point: Vector = Vector {} }
 
-pub fn Mouse.new(width: Int, height: Int, starts_paused: Bool = false, has_touch_screen: Bool = false) -> Mouse {
+pub fn Mouse.new(
+  width: Int,
+  height: Int,
+  starts_paused: Bool = false,
+  has_touch_screen: Bool = false,
+) -> Mouse {
   tab = open_blank_tab()
   if has_touch_screen { tab.add_touch_screen() }
   tab.set_reduced_motion(starts_paused)

@@ -39,8 +39,10 @@ tested claim if @is_setting_up { not hotel.scene.flywheel.has_hand_on }
 // The first finger keeps the door or the collar, and any others are ignored.
 pub fn down(pointer_id: Int, is_mouse: Bool, point: Vector, pixel_size: F64) {
   if @press is some(first) and first.pointer_id != pointer_id { return }
+
+  // If the last press's release was lost, its hand is still on the door or a collar.
+  release()
   is_on_door = point.length() < grabbing_distance
-  hotel.drop_collar()
   hotel.aim_at(point, tap_reach * pixel_size, is_on_door)
   hand: Hand = if hotel.is_aimed_at_walker and point.length() >= drum_radius {
     :at_collar

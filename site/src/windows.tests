@@ -19,9 +19,12 @@ const edge_cases: List<(Int, Int)> = [
   (769, 481),
 ]
 
-const tablets_and_desktops: List<(Int, Int)> = [(768, 1024), (920, 700), (1024, 768), (1280, 800), (1920, 1080)]
+const tablets_and_desktops: List<(Int, Int)> = [
+  (768, 1024), (920, 700), (1024, 768), (1280, 800), (1920, 1080),
+]
 
-pub const sizes: List<(Int, Int)> = upright_phones + sideways_phones + edge_cases + tablets_and_desktops
+pub const sizes: List<(Int, Int)> =
+  upright_phones + sideways_phones + edge_cases + tablets_and_desktops
 
 pub fn is_within(inner: BoundingBox, outer: BoundingBox) -> Bool {
   inner.x >= outer.x - 0.5

@@ -243,7 +243,9 @@ pub fn World.slide(edit self, who: Int, pointer: Vector) {
       @people[who].place == old @people[who].place
     }
 
-    invariant if moves.is_shut_in(@floor.door, from) { @people[who].place == old @people[who].place }
+    invariant if moves.is_shut_in(@floor.door, from) {
+      @people[who].place == old @people[who].place
+    }
 
     here = @floor.walkers[who].spot
     is_kept_aboard = here.is_in_drum() and pointer.length() <= space.drum_radius
