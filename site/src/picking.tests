@@ -4,7 +4,7 @@ import random
 import test_tabs { BrowserTab, css, wait }
 import ./dragging { Mouse }
 import ./picture { shapes_of }
-import ./reading { position_of }
+import ./reading { everyone, meeting_point, position_of }
 import ./sim/cast { guide }
 import ./sim/playing { ada, greta, hugo }
 import ./sim/space { Vector, angle_between }
@@ -98,4 +98,33 @@ test "a tap picks the body that's on top, or else the nearest within 10 pixels, 
   }
 
   expect kinds.size == 3
+}
+
+test "a right click on someone, on the door or on the floor does nothing" {
+  set_time_limit(120s)
+  var mouse = Mouse(1280, 800, starts_paused: true)
+  tab = mouse.tab
+  before = everyone(tab)
+  for point in [before[greta], Vector { x: -100.0 }, Vector { x: -250.0, y: 280.0 }] {
+    mouse.jump_to(point)
+    tab.right_click(css("#stage"))
+    wait(400ms)
+    expect tab.count(css(".tourist, .grabbing")) == 0 and everyone(tab) == before
+    expect meeting_point(tab) == Vector { x: 430.0 } and tab.is_visible("Play")
+  }
+}
+
+test "a tap on the floor sets a meeting point that's clear of the door and the edges" {
+  set_time_limit(120s)
+  var mouse = Mouse(1280, 800, starts_paused: true)
+  tab = mouse.tab
+  before = everyone(tab)
+  for (tapped, expected) in [
+    (Vector { x: -250.0, y: 280.0 }, Vector { x: -360.0, y: 220.0 }),
+    (Vector { x: 600.0, y: -100.0 }, Vector { x: 480.0, y: -100.0 }),
+  ] {
+    mouse.click_at(tapped)
+    wait(400ms)
+    expect meeting_point(tab) == expected and everyone(tab) == before and tab.is_visible("Play")
+  }
 }

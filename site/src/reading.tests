@@ -24,6 +24,19 @@ pub fn position_of(tab: BrowserTab, who: Int) -> Vector {
   Vector { x: drawn_at[0], y: drawn_at[1] }
 }
 
+pub fn everyone(tab: BrowserTab) -> List<Vector> {
+  List.filled_by(tab.count(css(".person")), who => position_of(tab, who))
+}
+
+// Whom the captions of a class are over, in a wide window. They're about 18 cm above the middle.
+pub fn people_under(tab: BrowserTab, class: Str) -> List<Int> {
+  List.filled_by(tab.count(css(".{class}")), n => {
+    drawn_at = numbers_of(tab, ":nth-child({n + 1} of .{class})", "transform")
+    below = Vector { x: drawn_at[0], y: drawn_at[1] + 18.0 }
+    everyone(tab).find_where(here => here.distance_to(below) < 10.0) else panic("it's over nobody")
+  })
+}
+
 pub fn meeting_point(tab: BrowserTab) -> Vector {
   drawn_at = numbers_of(tab, ".meeting-point", "transform")
   Vector { x: drawn_at[0], y: drawn_at[1] }

@@ -1,7 +1,9 @@
 // The ticket's cases and the other rules for sliding, on the page.
 import test_tabs { BrowserTab, becomes_true, css, wait }
 import ./dragging { Mouse, open_card, story }
-import ./reading { door_degrees, meeting_point, numbers_shown, position_of, rpm }
+import ./reading {
+  door_degrees, everyone, meeting_point, numbers_shown, people_under, position_of, rpm,
+}
 import ./sim/cast { guide }
 import ./sim/playing { ada, bao, greta, hugo }
 import ./sim/space { Vector }
@@ -18,8 +20,6 @@ fn paused_page() -> Mouse { Mouse(1280, 800, starts_paused: true) }
 fn is_at(tab: BrowserTab, who: Int, point: Vector) -> Bool {
   position_of(tab, who).distance_to(point) < 2.0
 }
-
-fn everyone(tab: BrowserTab) -> List<Vector> { List.filled_by(21, who => position_of(tab, who)) }
 
 fn all_but(tab: BrowserTab, slid: Int) -> List<Vector> {
   List.filled_by(21, who => who).filter(who => who != slid).map(who => position_of(tab, who))
@@ -80,6 +80,18 @@ test "Hugo's grip breaks during the pause, Bao stays put, and they then find eac
   tab.pointer_up()
   tab.press("p")
   expect becomes_true(10s, () => story(tab).ends_with("holding on to Bao."))
+}
+
+test "Hugo and Bao have question marks once they're parted, and hearts as they're reunited" {
+  set_time_limit(120s)
+  var mouse = paused_page()
+  tab = mouse.tab
+  mouse.slide(hugo, Vector { x: -511.0, y: -252.0 })
+  expect grips_lost(tab) == 1 and people_under(tab, "question") == [bao, hugo]
+  mouse.slide(hugo, Vector { x: -511.0, y: -132.0 })
+  tab.press("p")
+  expect becomes_true(2s, () => numbers_shown(tab, ".mishaps dd")[1] == 1)
+  expect people_under(tab, "heart") == [bao, hugo] and people_under(tab, "question").is_empty()
 }
 
 test "Hugo is slid through the crowd into Greta's line, and T bowls him over" {

@@ -2,7 +2,9 @@
 import test_tabs { BrowserTab, becomes_true, css, open_tab, wait }
 import ./dragging { Mouse, open_card, story }
 import ./picking
-import ./reading { door_degrees, meeting_point, numbers_of, numbers_shown, position_of, rpm }
+import ./reading {
+  door_degrees, meeting_point, numbers_of, numbers_shown, people_under, position_of, rpm,
+}
 import ./sim/cast { guide }
 import ./sim/playing { ada, bao, greta, hugo }
 import ./sim/space { Vector }
@@ -63,6 +65,22 @@ test "the wall stops Greta, and after her collar slips the drag doesn't turn the
   }
 
   expect door_degrees(tab) == 45.0 and tab.attribute("Brake", "aria-pressed") == "true"
+}
+
+test "the band is red only while it's long enough to slip, and Greta is startled all along" {
+  set_time_limit(120s)
+  var mouse = Mouse(1280, 800, starts_paused: true)
+  tab = mouse.tab
+  mouse.slide(greta, Vector { x: -100.0, y: 252.0 })
+  for key in ["b", "p"] { tab.press(key) }
+  mouse.press_on(greta)
+  for (x, time, is_red) in [(100.0, 1s, false), (400.0, 500ms, true), (100.0, 1s, false)] {
+    mouse.jump_to(Vector { x, y: 252.0 })
+    wait(time)
+    expect is_held(tab, greta) and -30.0 < position_of(tab, greta).x < -14.0
+    expect people_under(tab, "exclamation") == [greta]
+    expect tab.count(css(".band.slipping")) == if is_red { 1 } else { 0 }
+  }
 }
 
 test "Bao goes along with Hugo until he's yanked away, and they find each other again" {

@@ -1,5 +1,7 @@
 import test_tabs { css, open_tab, wait }
-import ../reading { door_degrees, numbers_of, position_of, rpm }
+import ../dragging { Mouse }
+import ../reading { door_degrees, numbers_of, numbers_shown, position_of, rpm }
+import ../sim/playing { hugo }
 import ../sim/space { Vector }
 import ../sim/tour { Tour }
 import ../twin { Twin }
@@ -37,6 +39,14 @@ test "the door can be reversed and braked, and a fling takes the brake off" {
   expect rpm(tab) == 0.0 and tab.attribute("Brake", "aria-pressed") == "true"
   tab.click("Fling clockwise")
   expect tab.attribute("Brake", "aria-pressed") == "false"
+}
+
+test "Reverse ends a pause, and sets a still door going clockwise" {
+  set_time_limit(120s)
+  tab = Mouse(1280, 800, starts_paused: true).tab
+  tab.press("r")
+  wait(200ms)
+  expect tab.is_visible("Pause") and 5.0 < rpm(tab) < 6.0
 }
 
 test "the keys do what the buttons do" {
@@ -95,8 +105,27 @@ test "a new group has the size that its button says, and starts afresh" {
     tab.click("New group")
     tab.click(label)
     expect tab.count(css(".person")) == size
-    expect reading.numbers_shown(tab, "#outside, #total, .mishaps dd") == [size, size, 0, 0, 0, 0]
+    expect numbers_shown(tab, "#outside, #total, .mishaps dd") == [size, size, 0, 0, 0, 0]
   }
+}
+
+test "a new group resets the tallies, the door and the brake, but not the pause or the hint" {
+  set_time_limit(120s)
+  var mouse = Mouse(1280, 800, starts_paused: true)
+  tab = mouse.tab
+  expect tab.count(css(".hint")) == 2
+  for (key, time) in [("right", 500ms), ("b", 1s)] {
+    tab.press(key)
+    wait(time)
+  }
+
+  tab.press("p")
+  mouse.slide(hugo, Vector { x: -511.0, y: -252.0 })
+  expect numbers_shown(tab, ".mishaps dd")[0] == 1 and door_degrees(tab) != 45.0
+  for label in ["New group", "A minibus of 9"] { tab.click(label) }
+  expect numbers_shown(tab, "#outside, .mishaps dd") == [9, 0, 0, 0, 0]
+  expect door_degrees(tab) == 45.0 and tab.attribute("Brake", "aria-pressed") == "false"
+  expect tab.is_visible("Play") and tab.count(css(".hint")) == 0
 }
 
 test "the help lists the keys, which do nothing until it's closed" {

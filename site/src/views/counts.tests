@@ -68,6 +68,7 @@ test "the grips lost and the reunions account for the arms that are missing" {
 }
 
 test "each letter is painted on the compartment that it counts" {
+  set_time_limit(120s)
   tab = open_tab("/")
   wait(3s)
   expect numbers_of(tab, ".mat", "transform") == [door_degrees(tab)]
