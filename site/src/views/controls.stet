@@ -49,15 +49,24 @@ pub fn press_key(event: KeyEvent) {
     :send_guide => hotel.send_guide_across()
     :shift_guide => hotel.send_guide_along()
     :meet => hotel.follow_next()
-    :toss => hotel.toss_followed()
+    :toss => toss_followed()
     :pause => hotel.toggle_pause()
     :help => show_help()
   }
 }
 
+fn toss_followed() {
+  if hotel.followed is some(who) and pointer.slid != who { hotel.toss(who) }
+}
+
+fn book(booking: Booking) {
+  pointer.interrupt(:new_group)
+  hotel.book(booking)
+}
+
 fn show_help() {
   @shows_help = true
-  pointer.release()
+  pointer.interrupt(:cutoff)
 }
 
 pub view Controls() {
@@ -114,7 +123,7 @@ view TourButtons() {
         <Icon name={icons.bus}/><span class="words">"New group"</span>
       }
       for booking in Booking.all {
-        <menus.MenuItem on.click={hotel.book(booking)}>
+        <menus.MenuItem on.click={book(booking)}>
           "{booking.label} of {booking.size}"
         </menus.MenuItem>
       }

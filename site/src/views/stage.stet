@@ -2,6 +2,7 @@
 import page
 import ../hotel
 import ../pointer
+import ../press { Device }
 import ../sim/space { drum_radius }
 import ./band { Band }
 import ./camera { Camera }
@@ -51,14 +52,14 @@ pub view Stage() {
       id="stage"
       class.grabbing={pointer.is_holding_door}
       class.tugging={hotel.scene.tug is not none}
-      class.sliding={hotel.is_sliding}
+      class.sliding={pointer.slid is not none}
       viewBox={@shot.view_box()}
       role="img"
       aria-label="A tour group at a hotel's revolving door, seen from above"
       on.pointerdown={
         if event.button != 0 { return }
-        is_mouse = not event.touch and not event.pen
-        pointer.down(event.id, is_mouse, @shot.to_world(event), @shot.pixel_size(event))
+        device: Device = if event.touch or event.pen { :finger } else { :mouse }
+        pointer.down(event.id, device, @shot.to_world(event), @shot.pixel_size(event))
       }
       on.pointermove={pointer.move(event.id, @shot.to_world(event))}
       on.pointerup={pointer.up(event.id)}
