@@ -53,12 +53,23 @@ pub spec fn Person.has_true_body(self) -> Bool {
 
 pub fn Person.position(self) -> Vector { @body.position }
 
-pub fn Person.arrive(edit self, spot: Spot, place: Place) {
+// Laps are only counted during play, so a move during a pause doesn't add to `furthest`.
+pub fn Person.move_to(edit self, spot: Spot, place: Place) {
   @body.move_to(space.position_of(spot))
-  @ridden = if spot.is_in_drum() { @ridden + plan.swing(@spot.bearing, spot.bearing) } else { 0 }
-  @furthest = if spot.is_in_drum() { max(@furthest, @ridden.abs()) } else { 0 }
+  if spot.is_in_drum() {
+    @ridden += plan.swing(@spot.bearing, spot.bearing)
+  } else {
+    (@ridden, @furthest) = (0, 0)
+  }
+
   @spot = spot
   @place = place
+}
+
+// A move during play.
+pub fn Person.arrive(edit self, spot: Spot, place: Place) {
+  @move_to(spot, place)
+  @furthest = max(@furthest, @ridden.abs())
 }
 
 // The side that someone is on, or for a rider, the one that they stepped in from.
@@ -85,12 +96,19 @@ fn Person.stagger(self) -> Vector {
   Vector.toward(@dizziness * 4.0 + F64(@profile.build.pace)) * 110.0
 }
 
-// People look where they're going, or at `interest` once they've all but stopped.
-pub fn Person.walk(edit self, wanted: Vector, interest: Vector) {
+fn Person.work_legs(edit self, wanted: Vector) {
   @wanted = wanted + @stagger()
   @gait += @wanted.length() * tick_seconds
-  gaze = @wanted + (interest - @position()).with_length(30.0)
-  @facing += angle_between(@facing, gaze.bearing()) * turning_rate * tick_seconds
+}
+
+fn Person.turn_toward(edit self, direction: Vector, rate: F64) {
+  @facing += angle_between(@facing, direction.bearing()) * rate * tick_seconds
+}
+
+// People look where they're going, or at `interest` once they've all but stopped.
+pub fn Person.walk(edit self, wanted: Vector, interest: Vector) {
+  @work_legs(wanted)
+  @turn_toward(@wanted + (interest - @position()).with_length(30.0), turning_rate)
 }
 
 // The legs only keep up with wherever the body is being taken.
@@ -98,10 +116,9 @@ pub fn Person.stumble(edit self, interest: Vector) { @walk(@body.velocity, inter
 
 // A collar is at the back, so they turn away from a taut band, which leaves their face in sight.
 pub fn Person.be_dragged(edit self, pointer: Vector) {
-  (facing, away) = (copy @facing, @position() - pointer)
-  @stumble(pointer)
-  rate = turning_rate * min(away.length() / @body.radius, 1.0)
-  @facing = facing + angle_between(facing, away.bearing()) * rate * tick_seconds
+  @work_legs(@body.velocity)
+  away = @position() - pointer
+  @turn_toward(away, turning_rate * min(away.length() / @body.radius, 1.0))
 }
 
 // Someone who hangs on faces the hub, with their feet off the floor.

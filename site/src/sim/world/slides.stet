@@ -65,12 +65,7 @@ fn World.slide_step(edit self, who: Int, wish: plan.Spot) {
   claim every other, was in old @people { other == who or identical(@people[other], was) }
 
   @floor.slide(who, wish)
-  edit person = @people[who]
-  furthest = copy person.furthest
-  person.arrive(@floor.walkers[who].spot, @floor.place_of(who))
-
-  // Laps are counted during play, so a slide mustn't use one up.
-  person.furthest = min(person.furthest, furthest)
+  @people[who].move_to(@floor.walkers[who].spot, @floor.place_of(who))
 }
 
 fn World.put_down(edit self, who: Int) {
