@@ -20,7 +20,12 @@ pub type Change = lost_grip | reunited
 
 pub data Pair { first: Int, second: Int, bond: Bond = :holding }
 
+// A party is a run of consecutive numbers, and each of them holds hands with the next.
 pub fn pairs_among(people: [Person]) -> List<Pair> {
+  // World.leader_of relies on these.
+  claim every two in result { two.second == two.first + 1 }
+  claim every n in 1..result.size { result[n - 1].first < result[n].first }
+
   var pairs = List<Pair>()
   for second in 1..people.size {
     first = second - 1

@@ -68,6 +68,9 @@ pub fn Person.move_to(edit self, spot: Spot, place: Place) {
 
 // A move during play.
 pub fn Person.arrive(edit self, spot: Spot, place: Place) {
+  claim if old @has_true_body() { @has_true_body() }
+  claim @spot == spot and @place == place and identical(@profile, old @profile)
+
   @move_to(spot, place)
   @furthest = max(@furthest, @ridden.abs())
 }

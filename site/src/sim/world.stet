@@ -21,6 +21,13 @@ import ./tug { Tug }
 
 part world/tick, world/wishes, world/hands, world/tugs, world/tosses, world/slides
 
+// The claims have their own figures for a bold rider's nerve, a wild spin and the drum's radius,
+// taken from the rules in README.md. If they used those in hanging.stet and space.stet, a slip
+// there would change the claims along with the code, and still be proved.
+const claimed_nerve = 60
+const claimed_rpm = 20.0
+const claimed_radius = 200.0
+
 pub data Tally { lost_grips: Int = 0, reunions: Int = 0, extra_laps: Int = 0, bowled_over: Int = 0 }
 
 pub type World {

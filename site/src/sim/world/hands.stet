@@ -16,6 +16,8 @@ pub fn World.sought_by(self, who: Int) -> Int? {
 }
 
 // The companion whom someone goes along with, if a chain of hands links them to the collar.
+// Companions have consecutive numbers, as pair.pairs_among claims, so a whole chain has one link
+// for each number from `low` up to `high`, and the leader is the next number toward the collar.
 fn World.leader_of(self, who: Int) -> Int? {
   held = (try @tug).who
   (low, high) = (min(who, held), max(who, held))

@@ -28,7 +28,7 @@ pub fn World.slide(edit self, who: Int, pointer: Vector) {
   }
 
   // No rider, however bold, leaves their compartment for a pointer that's inside the drum.
-  claim if from.is_in_drum() and pointer.length() <= 200.0 {
+  claim if from.is_in_drum() and pointer.length() <= claimed_radius {
     @people[who].place == old @people[who].place
   }
 
@@ -37,7 +37,7 @@ pub fn World.slide(edit self, who: Int, pointer: Vector) {
 
   for step in slide.route(@floor.door, @floor.walkers[who], pointer) {
     invariant every other, was in old @people { other == who or identical(@people[other], was) }
-    invariant if from.is_in_drum() and pointer.length() <= 200.0 {
+    invariant if from.is_in_drum() and pointer.length() <= claimed_radius {
       @people[who].place == old @people[who].place
     }
 

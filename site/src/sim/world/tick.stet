@@ -32,9 +32,11 @@ pub fn World.tick(edit self) {
   // A bold rider stays aboard a door that's over 20 rpm, unless the pointer that has their collar
   // is outside the drum.
   claim every who, was in old @people {
-    if was.spot.is_in_drum() and was.profile.build.nerve >= 60 and @flywheel.rpm() > 20.0 {
+    if was.spot.is_in_drum()
+        and was.profile.build.nerve >= claimed_nerve
+        and @flywheel.rpm() > claimed_rpm {
       @people[who].spot.is_in_drum()
-        or (old @tug is some(held) and held.who == who and held.pointer.length() > 200.0)
+        or (old @tug is some(held) and held.who == who and held.pointer.length() > claimed_radius)
     }
   }
 
@@ -80,6 +82,7 @@ fn World.take_steps(edit self, wishes: [plan.Spot]) {
   @floor.tick(@flywheel.turn(), wishes)
   for who in 0..@people.size {
     invariant every anyone in @people { anyone.has_true_body() }
+    invariant every n in 0..who { @people[n].place == @floor.door.place_of(@people[n].spot) }
 
     edit person = @people[who]
     laps_before = person.extra_laps()

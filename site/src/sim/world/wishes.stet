@@ -35,9 +35,9 @@ fn World.wish_of(self, who: Int, force: Vector) -> plan.Spot {
 spec fn World.is_safe_wish(self, who: Int, wish: plan.Spot) -> Bool {
   walker = @floor.walkers[who]
   is_bound_to_stay = walker.spot.is_in_drum()
-    and walker.build.nerve >= 60
-    and @flywheel.rpm() > 20.0
-    and not (@tug is some(held) and held.who == who and held.pointer.length() > 200.0)
+    and walker.build.nerve >= claimed_nerve
+    and @flywheel.rpm() > claimed_rpm
+    and not (@tug is some(held) and held.who == who and held.pointer.length() > claimed_radius)
   space.keeps_to_floor(walker.spot, wish) and (not is_bound_to_stay or wish.is_in_drum())
 }
 
