@@ -1,6 +1,6 @@
 import test_tabs { BoundingBox, BrowserTab, css, open_tab, wait }
-import ./twin { Twin }
-import ./windows { is_within }
+import ./helpers/twin { Twin }
+import ./helpers/windows { is_within }
 
 with test_tabs
 

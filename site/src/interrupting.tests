@@ -1,8 +1,8 @@
 // What's left of a press once something has interrupted it.
 import test_tabs { BrowserTab, css, wait }
-import ./dragging { Mouse }
-import ./reading { door_degrees, meeting_point, position_of }
-import ./sim/playing { greta, hugo }
+import ./helpers/mouse { Mouse }
+import ./helpers/playing { greta, hugo }
+import ./helpers/reading { door_degrees, meeting_point, position_of }
 import ./sim/space { Vector }
 
 with test_tabs

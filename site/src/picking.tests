@@ -2,11 +2,11 @@
 import math { tau }
 import random
 import test_tabs { BrowserTab, css, wait }
-import ./dragging { Mouse }
-import ./picture { shapes_of }
-import ./reading { everyone, meeting_point, position_of }
+import ./helpers/mouse { Mouse }
+import ./helpers/picture { shapes_of }
+import ./helpers/playing { ada, greta, hugo }
+import ./helpers/reading { everyone, meeting_point, position_of }
 import ./sim/cast { guide }
-import ./sim/playing { ada, greta, hugo }
 import ./sim/space { Vector, angle_between }
 import ./sim/world { World }
 

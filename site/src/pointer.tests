@@ -1,8 +1,8 @@
 import test_tabs { BrowserTab, becomes_true, css, open_tab, wait }
-import ./picture { turned }
-import ./reading { door_degrees, meeting_point, position_of, rpm }
+import ./helpers/picture { turned }
+import ./helpers/reading { door_degrees, meeting_point, position_of, rpm }
+import ./helpers/twin { Key, Twin }
 import ./sim/person { Person }
-import ./twin { Key, Twin }
 
 with test_tabs
 

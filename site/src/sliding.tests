@@ -1,11 +1,11 @@
 // The ticket's cases and the other rules for sliding, on the page.
 import test_tabs { BrowserTab, becomes_true, css, wait }
-import ./dragging { Mouse, open_card, story }
-import ./reading {
+import ./helpers/mouse { Mouse, open_card, story }
+import ./helpers/playing { ada, bao, greta, hugo }
+import ./helpers/reading {
   door_degrees, everyone, meeting_point, numbers_shown, people_under, position_of, rpm,
 }
 import ./sim/cast { guide }
-import ./sim/playing { ada, bao, greta, hugo }
 import ./sim/space { Vector }
 
 with test_tabs

@@ -1,10 +1,10 @@
 // The ticket's cases and the other rules for tossing, on the page.
 import test_tabs { BrowserTab, css, open_tab, wait }
-import ./dragging { Mouse, open_card, story }
-import ./picture { laid_out }
-import ./reading { numbers_of, numbers_shown, position_of }
+import ./helpers/mouse { Mouse, open_card, story }
+import ./helpers/picture { laid_out }
+import ./helpers/playing { greta }
+import ./helpers/reading { numbers_of, numbers_shown, position_of }
 import ./sim/cast { guide }
-import ./sim/playing { greta }
 import ./sim/space { Vector }
 import ./sim/world { World }
 

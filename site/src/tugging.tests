@@ -1,14 +1,14 @@
 // The ticket's cases and the other rules for tugging, on the page.
 import test_tabs { BrowserTab, becomes_true, css, open_tab, wait }
-import ./dragging { Mouse, open_card, story }
-import ./picking
-import ./reading {
+import ./helpers/mouse { Mouse, open_card, story }
+import ./helpers/playing { ada, bao, greta, hugo }
+import ./helpers/reading {
   door_degrees, meeting_point, numbers_of, numbers_shown, people_under, position_of, rpm,
 }
+import ./helpers/twin { Twin }
+import ./picking
 import ./sim/cast { guide }
-import ./sim/playing { ada, bao, greta, hugo }
 import ./sim/space { Vector }
-import ./twin { Twin }
 
 with test_tabs
 

@@ -1,4 +1,4 @@
-import ./samples { door_at, spot_at }
+import ../helpers/samples { door_at, spot_at }
 
 const anyone = Build { girth: 50, pace: 140, nerve: 50 }
 

@@ -1,4 +1,4 @@
-import ./samples { door_at, spot_at }
+import ../helpers/samples { door_at, spot_at }
 
 const bold = Build { girth: 50, pace: 180, nerve: 100 }
 const timid = Build { girth: 50, pace: 180, nerve: 0 }

@@ -1,5 +1,5 @@
+import ../helpers/samples { door_at, spot_at }
 import ../sim/space { Vector }
-import ./samples { door_at, spot_at }
 
 const bold = Build { girth: 50, pace: 180, nerve: 100 }
 const timid = Build { girth: 50, pace: 180, nerve: 0 }

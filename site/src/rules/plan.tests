@@ -1,4 +1,4 @@
-import ./samples { door_at, spot_at }
+import ../helpers/samples { door_at, spot_at }
 
 test "the lobby is to the east, and the street to the west" {
   expect door_at(0).place_of(spot_at(300, 90)) == :floor(:inside)

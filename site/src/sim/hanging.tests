@@ -1,6 +1,6 @@
+import ../helpers/playing { drag_to, run_for, run_until, take_hold_of }
 import ./cast { guide }
 import ./flywheel { Direction }
-import ./playing { drag_to, run_for, run_until, take_hold_of }
 import ./story { story_of }
 import ./world { World }
 

@@ -1,5 +1,5 @@
 import random
-import ../rules/samples { door_at }
+import ../helpers/samples { door_at }
 import ./cast
 
 const wings: Wings = Wings.of(door_at(45))

@@ -1,5 +1,5 @@
 import random
-import ../rules/samples { spot_at }
+import ../helpers/samples { spot_at }
 
 // Someone steps in from the street, and is carried through each of these angles in turn.
 fn laps_after(swings: [Int]) -> Int {

@@ -1,11 +1,11 @@
 // Plays roughly with the whole simulation, and checks the rules by ordinary geometry, which shares
 // nothing with the referee's bearings.
+import ../helpers/playing { run_until }
 import ../rules/plan { ticks_per_second }
 import ../views/figure
 import ./cast
 import ./flywheel { Direction }
 import ./person { Person }
-import ./playing { run_until }
 import ./slide
 import ./space { Vector }
 import ./world { World }

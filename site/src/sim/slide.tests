@@ -1,6 +1,6 @@
+import ../helpers/playing { ada, bao, greta, hugo, run_for, run_until }
 import ./cast { guide }
 import ./pair
-import ./playing { ada, bao, greta, hugo, run_for, run_until }
 import ./world { Tally, World }
 
 fn is_at(scene: World, who: Int, point: Vector) -> Bool {

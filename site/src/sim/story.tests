@@ -1,4 +1,4 @@
-import ./playing { run_until }
+import ../helpers/playing { run_until }
 
 test "the story follows the guide, and a child who starts between two parents" {
   var scene = World(21, 1)

@@ -1,6 +1,6 @@
+import ../helpers/playing { drag_to, greta, hugo, run_for, run_until, take_hold_of }
 import ../rules/plan
 import ./cast { guide }
-import ./playing { drag_to, greta, hugo, run_for, run_until, take_hold_of }
 import ./world { World }
 
 // Takes someone to a point, and leaves them held there.

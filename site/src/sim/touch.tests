@@ -1,4 +1,4 @@
-import ../rules/samples { door_at }
+import ../helpers/samples { door_at }
 
 fn rooms_at(x: F64, y: F64) -> List<F64> {
   surfaces_near(Vector { x, y }, 30.0, Wings.of(door_at(45))).map(touch => touch.room.round())

@@ -1,5 +1,5 @@
+import ../helpers/playing { ada, bao, drag_to, greta, hugo, run_for, run_until, take_hold_of }
 import ./cast { guide }
-import ./playing { ada, bao, drag_to, greta, hugo, run_for, run_until, take_hold_of }
 import ./world { World }
 
 test "the cases' people are where the ticket says" {

@@ -1,4 +1,4 @@
-import ./playing { run_for, run_until }
+import ../helpers/playing { run_for, run_until }
 
 test "a group of any size starts outside, with different names and room to breathe" {
   size = each(1..=33)

@@ -1,13 +1,13 @@
 import test_tabs { BoundingBox, BrowserTab, becomes_true, css, open_tab, wait }
-import ../dragging { Mouse }
+import ../helpers/mouse { Mouse }
+import ../helpers/picture { laid_out }
+import ../helpers/playing { greta, hugo }
+import ../helpers/reading { is_legible, meeting_point, numbers_in, numbers_of, position_of, rpm }
+import ../helpers/twin { Twin }
+import ../helpers/windows { is_within }
 import ../hotel { Booking }
-import ../picture { laid_out }
-import ../reading { is_legible, meeting_point, numbers_in, numbers_of, position_of, rpm }
 import ../sim/cast { guide }
-import ../sim/playing { greta, hugo }
 import ../sim/space { Vector }
-import ../twin { Twin }
-import ../windows { is_within }
 
 with test_tabs
 

@@ -1,11 +1,11 @@
 import test_tabs { css, open_tab, wait }
-import ../dragging { Mouse }
-import ../reading { door_degrees, numbers_of, numbers_shown, position_of, rpm }
-import ../sim/playing { hugo }
+import ../helpers/mouse { Mouse }
+import ../helpers/playing { hugo }
+import ../helpers/reading { door_degrees, numbers_of, numbers_shown, position_of, rpm }
+import ../helpers/twin { Twin }
+import ../rules/plan
 import ../sim/space { Vector }
 import ../sim/tour { Tour }
-import ../twin { Twin }
-import ../rules/plan
 
 with test_tabs
 

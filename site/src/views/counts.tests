@@ -1,9 +1,9 @@
 import test_tabs { BrowserTab, css, open_tab, wait }
+import ../helpers/playing { run_for, run_until }
+import ../helpers/reading { door_degrees, numbers_of, numbers_shown, position_of }
+import ../helpers/twin { Twin }
 import ../hotel { Booking }
-import ../reading { door_degrees, numbers_of, numbers_shown, position_of }
-import ../sim/playing { run_for, run_until }
 import ../sim/world { World }
-import ../twin { Twin }
 
 with test_tabs
 

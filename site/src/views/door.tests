@@ -1,7 +1,7 @@
 import test_tabs
-import ../picture { Shape, laid_out, misfit, shape_of, shapes_of, shapes_of_each }
+import ../helpers/picture { Shape, laid_out, misfit, shape_of, shapes_of, shapes_of_each }
+import ../helpers/twin { Twin }
 import ../sim/space { Vector }
-import ../twin { Twin }
 
 with test_tabs
 

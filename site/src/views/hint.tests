@@ -1,8 +1,8 @@
 import test_tabs { BrowserTab, css, open_tab, wait }
-import ../picture { laid_out, shape_of, turned }
-import ../reading { is_legible, meeting_point, rpm }
+import ../helpers/picture { laid_out, shape_of, turned }
+import ../helpers/reading { is_legible, meeting_point, rpm }
+import ../helpers/windows { is_within }
 import ../sim/space { Vector }
-import ../windows { is_within }
 
 with test_tabs
 

@@ -1,7 +1,7 @@
 import test_tabs { BrowserTab, becomes_true, css, open_tab, wait }
-import ../picture { shapes_of_each }
-import ../reading { numbers_of, numbers_shown, position_of, rpm }
-import ../twin { Twin }
+import ../helpers/picture { shapes_of_each }
+import ../helpers/reading { numbers_of, numbers_shown, position_of, rpm }
+import ../helpers/twin { Twin }
 
 with test_tabs
 

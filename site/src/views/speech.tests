@@ -1,6 +1,6 @@
 import test_tabs { BrowserTab, css, wait }
-import ../twin { Twin }
-import ../windows { is_within }
+import ../helpers/twin { Twin }
+import ../helpers/windows { is_within }
 
 fn check_speech(tab: BrowserTab) {
   bubbles = tab.bounding_boxes(css(".bubble rect"))

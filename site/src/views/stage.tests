@@ -1,12 +1,12 @@
 // Plays roughly with the page, and checks the people on it against the referee's spots and glass.
 import test_tabs { css }
+import ../helpers/picture { laid_out, misfit, shapes_of, shapes_of_each, turned }
+import ../helpers/reading { position_of }
+import ../helpers/twin { Key, Twin }
 import ../hotel { Booking }
-import ../picture { laid_out, misfit, shapes_of, shapes_of_each, turned }
-import ../reading { position_of }
 import ../sim/cast { Headwear }
 import ../sim/person { Person }
 import ../sim/space { Vector }
-import ../twin { Key, Twin }
 import ./figure
 
 with test_tabs

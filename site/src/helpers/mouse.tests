@@ -1,7 +1,7 @@
 // Helpers that drag people about on a fresh page. Points are the world's, however it's turned.
 import test_tabs { BrowserTab, css, open_blank_tab, wait }
+import ../sim/space { Vector }
 import ./reading { position_of }
-import ./sim/space { Vector }
 
 const frame = 100ms
 

@@ -1,6 +1,6 @@
 // Helpers that read the page back, for the page tests.
 import test_tabs { BrowserTab, css }
-import ./sim/space { Vector }
+import ../sim/space { Vector }
 
 // All the numbers in a text, such as a transform or a path.
 pub fn numbers_in(text: Str) -> List<F64> {

@@ -1,5 +1,5 @@
 // Values for the rules' tests, in centimeters, degrees and revolutions a minute.
-import ./plan { Door, Spot, centimeter, degree }
+import ../rules/plan { Door, Spot, centimeter, degree }
 
 pub fn spot_at(centimeters: Int, degrees: Int) -> Spot {
   Spot { distance: centimeters * centimeter, bearing: degrees * degree }

@@ -1,11 +1,11 @@
 // A page, and a world with no page that's played in step with it. The world says where the referee
 // has things, so a test can hold the picture against it.
 import test_tabs { BrowserTab, open_blank_tab, wait }
-import ./hotel { Booking }
+import ../hotel { Booking }
+import ../sim/space { Vector }
+import ../sim/world { World }
 import ./picture { turned }
 import ./reading { door_degrees, position_of }
-import ./sim/space { Vector }
-import ./sim/world { World }
 
 // A page's random numbers are the same in every test, and this is the first that hotel.book draws.
 const booking_seed = 359_800

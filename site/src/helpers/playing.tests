@@ -1,7 +1,7 @@
 // Helpers that let time pass in a world.
 import ../rules/plan { ticks_per_second }
-import ./space { Vector }
-import ./world { World }
+import ../sim/space { Vector }
+import ../sim/world { World }
 
 // These are in the group that the page starts with, which is World(21, 1).
 pub const greta = 16

@@ -1,8 +1,8 @@
 // Reads the stage back as shapes, from nothing but what's on the page.
 import math { tau }
 import test_tabs { BrowserTab, css }
+import ../sim/space { Vector }
 import ./reading { numbers_in, numbers_of }
-import ./sim/space { Vector }
 
 // `points` lie along the middle of the shape's line, in the view box's centimeters.
 pub data Shape { class: Text, points: List<Vector> }
