@@ -114,12 +114,12 @@ test "another tab or the browser's menu ends the mouse's still press on someone 
 
 test "a finger's long press, which asks for the browser's menu, still opens a card or slides" {
   set_time_limit(120s)
-  (tab, stage, is_drag) =
-    (Mouse(1280, 800, starts_paused: true).tab, css("#stage"), each(false, true))
-  tab.finger_down(stage, -511.0, 132.0)
+  mouse = Mouse(1280, 800, starts_paused: true)
+  (tab, is_drag) = (mouse.tab, each(false, true))
+  mouse.put_finger_at(Vector { x: -511.0, y: 132.0 })
   wait(1s)
-  tab.fire_event(stage, "contextmenu")
-  if is_drag { tab.finger_move(stage, -511.0, 252.0) }
+  tab.fire_event(css("#stage"), "contextmenu")
+  if is_drag { mouse.move_finger_to(Vector { x: -511.0, y: 252.0 }) }
   tab.finger_up()
   expect (position_of(tab, greta).y > 250.0) == is_drag
   expect tab.count(css(".tourist")) == if is_drag { 0 } else { 1 }

@@ -1,4 +1,5 @@
-import test_tabs { BrowserTab, becomes_true, css, open_tab, wait }
+import test_tabs { becomes_true, css, wait }
+import ./helpers/mouse { Mouse }
 import ./helpers/picture { turned }
 import ./helpers/reading { door_degrees, meeting_point, position_of, rpm }
 import ./helpers/twin { Key, Twin }
@@ -6,39 +7,32 @@ import ./sim/person { Person }
 
 with test_tabs
 
-fn press_at(tab: BrowserTab, x: F64, y: F64) {
-  tab.point_at(css("#stage"), x, y)
-  tab.pointer_down()
-}
-
-fn flick(tab: BrowserTab, from_x: F64, to_x: F64, y: F64) {
-  press_at(tab, from_x, y)
-  tab.point_at(css("#stage"), to_x, y)
-  tab.pointer_up()
-}
+// Nobody is on this part of the door as the page opens.
+const on_door = Vector { y: -150.0 }
 
 test "a flick across the top spins the door that way, in a wide window or a tall one" {
   set_time_limit(120s)
-  tab = open_tab("/")
-  tab.resize(each(1280, 390), 800)
+  var mouse = Mouse(each(1280, 390), 800, frame_rate: 60)
+  tab = mouse.tab
+  rightward = [-60.0, 60.0].map(x => mouse.in_world(Vector { x, y: -150.0 }))
   expect tab.is_visible("Drag the door to spin it")
-  flick(tab, -60.0, 60.0, -150.0)
+  mouse.flick(rightward)
   wait(400ms)
   expect rpm(tab) > 30.0
   expect not tab.is_visible("Drag the door to spin it")
-  flick(tab, 60.0, -60.0, -150.0)
+  mouse.flick(rightward.reversed())
   wait(800ms)
   expect rpm(tab) < -30.0
 }
 
 test "a slow drag takes the brake off, and the wing follows the hand" {
   set_time_limit(120s)
-  tab = open_tab("/")
+  var mouse = Mouse(1280, 800, frame_rate: 60)
+  tab = mouse.tab
   tab.click("Brake")
-  press_at(tab, 106.0, -106.0)
+  mouse.press_at(Vector { x: 106.0, y: -106.0 })
   for degrees in 48..=105 by 3 {
-    hand = Vector.toward(F64(degrees).to_radians()) * 150.0
-    tab.point_at(css("#stage"), hand.x, hand.y)
+    mouse.jump_to(Vector.toward(F64(degrees).to_radians()) * 150.0)
     wait(30ms)
   }
 
@@ -48,21 +42,22 @@ test "a slow drag takes the brake off, and the wing follows the hand" {
 
 test "a hand that's held still all but stops the door" {
   set_time_limit(120s)
-  tab = open_tab("/")
+  var mouse = Mouse(1280, 800, frame_rate: 60)
+  tab = mouse.tab
   for _ in 0..4 { tab.press("right") }
   wait(500ms)
-  press_at(tab, 0.0, -150.0)
+  mouse.press_at(on_door)
   wait(600ms)
   expect rpm(tab).abs() < 1.0
 }
 
 test "the crowd inches the door along under a still hand, and not under the brake" {
   set_time_limit(120s)
-  tab = open_tab("/")
-  tab.set_frame_rate(10)
+  var mouse = Mouse(1280, 800)
+  tab = mouse.tab
   wait(6s)
   is_braked = each(false, true)
-  if is_braked { tab.click("Brake") } else { press_at(tab, 0.0, -150.0) }
+  if is_braked { tab.click("Brake") } else { mouse.press_at(on_door) }
   wait(500ms)
 
   var turned = 0.0
@@ -79,9 +74,9 @@ test "the crowd inches the door along under a still hand, and not under the brak
 
 test "a hand that stays on the door holds it again after the brake, a fling or a new group" {
   set_time_limit(120s)
-  tab = open_tab("/")
-  tab.set_frame_rate(10)
-  press_at(tab, 0.0, -150.0)
+  var mouse = Mouse(1280, 800)
+  tab = mouse.tab
+  mouse.press_at(on_door)
   match each("brake", "fling", "new group") {
     "brake" => for _ in 0..2 { tab.press("b") }
     "fling" => tab.press("left")
@@ -101,20 +96,22 @@ test "a hand that stays on the door holds it again after the brake, a fling or a
 
 test "a tap on the door leaves the brake on, and a drag from the street does nothing" {
   set_time_limit(120s)
-  tab = open_tab("/")
+  var mouse = Mouse(1280, 800, frame_rate: 60)
+  tab = mouse.tab
   tab.click("Brake")
-  flick(tab, 0.0, 2.0, -150.0)
-  flick(tab, -300.0, 100.0, -150.0)
+  mouse.flick([on_door, on_door + Vector { x: 2.0 }])
+  mouse.flick([Vector { x: -300.0, y: -150.0 }, Vector { x: 100.0, y: -150.0 }])
   wait(300ms)
   expect door_degrees(tab) == 45.0 and tab.attribute("Brake", "aria-pressed") == "true"
 }
 
 test "a second finger can't take the door, and an interrupted touch lets go of it" {
   set_time_limit(120s)
-  (tab, stage) = (open_tab("/"), css("#stage"))
-  tab.finger_down(stage, 0.0, -150.0)
-  tab.finger_down(stage, -60.0, 150.0, finger: 2)
-  tab.finger_move(stage, 60.0, 150.0, finger: 2)
+  var mouse = Mouse(1280, 800, frame_rate: 60)
+  tab = mouse.tab
+  mouse.put_finger_at(on_door)
+  mouse.put_finger_at(Vector { x: -60.0, y: 150.0 }, finger: 2)
+  mouse.move_finger_to(Vector { x: 60.0, y: 150.0 }, finger: 2)
   tab.finger_up(finger: 2)
   wait(200ms)
   expect rpm(tab) == 0.0 and tab.count(css(".grabbing")) == 1
@@ -126,40 +123,37 @@ test "a second finger can't take the door, and an interrupted touch lets go of i
 
 test "a tap on the sidewalk sends the guide there, in a wide window or a tall one" {
   set_time_limit(120s)
-  (width, x, y) = each((1280, -400.0, -215.0), (390, -215.0, 400.0))
-  tab = open_tab("/")
-  tab.resize(width, 800)
-  tab.set_frame_rate(10)
-  flick(tab, x, x, y)
-  expect becomes_true(
-    6s,
-    () => position_of(tab, 0).distance_to(Vector { x: -400.0, y: -215.0 }) < 25.0,
-  )
+  var mouse = Mouse(each(1280, 390), 800)
+  there = Vector { x: -400.0, y: -215.0 }
+  mouse.click_at(there)
+  expect becomes_true(6s, () => position_of(mouse.tab, 0).distance_to(there) < 25.0)
 }
 
 test "a palm that brushes the screen doesn't make the mouse let go" {
   set_time_limit(120s)
-  tab = open_tab("/")
-  press_at(tab, 0.0, -150.0)
-  tab.finger_down(css("#stage"), 400.0, 200.0)
+  var mouse = Mouse(1280, 800, frame_rate: 60)
+  tab = mouse.tab
+  mouse.press_at(on_door)
+  mouse.put_finger_at(Vector { x: 400.0, y: 200.0 })
   tab.cancel_touch()
   expect tab.count(css(".grabbing")) == 1
 }
 
 test "wherever a second pointer lands, and however it goes, it changes nothing" {
   set_time_limit(120s)
-  (tab, stage) = (open_tab("/"), css("#stage"))
+  var mouse = Mouse(1280, 800, frame_rate: 60)
+  tab = mouse.tab
   tab.click("Brake")
   tab.click("Pause")
-  press_at(tab, 0.0, -150.0)
+  mouse.press_at(on_door)
   before = tab.screen()
 
   // These are on the door, the guide and the sidewalk.
   for (x, y) in [(0.0, 150.0), (-245.0, 0.0), (-400.0, -250.0)] {
     for slide in [0.0, 80.0] {
       for is_canceled in [false, true] {
-        tab.finger_down(stage, x, y)
-        if slide > 0.0 { tab.finger_move(stage, x + slide, y) }
+        mouse.put_finger_at(Vector { x, y })
+        if slide > 0.0 { mouse.move_finger_to(Vector { x: x + slide, y }) }
         if is_canceled { tab.cancel_touch() } else { tab.finger_up() }
         expect tab.count(css(".grabbing")) == 1 and tab.screen() == before
       }
@@ -169,11 +163,11 @@ test "wherever a second pointer lands, and however it goes, it changes nothing" 
 
 test "on a phone, a tap that wobbles by three pixels leaves the brake on" {
   set_time_limit(120s)
-  tab = open_tab("/")
-  tab.resize(568, 280)
+  var mouse = Mouse(568, 280, frame_rate: 60)
+  tab = mouse.tab
   tab.click("Brake")
-  tab.finger_down(css("#stage"), 0.0, -150.0)
-  tab.finger_move(css("#stage"), 12.0, -150.0)
+  mouse.put_finger_at(on_door)
+  mouse.move_finger_to(on_door + Vector { x: 12.0 })
   tab.finger_up()
   expect tab.attribute("Brake", "aria-pressed") == "true"
 }
@@ -181,52 +175,55 @@ test "on a phone, a tap that wobbles by three pixels leaves the brake on" {
 test "at any size of picture, a tap may be 5 pixels out, and 15 is a drag or a miss" {
   set_time_limit(240s)
   (width, height) = each((320, 480), (568, 280), (1280, 800), (2560, 1440))
-  tab = open_tab("/")
-  tab.resize(width, height)
+  var mouse = Mouse(width, height, frame_rate: 60)
+  tab = mouse.tab
   for key in ["b", "p"] { tab.press(key) }
   pixel = 400.0 / tab.bounding_box(css(".handle")).width
 
   // The guide stands alone at x = -245, and is 64 cm wide. The rows behind her end by y = 165.
-  picture_turn = if height > width { F64(-90).to_radians() } else { 0.0 }
-  near = turned(Vector { x: -245.0, y: 32.0 + 5.0 * pixel }, picture_turn)
-  wide = turned(Vector { x: -379.0, y: 165.0 + 15.0 * pixel }, picture_turn)
+  near = Vector { x: -245.0, y: 32.0 + 5.0 * pixel }
+  wide = Vector { x: -379.0, y: 165.0 + 15.0 * pixel }
 
-  flick(tab, near.x, near.x + 5.0 * pixel, near.y)
+  // These go across the top of the picture, however it's turned.
+  (top, rightward) = (mouse.in_world(on_door), mouse.in_world(Vector { x: pixel }))
+
+  mouse.flick([near, near + rightward * 5.0])
   expect tab.count(css(".tourist")) == 1 and meeting_point(tab) == Vector { x: 430.0 }
   tab.click("Stop following")
 
-  flick(tab, wide.x, wide.x, wide.y)
+  mouse.click_at(wide)
   expect tab.count(css(".tourist")) == 0 and meeting_point(tab).x < 0.0
 
-  flick(tab, 0.0, 5.0 * pixel, -150.0)
+  mouse.flick([top, top + rightward * 5.0])
   expect tab.attribute("Brake", "aria-pressed") == "true"
-  flick(tab, 0.0, 15.0 * pixel, -150.0)
+  mouse.flick([top, top + rightward * 15.0])
   expect tab.attribute("Brake", "aria-pressed") == "false"
 }
 
 test "turning the screen under a resting hand doesn't spin the door" {
   set_time_limit(120s)
-  tab = open_tab("/")
-  tab.resize(800, 700)
+  var mouse = Mouse(800, 700, frame_rate: 60)
+  tab = mouse.tab
   tab.click("Brake")
-  press_at(tab, 0.0, -150.0)
-  tab.resize(700, 800)
-  tab.point_at(css("#stage"), 1.0, -150.0)
+  mouse.press_at(on_door)
+  mouse.resize(700, 800)
+  mouse.jump_to(mouse.in_world(Vector { x: 1.0, y: -150.0 }))
   wait(200ms)
   expect rpm(tab) == 0.0
 }
 
 test "any change of the window's size ends a press, with no drag and no tap" {
   set_time_limit(120s)
-  tab = open_tab("/")
+  var mouse = Mouse(1280, 800, frame_rate: 60)
+  tab = mouse.tab
   for key in ["b", "p"] { tab.press(key) }
   for (width, height) in [(700, 800), (390, 800), (800, 390), (1280, 800)] {
     for y in [-150.0, -280.0] {
-      tab.resize(800, 700)
-      press_at(tab, -40.0, y)
-      tab.resize(width, height)
+      mouse.resize(800, 700)
+      mouse.press_at(Vector { x: -40.0, y })
+      mouse.resize(width, height)
       expect tab.count(css(".grabbing")) == 0
-      tab.point_at(css("#stage"), -39.0, y)
+      mouse.jump_to(mouse.in_world(Vector { x: -39.0, y }))
       tab.pointer_up()
       expect tab.attribute("Brake", "aria-pressed") == "true"
         and meeting_point(tab) == Vector { x: 430.0 }
@@ -246,7 +243,7 @@ fn press_flung_rider(edit both: Twin) -> Person {
   both.press(:left)
   both.play(3)
   rider = deepest_rider(both)
-  press_at(both.tab, rider.position().x, rider.position().y)
+  both.mouse.press_at(rider.position())
   rider
 }
 
@@ -274,7 +271,7 @@ test "the door never feels a short press on anyone, whatever it's doing and howe
   for who in 0..21 {
     if who % 3 == 0 { both.press(keys[who / 3]) }
     if both.scene.people[who].place is :door(_) { riders += 1 }
-    both.tab.finger_down(css("#stage"), both.spot_of(who).x, both.spot_of(who).y)
+    both.mouse.put_finger_at(both.spot_of(who))
     both.play(2)
     if ending == :resized { both.tab.resize(1281 + who, 800) }
     if ending == :canceled { both.tab.cancel_touch() } else { both.tab.finger_up() }
@@ -324,12 +321,12 @@ test "a drag that starts on a rider takes hold at once, and pulls by its whole a
   both.press(:b)
   both.play(3)
   start = deepest_rider(both).position()
-  press_at(both.tab, start.x, start.y)
+  both.mouse.press_at(start)
 
   // The first of these moves is too small to be a drag.
   for angle in [-0.06, -0.5] {
     both.play(1)
-    both.tab.point_at(css("#stage"), turned(start, angle).x, turned(start, angle).y)
+    both.mouse.jump_to(turned(start, angle))
   }
 
   // The wait runs out while the door is catching up, and mustn't cut the pull short.
@@ -346,7 +343,7 @@ test "a press on the bare door takes hold at once" {
   var both = Twin(1280, 800)
   both.press(:left)
   both.play(3)
-  press_at(both.tab, 0.0, -150.0)
+  both.mouse.press_at(on_door)
   both.put_hand_on()
   both.play(2)
   both.check_in_step()

@@ -1,9 +1,9 @@
 // The ticket's cases and the other rules for sliding, on the page.
 import test_tabs { BrowserTab, becomes_true, css, wait }
-import ./helpers/mouse { Mouse, open_card, story }
+import ./helpers/mouse { Mouse, open_card }
 import ./helpers/playing { ada, bao, greta, hugo }
 import ./helpers/reading {
-  door_degrees, everyone, meeting_point, numbers_shown, people_under, position_of, rpm,
+  door_degrees, everyone, meeting_point, numbers_shown, people_under, position_of, rpm, story,
 }
 import ./sim/cast { guide }
 import ./sim/space { Vector }
@@ -221,14 +221,15 @@ test "a new group lets go, and the rest of that drag slides none of them" {
 
 test "a finger can slide, a second one changes nothing, and a canceled touch lets go" {
   set_time_limit(120s)
-  (tab, stage) = (paused_page().tab, css("#stage"))
+  mouse = paused_page()
+  tab = mouse.tab
   others = all_but(tab, greta)
-  tab.finger_down(stage, -511.0, 132.0)
-  tab.finger_move(stage, -511.0, 200.0)
-  tab.finger_down(stage, -100.0, 0.0, finger: 2)
-  tab.finger_move(stage, -100.0, -80.0, finger: 2)
+  mouse.put_finger_at(Vector { x: -511.0, y: 132.0 })
+  mouse.move_finger_to(Vector { x: -511.0, y: 200.0 })
+  mouse.put_finger_at(Vector { x: -100.0, y: 0.0 }, finger: 2)
+  mouse.move_finger_to(Vector { x: -100.0, y: -80.0 }, finger: 2)
   tab.finger_up(finger: 2)
-  tab.finger_move(stage, aside.x, aside.y)
+  mouse.move_finger_to(aside)
   tab.cancel_touch()
   expect is_at(tab, greta, aside) and tab.count(css(".sliding")) == 0
   expect all_but(tab, greta) == others and door_degrees(tab) == 45.0 and tab.is_visible("Play")

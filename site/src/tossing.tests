@@ -1,9 +1,9 @@
 // The ticket's cases and the other rules for tossing, on the page.
 import test_tabs { BrowserTab, css, open_tab, wait }
-import ./helpers/mouse { Mouse, open_card, story }
+import ./helpers/mouse { Mouse, open_card }
 import ./helpers/picture { laid_out }
 import ./helpers/playing { greta }
-import ./helpers/reading { numbers_of, numbers_shown, position_of }
+import ./helpers/reading { numbers_of, numbers_shown, position_of, story }
 import ./sim/cast { guide }
 import ./sim/space { Vector }
 import ./sim/world { World }

@@ -1,9 +1,9 @@
 // The ticket's cases and the other rules for tugging, on the page.
-import test_tabs { BrowserTab, becomes_true, css, open_tab, wait }
-import ./helpers/mouse { Mouse, open_card, story }
+import test_tabs { BrowserTab, becomes_true, css, wait }
+import ./helpers/mouse { Mouse, open_card }
 import ./helpers/playing { ada, bao, greta, hugo }
 import ./helpers/reading {
-  door_degrees, meeting_point, numbers_of, numbers_shown, people_under, position_of, rpm,
+  door_degrees, meeting_point, numbers_of, numbers_shown, people_under, position_of, rpm, story,
 }
 import ./helpers/twin { Twin }
 import ./picking
@@ -175,19 +175,19 @@ test "a drag from outside the drum that picks a rider still turns the door" {
   while both.scene.people[guide].place is :floor(_) { both.play(1) }
   start = both.spot_of(guide).with_length(203.0)
   expect picking.person_at(both.scene.people, start, 0.0) == guide
-  both.tab.point_at(css("#stage"), start.x, start.y)
-  both.tab.pointer_down()
-  both.tab.point_at(css("#stage"), start.x, start.y + 40.0)
+  both.mouse.press_at(start)
+  both.mouse.jump_to(start + Vector { y: 40.0 })
   expect both.tab.count(css(".grabbing")) == 1 and is_nobody_held(both.tab)
 }
 
 test "a finger can tug, a second one changes nothing, and a canceled touch lets go" {
   set_time_limit(120s)
-  (tab, stage) = (open_tab("/"), css("#stage"))
-  tab.finger_down(stage, -511.0, 132.0)
-  tab.finger_move(stage, -511.0, 252.0)
-  tab.finger_down(stage, -511.0, -132.0, finger: 2)
-  tab.finger_move(stage, -511.0, -252.0, finger: 2)
+  var mouse = Mouse(1280, 800, frame_rate: 60)
+  tab = mouse.tab
+  mouse.put_finger_at(Vector { x: -511.0, y: 132.0 })
+  mouse.move_finger_to(Vector { x: -511.0, y: 252.0 })
+  mouse.put_finger_at(Vector { x: -511.0, y: -132.0 }, finger: 2)
+  mouse.move_finger_to(Vector { x: -511.0, y: -252.0 }, finger: 2)
   tab.finger_up(finger: 2)
   wait(1s)
   expect is_held(tab, greta) and position_of(tab, greta).y > 240.0

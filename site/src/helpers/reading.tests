@@ -46,6 +46,8 @@ pub fn numbers_shown(tab: BrowserTab, selector: Str) -> List<Int> {
   tab.texts(css(selector)).map(text => text.to_int() else panic("it isn't a whole number"))
 }
 
+pub fn story(tab: BrowserTab) -> Text { tab.texts(css(".story"))[0] }
+
 // Whether each match's text is at least 11 pixels, which makes its box 12 high. The matches have to
 // be inline, and on one line each.
 pub fn is_legible(tab: BrowserTab, selector: Str) -> Bool {

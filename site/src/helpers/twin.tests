@@ -1,26 +1,24 @@
 // A page, and a world with no page that's played in step with it. The world says where the referee
 // has things, so a test can hold the picture against it.
-import test_tabs { BrowserTab, open_blank_tab, wait }
+import test_tabs { BrowserTab, wait }
 import ../hotel { Booking }
 import ../sim/space { Vector }
 import ../sim/world { World }
+import ./mouse { Mouse }
 import ./picture { turned }
 import ./reading { door_degrees, position_of }
 
 // A page's random numbers are the same in every test, and this is the first that hotel.book draws.
 const booking_seed = 359_800
 
-pub type Twin { pub readonly tab: BrowserTab, pub readonly scene: World, is_upright: Bool }
+// What the mouse does is only done to the page.
+pub type Twin { pub readonly tab: BrowserTab, pub readonly scene: World, pub mouse: Mouse }
 
 pub type Key = left | right | r | b | g
 
 pub fn Twin.new(width: Int, height: Int, has_touch_screen: Bool = false) -> Twin {
-  tab = open_blank_tab()
-  if has_touch_screen { tab.add_touch_screen() }
-  tab.visit("/")
-  tab.resize(width, height)
-  tab.set_frame_rate(10)
-  Twin { tab, scene: World(21, 1), is_upright: height > width }
+  mouse = Mouse(width, height, has_touch_screen: has_touch_screen)
+  Twin { tab: mouse.tab, scene: World(21, 1), mouse }
 }
 
 // The coach is the group that the page starts with, and the others are booked from the menu.
@@ -60,7 +58,8 @@ pub fn Twin.put_hand_on(edit self, pull: F64 = 0.0) {
 
 // Where a point of the floor plan belongs in the view box. In a tall window, north is to the left.
 pub fn Twin.point(self, centimeters: F64, degrees: F64) -> Vector {
-  turned(Vector { y: -centimeters }, (degrees - if @is_upright { 90.0 } else { 0.0 }).to_radians())
+  north = if @mouse.is_upright { -90.0 } else { 0.0 }
+  turned(Vector { y: -centimeters }, (north + degrees).to_radians())
 }
 
 pub fn Twin.wing_degrees(self, wing: Int) -> F64 {

@@ -73,12 +73,10 @@ test "meeting people goes round the whole group, and a smaller group closes the 
 
 test "a tap on a tourist follows them, and doesn't send the guide" {
   set_time_limit(120s)
-  tab = open_tab("/")
+  var mouse = Mouse(1280, 800)
+  tab = mouse.tab
   tab.click("Pause")
-  there = position_of(tab, 9)
-  tab.point_at(css("#stage"), there.x + 10.0, there.y)
-  tab.pointer_down()
-  tab.pointer_up()
+  mouse.click_at(position_of(tab, 9) + Vector { x: 10.0 })
   expect tab.texts(css(".tourist h2")) == [World(21, 1).people[9].profile.name]
   expect meeting_point(tab) == Vector { x: 430.0 } and tab.is_visible("Play")
   tab.click("Stop following")
@@ -87,12 +85,10 @@ test "a tap on a tourist follows them, and doesn't send the guide" {
 
 test "an unhurried click on someone who's walking follows them" {
   set_time_limit(120s)
-  tab = open_tab("/")
-  tab.set_frame_rate(10)
+  var mouse = Mouse(1280, 800)
+  tab = mouse.tab
   wait(400ms)
-  there = position_of(tab, 0)
-  tab.point_at(css("#stage"), there.x, there.y)
-  tab.pointer_down()
+  mouse.press_on(0)
   wait(400ms)
   tab.pointer_up()
   expect tab.texts(css(".tourist h2")) == ["Marguerite"]
@@ -100,16 +96,13 @@ test "an unhurried click on someone who's walking follows them" {
 
 test "a tap is on whoever was under it as it landed, wherever they are and however they move" {
   set_time_limit(240s)
-  tab = open_tab("/")
-  tab.resize(1280, 800)
-  tab.set_frame_rate(10)
+  var mouse = Mouse(1280, 800)
+  tab = mouse.tab
   wait(4s)
   for who, person in World(21, 1).people {
     if who % 4 == 0 { tab.press("left") }
     wait(200ms)
-    there = position_of(tab, who)
-    tab.point_at(css("#stage"), there.x, there.y)
-    tab.pointer_down()
+    mouse.press_on(who)
     wait(400ms)
     tab.pointer_up()
     expect tab.texts(css(".tourist h2")) == [person.profile.name]
@@ -120,11 +113,10 @@ test "a tap is on whoever was under it as it landed, wherever they are and howev
 
 test "a tap on someone whose group leaves before it ends follows nobody" {
   set_time_limit(120s)
-  tab = open_tab("/")
+  var mouse = Mouse(1280, 800)
+  tab = mouse.tab
   tab.click("Pause")
-  there = position_of(tab, 20)
-  tab.point_at(css("#stage"), there.x, there.y)
-  tab.pointer_down()
+  mouse.press_on(20)
   tab.press_in("New group", "enter")
   tab.press_in("A minibus of 9", "enter")
   tab.pointer_up()

@@ -90,10 +90,7 @@ test "a pause stops everything and isn't made up afterward, and a fling ends it"
 
 test "the page starts paused for someone who wants less motion" {
   set_time_limit(120s)
-  tab = test_tabs.open_blank_tab()
-  tab.set_reduced_motion(true)
-  tab.visit("/")
-  expect tab.is_visible("Play")
+  expect Mouse(1280, 800, starts_paused: true).tab.is_visible("Play")
 }
 
 test "a new group has the size that its button says, and starts afresh" {

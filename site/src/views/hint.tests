@@ -1,4 +1,5 @@
-import test_tabs { BrowserTab, css, open_tab, wait }
+import test_tabs { css, open_tab, wait }
+import ../helpers/mouse { Mouse }
 import ../helpers/picture { laid_out, shape_of, turned }
 import ../helpers/reading { is_legible, meeting_point, rpm }
 import ../helpers/windows { is_within }
@@ -9,23 +10,14 @@ with test_tabs
 const words = "Drag the door to spin it"
 const lettering = ".hint span"
 
-fn drag_through(tab: BrowserTab, points: [Vector]) {
-  for n, point in points {
-    tab.point_at(css("#stage"), point.x, point.y)
-    if n == 0 { tab.pointer_down() }
-  }
-
-  tab.pointer_up()
-}
-
 test "a drag from the arrow's tail to its head turns the door that way, and the hint goes" {
   set_time_limit(120s)
   (width, height) = each((1280, 800), (320, 568))
-  tab = open_tab("/")
-  tab.resize(width, height)
+  var mouse = Mouse(width, height, frame_rate: 60)
+  tab = mouse.tab
   expect tab.is_visible(words)
   [tail, middle, head, ..] = shape_of(tab, ".hint path").points else panic("there's no arrow")
-  drag_through(tab, [tail, middle, head])
+  mouse.flick([tail, middle, head].map(seen => mouse.in_world(seen)))
   wait(300ms)
 
   // Both of these are negative for counterclockwise.
@@ -37,14 +29,14 @@ test "a drag from the arrow's tail to its head turns the door that way, and the 
 test "a drag turns the door from anywhere on the arrow, even if it's 5 pixels out" {
   set_time_limit(240s)
   (width, height) = each((320, 480), (568, 280), (1280, 800))
-  tab = open_tab("/")
-  tab.resize(width, height)
+  var mouse = Mouse(width, height, frame_rate: 60)
+  tab = mouse.tab
   pixel = 400.0 / tab.bounding_box(css(".handle")).width
   for point in shape_of(tab, ".hint path").points {
     for miss in [-5.0, 5.0] {
       tab.reload()
-      start = point + point.with_length(miss * pixel)
-      drag_through(tab, [start, turned(start, -0.5)])
+      start = mouse.in_world(point + point.with_length(miss * pixel))
+      mouse.flick([start, turned(start, -0.5)])
       wait(100ms)
       expect rpm(tab) < -10.0
     }
