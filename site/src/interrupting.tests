@@ -1,7 +1,7 @@
 // What's left of a press once something has interrupted it.
 import test_tabs { BrowserTab, css, wait }
 import ./helpers/mouse { Mouse }
-import ./helpers/playing { greta, hugo }
+import ./helpers/playing { greta, gretas_corner, gretas_start, hugo, in_c }
 import ./helpers/reading { door_degrees, meeting_point, position_of }
 import ./sim/space { Vector }
 
@@ -59,7 +59,7 @@ test "Help ends any press, moved or not, paused or playing, and the rest of it d
   set_time_limit(240s)
   var mouse = Mouse(1280, 800, starts_paused: true)
   (tab, pressed, is_paused) = (mouse.tab, each(Pressed.all), each(true, false))
-  mouse.slide(greta, Vector { x: -110.0 })
+  mouse.slide(greta, in_c)
   for has_moved in [false, true] {
     for sequel in Sequel.all {
       if tab.is_visible("Play") != is_paused { tab.press("p") }
@@ -94,7 +94,7 @@ test "another tab or the browser's menu ends the mouse's still press on someone 
   set_time_limit(120s)
   var mouse = Mouse(1280, 800, starts_paused: true)
   (tab, is_menu) = (mouse.tab, each(false, true))
-  mouse.slide(greta, Vector { x: -110.0 })
+  mouse.slide(greta, in_c)
   for (who, is_paused) in [(greta, true), (hugo, true), (hugo, false)] {
     if not is_paused { tab.press("p") }
     before = traces_of_press(tab)
@@ -116,10 +116,10 @@ test "a finger's long press, which asks for the browser's menu, still opens a ca
   set_time_limit(120s)
   mouse = Mouse(1280, 800, starts_paused: true)
   (tab, is_drag) = (mouse.tab, each(false, true))
-  mouse.put_finger_at(Vector { x: -511.0, y: 132.0 })
+  mouse.put_finger_at(gretas_start)
   wait(1s)
   tab.fire_event(css("#stage"), "contextmenu")
-  if is_drag { mouse.move_finger_to(Vector { x: -511.0, y: 252.0 }) }
+  if is_drag { mouse.move_finger_to(gretas_corner) }
   tab.finger_up()
   expect (position_of(tab, greta).y > 250.0) == is_drag
   expect tab.count(css(".tourist")) == if is_drag { 0 } else { 1 }

@@ -5,7 +5,7 @@ import test_tabs { BrowserTab, css, wait }
 import ./helpers/mouse { Mouse }
 import ./helpers/picture { shapes_of }
 import ./helpers/playing { ada, greta, hugo }
-import ./helpers/reading { everyone, meeting_point, position_of }
+import ./helpers/reading { everyone, meeting_point, pixel_size, position_of }
 import ./sim/cast { guide }
 import ./sim/space { Vector, angle_between }
 import ./sim/world { World }
@@ -71,7 +71,7 @@ test "a tap picks the body that's on top, or else the nearest within 10 pixels, 
 
   bodies = bodies_on(tab)
   riders = bodies.filter(body => body.seam[0].length() < 200.0)
-  reach = 10.0 * 400.0 / tab.bounding_box(css(".handle")).width
+  reach = 10.0 * pixel_size(tab)
   for _ in 0..60 {
     seam = riders[rng.below(riders.size)].seam
     point = seam[rng.below(seam.size)] + Vector.toward(rng.float() * tau) * (rng.float() * 20.0)

@@ -1,7 +1,7 @@
 import test_tabs { becomes_true, css, wait }
 import ./helpers/mouse { Mouse }
 import ./helpers/picture { turned }
-import ./helpers/reading { door_degrees, meeting_point, position_of, rpm }
+import ./helpers/reading { door_degrees, meeting_point, pixel_size, position_of, rpm }
 import ./helpers/twin { Key, Twin }
 import ./sim/person { Person }
 
@@ -178,7 +178,7 @@ test "at any size of picture, a tap may be 5 pixels out, and 15 is a drag or a m
   var mouse = Mouse(width, height, frame_rate: 60)
   tab = mouse.tab
   for key in ["b", "p"] { tab.press(key) }
-  pixel = 400.0 / tab.bounding_box(css(".handle")).width
+  pixel = pixel_size(tab)
 
   // The guide stands alone at x = -245, and is 64 cm wide. The rows behind her end by y = 165.
   near = Vector { x: -245.0, y: 32.0 + 5.0 * pixel }

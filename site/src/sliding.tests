@@ -1,21 +1,17 @@
 // The ticket's cases and the other rules for sliding, on the page.
 import test_tabs { BrowserTab, becomes_true, css, wait }
 import ./helpers/mouse { Mouse, open_card }
-import ./helpers/playing { ada, bao, greta, hugo }
+import ./helpers/playing {
+  ada, bao, greta, gretas_corner, gretas_start, hugo, hugos_corner, hugos_start, in_c,
+}
 import ./helpers/reading {
-  door_degrees, everyone, meeting_point, numbers_shown, people_under, position_of, rpm, story,
+  bowled_over, door_degrees, everyone, grips_lost, meeting_point, numbers_shown, people_under,
+  position_of, rpm, story,
 }
 import ./sim/cast { guide }
 import ./sim/space { Vector }
 
 with test_tabs
-
-// This is 1.2 m sideways from where Greta starts.
-const aside = Vector { x: -511.0, y: 252.0 }
-
-const in_c = Vector { x: -110.0 }
-
-fn paused_page() -> Mouse { Mouse(1280, 800, starts_paused: true) }
 
 fn is_at(tab: BrowserTab, who: Int, point: Vector) -> Bool {
   position_of(tab, who).distance_to(point) < 2.0
@@ -27,8 +23,6 @@ fn all_but(tab: BrowserTab, slid: Int) -> List<Vector> {
 
 fn figures(tab: BrowserTab) -> List<Text> { tab.texts(css("header dd, .speed")) }
 fn headcount(tab: BrowserTab) -> List<Int> { numbers_shown(tab, "#outside, .riders b, #inside") }
-fn grips_lost(tab: BrowserTab) -> Int { numbers_shown(tab, ".mishaps dd")[0] }
-fn bowled_over(tab: BrowserTab) -> Int { numbers_shown(tab, "#bowled-over")[0] }
 
 test "Greta follows the pointer at once with no band, and all else stays as it was" {
   set_time_limit(120s)
@@ -37,21 +31,21 @@ test "Greta follows the pointer at once with no band, and all else stays as it w
   tab = mouse.tab
   (others, shown) = (all_but(tab, greta), figures(tab))
   mouse.press_on(greta)
-  mouse.jump_to(aside)
-  expect is_at(tab, greta, aside) and tab.count(css(".band")) == 0
+  mouse.jump_to(gretas_corner)
+  expect is_at(tab, greta, gretas_corner) and tab.count(css(".band")) == 0
   expect tab.count(css(".sliding")) == 1
   tab.pointer_up()
   wait(1s)
-  expect is_at(tab, greta, aside) and tab.is_visible("Play")
+  expect is_at(tab, greta, gretas_corner) and tab.is_visible("Play")
   expect tab.count(css(".tourist, .sliding")) == 0
   expect all_but(tab, greta) == others and figures(tab) == shown and door_degrees(tab) == 45.0
 }
 
 test "Greta stays where she's whipped to, and sets off at a walk" {
   set_time_limit(120s)
-  var mouse = paused_page()
-  (tab, end) = (mouse.tab, aside + Vector { x: 300.0 })
-  mouse.slide(greta, aside)
+  var mouse = Mouse(1280, 800, starts_paused: true)
+  (tab, end) = (mouse.tab, gretas_corner + Vector { x: 300.0 })
+  mouse.slide(greta, gretas_corner)
   mouse.press_on(greta)
   mouse.glide_to(end, 100ms)
   tab.pointer_up()
@@ -66,7 +60,7 @@ test "Greta stays where she's whipped to, and sets off at a walk" {
 
 test "Hugo's grip breaks during the pause, Bao stays put, and they then find each other" {
   set_time_limit(120s)
-  var mouse = paused_page()
+  var mouse = Mouse(1280, 800, starts_paused: true)
   tab = mouse.tab
   (start, others) = (position_of(tab, hugo), all_but(tab, hugo))
   open_card(tab, hugo)
@@ -84,11 +78,11 @@ test "Hugo's grip breaks during the pause, Bao stays put, and they then find eac
 
 test "Hugo and Bao have question marks once they're parted, and hearts as they're reunited" {
   set_time_limit(120s)
-  var mouse = paused_page()
+  var mouse = Mouse(1280, 800, starts_paused: true)
   tab = mouse.tab
-  mouse.slide(hugo, Vector { x: -511.0, y: -252.0 })
+  mouse.slide(hugo, hugos_corner)
   expect grips_lost(tab) == 1 and people_under(tab, "question") == [bao, hugo]
-  mouse.slide(hugo, Vector { x: -511.0, y: -132.0 })
+  mouse.slide(hugo, hugos_start)
   tab.press("p")
   expect becomes_true(2s, () => numbers_shown(tab, ".mishaps dd")[1] == 1)
   expect people_under(tab, "heart") == [bao, hugo] and people_under(tab, "question").is_empty()
@@ -96,9 +90,9 @@ test "Hugo and Bao have question marks once they're parted, and hearts as they'r
 
 test "Hugo is slid through the crowd into Greta's line, and T bowls him over" {
   set_time_limit(120s)
-  var mouse = paused_page()
-  (tab, in_line) = (mouse.tab, aside - aside.with_length(80.0))
-  mouse.slide(greta, aside)
+  var mouse = Mouse(1280, 800, starts_paused: true)
+  (tab, in_line) = (mouse.tab, gretas_corner - gretas_corner.with_length(80.0))
+  mouse.slide(greta, gretas_corner)
   others = all_but(tab, hugo)
   mouse.slide(hugo, in_line)
   expect is_at(tab, hugo, in_line) and all_but(tab, hugo) == others
@@ -111,7 +105,7 @@ test "Hugo is slid through the crowd into Greta's line, and T bowls him over" {
 
 test "Greta is dropped on Ada, they squash apart, and the whole group gets to the lobby" {
   set_time_limit(240s)
-  var mouse = paused_page()
+  var mouse = Mouse(1280, 800, starts_paused: true)
   tab = mouse.tab
   adas = position_of(tab, ada)
   mouse.slide(greta, adas)
@@ -125,7 +119,7 @@ test "Greta is dropped on Ada, they squash apart, and the whole group gets to th
 
 test "P lets go of the guide where she is, the rest of that drag does nothing, and the next tugs" {
   set_time_limit(120s)
-  var mouse = paused_page()
+  var mouse = Mouse(1280, 800, starts_paused: true)
   (tab, there) = (mouse.tab, Vector { x: -245.0, y: 150.0 })
   mouse.press_on(guide)
   mouse.glide_to(there, 300ms)
@@ -140,13 +134,13 @@ test "P lets go of the guide where she is, the rest of that drag does nothing, a
   tab.pointer_up()
   expect meeting_point(tab) == Vector { x: 430.0 }
   mouse.press_on(greta)
-  mouse.jump_to(aside)
-  expect tab.count(css(".band")) == 1 and not is_at(tab, greta, aside)
+  mouse.jump_to(gretas_corner)
+  expect tab.count(css(".band")) == 1 and not is_at(tab, greta, gretas_corner)
 }
 
 test "a drag right across the door leaves Greta in the compartment that she went into" {
   set_time_limit(120s)
-  var mouse = paused_page()
+  var mouse = Mouse(1280, 800, starts_paused: true)
   tab = mouse.tab
   open_card(tab, greta)
   mouse.press_on(greta)
@@ -155,17 +149,17 @@ test "a drag right across the door leaves Greta in the compartment that she went
   mouse.glide_to(Vector { x: 400.0 }, 500ms)
   expect tab.texts(css(".verdict")) == ["In compartment C."] and door_degrees(tab) == 45.0
   expect headcount(tab) == [20, 0, 0, 1, 0, 0]
-  mouse.glide_to(aside, 500ms)
-  expect is_at(tab, greta, aside) and tab.is_visible("Play")
+  mouse.glide_to(gretas_corner, 500ms)
+  expect is_at(tab, greta, gretas_corner) and tab.is_visible("Play")
 }
 
 test "T does nothing to someone who's being slid, and the keys that leave the pause on don't let go" {
   set_time_limit(120s)
-  var mouse = paused_page()
+  var mouse = Mouse(1280, 800, starts_paused: true)
   tab = mouse.tab
   open_card(tab, greta)
   mouse.press_on(greta)
-  mouse.jump_to(aside)
+  mouse.jump_to(gretas_corner)
   for key in ["t", "b", "g", "s"] { tab.press(key) }
   expect tab.is_visible("Play") and story(tab) != "Tumbling along."
   mouse.jump_to(Vector { x: -300.0, y: 252.0 })
@@ -179,10 +173,10 @@ type Ending = play | fling | reverse | toss_another | resize | help | hide | con
 
 test "whatever ends the pause or interrupts a tug lets go, and a new pause doesn't take hold again" {
   set_time_limit(240s)
-  var mouse = paused_page()
+  var mouse = Mouse(1280, 800, starts_paused: true)
   (tab, ending) = (mouse.tab, each(Ending.all))
   mouse.press_on(greta)
-  mouse.jump_to(aside)
+  mouse.jump_to(gretas_corner)
   match ending {
     :play => tab.press_in("Play", "enter")
     :fling => tab.press("left")
@@ -204,15 +198,15 @@ test "whatever ends the pause or interrupts a tug lets go, and a new pause doesn
   if ends_pause { tab.press("p") }
   mouse.glide_to(Vector { x: -100.0, y: 100.0 }, 100ms)
   tab.pointer_up()
-  expect is_at(tab, greta, aside) and tab.is_visible("Play")
+  expect is_at(tab, greta, gretas_corner) and tab.is_visible("Play")
 }
 
 test "a new group lets go, and the rest of that drag slides none of them" {
   set_time_limit(120s)
-  var mouse = paused_page()
+  var mouse = Mouse(1280, 800, starts_paused: true)
   tab = mouse.tab
   mouse.press_on(each(guide, hugo))
-  mouse.jump_to(aside)
+  mouse.jump_to(gretas_corner)
   for label in ["New group", "A minibus of 9"] { tab.press_in(label, "enter") }
   places = List.filled_by(9, who => position_of(tab, who))
   mouse.glide_to(Vector { x: -300.0, y: 252.0 }, 100ms)
@@ -221,17 +215,17 @@ test "a new group lets go, and the rest of that drag slides none of them" {
 
 test "a finger can slide, a second one changes nothing, and a canceled touch lets go" {
   set_time_limit(120s)
-  mouse = paused_page()
+  mouse = Mouse(1280, 800, starts_paused: true)
   tab = mouse.tab
   others = all_but(tab, greta)
-  mouse.put_finger_at(Vector { x: -511.0, y: 132.0 })
+  mouse.put_finger_at(gretas_start)
   mouse.move_finger_to(Vector { x: -511.0, y: 200.0 })
   mouse.put_finger_at(Vector { x: -100.0, y: 0.0 }, finger: 2)
   mouse.move_finger_to(Vector { x: -100.0, y: -80.0 }, finger: 2)
   tab.finger_up(finger: 2)
-  mouse.move_finger_to(aside)
+  mouse.move_finger_to(gretas_corner)
   tab.cancel_touch()
-  expect is_at(tab, greta, aside) and tab.count(css(".sliding")) == 0
+  expect is_at(tab, greta, gretas_corner) and tab.count(css(".sliding")) == 0
   expect all_but(tab, greta) == others and door_degrees(tab) == 45.0 and tab.is_visible("Play")
 }
 
@@ -250,7 +244,7 @@ test "Greta is left in compartment C, and a new drag slides her out again" {
 
 test "a long press on Greta in C opens her card, a drag keeps her there, and the bare door turns" {
   set_time_limit(120s)
-  var mouse = paused_page()
+  var mouse = Mouse(1280, 800, starts_paused: true)
   tab = mouse.tab
   mouse.slide(greta, in_c)
   mouse.press_on(greta)
@@ -293,7 +287,7 @@ type Start = not_yet | landed | held | dragged
 
 test "however a press on a rider began, it leaves the door and the rest alone during a pause" {
   set_time_limit(240s)
-  var mouse = paused_page()
+  var mouse = Mouse(1280, 800, starts_paused: true)
   (tab, start, is_drag) = (mouse.tab, each(Start.all), each(false, true))
   mouse.slide(greta, in_c)
   if start != :not_yet { tab.press("p") }
@@ -305,17 +299,17 @@ test "however a press on a rider began, it leaves the door and the rest alone du
 
   (hers, others, angle) = (position_of(tab, greta), all_but(tab, greta), door_degrees(tab))
   wait(1s)
-  if is_drag { mouse.glide_to(aside, 200ms) }
+  if is_drag { mouse.glide_to(gretas_corner, 200ms) }
   expect tab.count(css(".grabbing, .band")) == 0
   tab.pointer_up()
   expect tab.is_visible("Play") and door_degrees(tab) == angle and all_but(tab, greta) == others
-  expect is_at(tab, greta, if is_drag and start != :dragged { aside } else { hers })
+  expect is_at(tab, greta, if is_drag and start != :dragged { gretas_corner } else { hers })
   expect tab.count(css(".tourist")) == if is_drag or start == :dragged { 0 } else { 1 }
 }
 
 test "once play goes on, a press that has kept still on a rider has the door, and not their collar" {
   set_time_limit(120s)
-  var mouse = paused_page()
+  var mouse = Mouse(1280, 800, starts_paused: true)
   tab = mouse.tab
   mouse.slide(greta, in_c)
   mouse.press_on(greta)
@@ -332,7 +326,7 @@ test "once play goes on, a press that has kept still on a rider has the door, an
 
 test "a drag on a rider whose group has left since the press doesn't end the pause" {
   set_time_limit(120s)
-  var mouse = paused_page()
+  var mouse = Mouse(1280, 800, starts_paused: true)
   tab = mouse.tab
   mouse.slide(greta, in_c)
   mouse.press_on(greta)

@@ -2,15 +2,13 @@
 import test_tabs { BrowserTab, css, open_tab, wait }
 import ./helpers/mouse { Mouse, open_card }
 import ./helpers/picture { laid_out }
-import ./helpers/playing { greta }
-import ./helpers/reading { numbers_of, numbers_shown, position_of, story }
+import ./helpers/playing { greta, gretas_corner, run_for }
+import ./helpers/reading { bowled_over, numbers_of, numbers_shown, position_of, story }
 import ./sim/cast { guide }
 import ./sim/space { Vector }
 import ./sim/world { World }
 
 with test_tabs
-
-fn bowled_over(tab: BrowserTab) -> Int { numbers_shown(tab, "#bowled-over")[0] }
 
 test "T tosses Greta into the group, and the tally counts the people whom she makes dizzy" {
   set_time_limit(120s)
@@ -26,7 +24,7 @@ test "T tosses Greta into the group, and the tally counts the people whom she ma
 
   var scene = World(21, 1)
   expect scene.toss_toward_axle(greta)
-  playing.run_for(edit scene, 2)
+  run_for(edit scene, 2)
   wait(2s)
   expect bowled_over(tab) == scene.tally.bowled_over and tab.count(css(".mood-dizzy")) == 0
 }
@@ -59,7 +57,7 @@ test "Greta bowls people over if she's released at 6 m/s, but not after a resize
   var mouse = Mouse(1280, 800)
   (tab, interruption) = (mouse.tab, each("none", "resize", "help"))
   mouse.press_on(greta)
-  mouse.glide_to(Vector { x: -511.0, y: 252.0 }, 100ms)
+  mouse.glide_to(gretas_corner, 100ms)
   wait(1500ms)
   mouse.glide_to(Vector { x: -384.0, y: 125.0 }, 300ms)
   if interruption == "resize" { tab.resize(1200, 800) }

@@ -1,9 +1,12 @@
 // The ticket's cases and the other rules for tugging, on the page.
 import test_tabs { BrowserTab, becomes_true, css, wait }
 import ./helpers/mouse { Mouse, open_card }
-import ./helpers/playing { ada, bao, greta, hugo }
+import ./helpers/playing {
+  ada, bao, greta, gretas_corner, gretas_start, hugo, hugos_corner, hugos_start,
+}
 import ./helpers/reading {
-  door_degrees, meeting_point, numbers_of, numbers_shown, people_under, position_of, rpm, story,
+  bowled_over, door_degrees, grips_lost, meeting_point, numbers_of, numbers_shown, people_under,
+  position_of, rpm, story,
 }
 import ./helpers/twin { Twin }
 import ./picking
@@ -22,17 +25,17 @@ test "Greta follows the pointer, and once she's let go she gets to the lobby wit
   set_time_limit(240s)
   (width, height) = each((1280, 800), (320, 568))
   var mouse = Mouse(width, height)
-  (tab, aside) = (mouse.tab, Vector { x: -511.0, y: 252.0 })
+  tab = mouse.tab
   mouse.press_on(greta)
-  mouse.jump_to(aside)
+  mouse.jump_to(gretas_corner)
   wait(1s)
-  expect position_of(tab, greta).distance_to(aside) < 40.0 and is_held(tab, greta)
+  expect position_of(tab, greta).distance_to(gretas_corner) < 40.0 and is_held(tab, greta)
   tab.pointer_up()
   expect is_nobody_held(tab) and tab.count(css(".tourist")) == 0
   expect meeting_point(tab) == Vector { x: 430.0 }
   tab.set_frame_rate(4)
   expect becomes_true(90s, () => numbers_shown(tab, "#inside") == [21])
-  expect numbers_shown(tab, "#bowled-over") == [0]
+  expect bowled_over(tab) == 0
 }
 
 test "the wall stops Greta, and after her collar slips the drag doesn't turn the door" {
@@ -42,7 +45,7 @@ test "the wall stops Greta, and after her collar slips the drag doesn't turn the
   tab.press("b")
   open_card(tab, greta)
   mouse.press_on(greta)
-  mouse.glide_to(Vector { x: -511.0, y: 252.0 }, 500ms)
+  mouse.glide_to(gretas_corner, 500ms)
   mouse.glide_to(Vector { x: 100.0, y: 252.0 }, 1500ms)
   wait(3s)
   here = position_of(tab, greta)
@@ -93,12 +96,12 @@ test "Bao goes along with Hugo until he's yanked away, and they find each other 
   expect story(tab) == "Being dragged, holding on to Bao."
   mouse.glide_to(Vector { x: -111.0, y: -232.0 }, 200ms)
   wait(200ms)
-  expect story(tab) == "Being dragged." and numbers_shown(tab, ".mishaps dd")[0] == 1
+  expect story(tab) == "Being dragged." and grips_lost(tab) == 1
   expect position_of(tab, bao).distance_to(position_of(tab, hugo)) > 114.0
 
   // Meanwhile the door parts other people, and each of the ten pairs is counted once.
   wait(800ms)
-  expect numbers_shown(tab, ".mishaps dd")[0] == 10 - tab.count(css(".arms"))
+  expect grips_lost(tab) == 10 - tab.count(css(".arms"))
   tab.pointer_up()
   expect becomes_true(10s, () => story(tab).ends_with("holding on to Bao."))
 }
@@ -184,10 +187,10 @@ test "a finger can tug, a second one changes nothing, and a canceled touch lets 
   set_time_limit(120s)
   var mouse = Mouse(1280, 800, frame_rate: 60)
   tab = mouse.tab
-  mouse.put_finger_at(Vector { x: -511.0, y: 132.0 })
-  mouse.move_finger_to(Vector { x: -511.0, y: 252.0 })
-  mouse.put_finger_at(Vector { x: -511.0, y: -132.0 }, finger: 2)
-  mouse.move_finger_to(Vector { x: -511.0, y: -252.0 }, finger: 2)
+  mouse.put_finger_at(gretas_start)
+  mouse.move_finger_to(gretas_corner)
+  mouse.put_finger_at(hugos_start, finger: 2)
+  mouse.move_finger_to(hugos_corner, finger: 2)
   tab.finger_up(finger: 2)
   wait(1s)
   expect is_held(tab, greta) and position_of(tab, greta).y > 240.0
@@ -202,7 +205,7 @@ test "an interruption lets go without a toss, and the rest of that drag does not
   var mouse = Mouse(1280, 800)
   (tab, interruption) = (mouse.tab, each(Interruption.all))
   mouse.press_on(greta)
-  mouse.glide_to(Vector { x: -511.0, y: 252.0 }, 300ms)
+  mouse.glide_to(gretas_corner, 300ms)
   mouse.glide_to(Vector { x: -331.0, y: 252.0 }, 300ms)
   expect is_held(tab, greta)
   match interruption {

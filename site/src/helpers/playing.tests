@@ -1,4 +1,4 @@
-// Helpers that let time pass in a world.
+// The people and places that the tests name, and helpers that let time pass in a world.
 import ../rules/plan { ticks_per_second }
 import ../sim/space { Vector }
 import ../sim/world { World }
@@ -8,6 +8,17 @@ pub const greta = 16
 pub const ada = 17
 pub const bao = 19
 pub const hugo = 20
+
+// Greta and Hugo start at the ends of the back row, and each has clear floor 1.2 m further out.
+pub const gretas_start = Vector { x: -511.0, y: 132.0 }
+pub const gretas_corner = Vector { x: -511.0, y: 252.0 }
+pub const hugos_start = Vector { x: -511.0, y: -132.0 }
+pub const hugos_corner = Vector { x: -511.0, y: -252.0 }
+
+// This is in compartment C, which faces the street until the door turns.
+pub const in_c = Vector { x: -110.0 }
+
+pub fn speed_of(scene: World, who: Int) -> F64 { scene.people[who].body.velocity.length() }
 
 pub fn run_for(edit scene: World, seconds: Int) {
   for _ in 0..seconds * ticks_per_second { scene.tick() }

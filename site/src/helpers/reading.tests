@@ -19,6 +19,9 @@ pub fn rpm(tab: BrowserTab) -> F64 {
   if tab.texts(css(".speed small")) == ["counterclockwise"] { -speed } else { speed }
 }
 
+// How many centimeters a pixel covers, going by the drum, which is 4 m across.
+pub fn pixel_size(tab: BrowserTab) -> F64 { 400.0 / tab.bounding_box(css(".handle")).width }
+
 pub fn position_of(tab: BrowserTab, who: Int) -> Vector {
   drawn_at = numbers_of(tab, "#person-{who}", "transform")
   Vector { x: drawn_at[0], y: drawn_at[1] }
@@ -46,6 +49,8 @@ pub fn numbers_shown(tab: BrowserTab, selector: Str) -> List<Int> {
   tab.texts(css(selector)).map(text => text.to_int() else panic("it isn't a whole number"))
 }
 
+pub fn grips_lost(tab: BrowserTab) -> Int { numbers_shown(tab, ".mishaps dd")[0] }
+pub fn bowled_over(tab: BrowserTab) -> Int { numbers_shown(tab, "#bowled-over")[0] }
 pub fn story(tab: BrowserTab) -> Text { tab.texts(css(".story"))[0] }
 
 // Whether each match's text is at least 11 pixels, which makes its box 12 high. The matches have to

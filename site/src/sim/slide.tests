@@ -1,4 +1,4 @@
-import ../helpers/playing { ada, bao, greta, hugo, run_for, run_until }
+import ../helpers/playing { ada, bao, greta, gretas_corner, hugo, run_for, run_until, speed_of }
 import ./cast { guide }
 import ./pair
 import ./world { Tally, World }
@@ -22,7 +22,7 @@ test "someone who's slid through the crowd is at the pointer, and nothing else h
   var scene = World(21, 1)
   run_for(edit scene, each(0, 2))
   before = copy scene
-  for point in [Vector { x: -511.0, y: 252.0 }, Vector { x: -300.0, y: -270.0 }] {
+  for point in [gretas_corner, Vector { x: -300.0, y: -270.0 }] {
     scene.slide(greta, point)
     expect is_at(scene, greta, point) and scene.people[greta].body.velocity == Vector {}
   }
@@ -171,7 +171,7 @@ test "a grip breaks as it's overstretched, is counted once, and isn't mended dur
 test "someone who's slid from the middle of a family loses both grips" {
   var scene = World(21, 1)
   expect scene.held_by(4) == [3, 5]
-  scene.slide(4, Vector { x: -511.0, y: 252.0 })
+  scene.slide(4, gretas_corner)
   expect scene.held_by(4).is_empty() and scene.tally.lost_grips == 2
 }
 
@@ -192,8 +192,6 @@ test "a grip breaks if a wing comes between two companions, however near they ar
   expect pair.gap_between(scene.people[hugo], scene.people[bao]) < 10.0
   expect scene.held_by(hugo).is_empty() and scene.tally.lost_grips == 1
 }
-
-fn speed_of(scene: World, who: Int) -> F64 { scene.people[who].body.velocity.length() }
 
 fn distance_between(scene: World, first: Int, second: Int) -> F64 {
   scene.people[first].position().distance_to(scene.people[second].position())

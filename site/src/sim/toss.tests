@@ -1,4 +1,4 @@
-import ../helpers/playing { drag_to, greta, hugo, run_for, run_until, take_hold_of }
+import ../helpers/playing { drag_to, greta, hugo, run_for, run_until, speed_of, take_hold_of }
 import ../rules/plan
 import ./cast { guide }
 import ./world { World }
@@ -15,8 +15,6 @@ fn wind_up(edit scene: World, who: Int, toward: Vector, speed: F64) {
   scene.pull_collar_to(toward)
   expect run_until(edit scene, 1, now => now.people[who].body.velocity.length() >= speed)
 }
-
-fn speed_of(scene: World, who: Int) -> F64 { scene.people[who].body.velocity.length() }
 
 test "a release at 3 m/s is a toss, and a slower one, or a dropped collar, isn't" {
   var scene = World(1, 1), tosses = 0

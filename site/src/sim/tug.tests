@@ -1,4 +1,6 @@
-import ../helpers/playing { ada, bao, drag_to, greta, hugo, run_for, run_until, take_hold_of }
+import ../helpers/playing {
+  ada, bao, drag_to, greta, gretas_corner, hugo, run_for, run_until, take_hold_of,
+}
 import ./cast { guide }
 import ./world { World }
 
@@ -34,7 +36,7 @@ test "on clear floor, a second brings someone within 40 cm of the pointer, and t
 fn greta_at_the_wall() -> World {
   var scene = World(21, 1)
   take_hold_of(edit scene, greta)
-  drag_to(edit scene, Vector { x: -511.0, y: 252.0 }, 0.5)
+  drag_to(edit scene, gretas_corner, 0.5)
   drag_to(edit scene, Vector { x: 100.0, y: 252.0 }, 1.5)
   run_for(edit scene, 3)
   scene

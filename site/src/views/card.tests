@@ -1,7 +1,7 @@
 import test_tabs { BoundingBox, BrowserTab, becomes_true, css, open_tab, wait }
 import ../helpers/mouse { Mouse }
 import ../helpers/picture { laid_out }
-import ../helpers/playing { greta, hugo }
+import ../helpers/playing { greta, gretas_corner, hugo }
 import ../helpers/reading { is_legible, meeting_point, numbers_in, numbers_of, position_of, rpm }
 import ../helpers/twin { Twin }
 import ../helpers/windows { is_within }
@@ -106,7 +106,7 @@ test "a tap is on whoever was under it as it landed, wherever they are and howev
     wait(400ms)
     tab.pointer_up()
     expect tab.texts(css(".tourist h2")) == [person.profile.name]
-    expect numbers_of(tab, ".meeting-point", "transform") == [430.0, 0.0]
+    expect meeting_point(tab) == Vector { x: 430.0 }
     tab.click("Stop following")
   }
 }
@@ -220,10 +220,10 @@ test "Greta's card leaves her shot at Hugo in view, and changes sides once she's
   set_time_limit(240s)
   (width, height) = each((1280, 800), (1024, 768), (1920, 1080))
   var mouse = Mouse(width, height, starts_paused: true)
-  (tab, hers, his) = (mouse.tab, Vector { x: -511.0, y: 252.0 }, Vector { x: -439.0, y: 217.0 })
-  mouse.slide(greta, hers)
+  (tab, his) = (mouse.tab, Vector { x: -439.0, y: 217.0 })
+  mouse.slide(greta, gretas_corner)
   mouse.slide(hugo, his)
-  mouse.click_at(hers)
+  mouse.click_at(gretas_corner)
   card = tab.bounding_box(css(".tourist"))
   expect tab.texts(css(".tourist h2")) == ["Greta"] and card.x > door_box(tab).x
   for who in [greta, hugo] {

@@ -1,7 +1,9 @@
 import test_tabs { css, open_tab, wait }
 import ../helpers/mouse { Mouse }
-import ../helpers/playing { hugo }
-import ../helpers/reading { door_degrees, numbers_of, numbers_shown, position_of, rpm }
+import ../helpers/playing { hugo, hugos_corner }
+import ../helpers/reading {
+  door_degrees, grips_lost, meeting_point, numbers_of, numbers_shown, position_of, rpm,
+}
 import ../helpers/twin { Twin }
 import ../rules/plan
 import ../sim/space { Vector }
@@ -65,11 +67,11 @@ test "the guide can be sent out again, and the group turns back with her" {
   wait(7s)
   expect position_of(tab, 0).x > 200.0
   tab.click("Send guide out")
-  expect numbers_of(tab, ".meeting-point", "transform") == [-430.0, 0.0]
+  expect meeting_point(tab) == Vector { x: -430.0 }
   expect test_tabs.becomes_true(40s, () => tab.texts(css("#outside")) == ["21"])
   expect tab.is_visible("Send guide in")
   tab.press("g")
-  expect numbers_of(tab, ".meeting-point", "transform") == [430.0, 0.0]
+  expect meeting_point(tab) == Vector { x: 430.0 }
 }
 
 test "a pause stops everything and isn't made up afterward, and a fling ends it" {
@@ -117,8 +119,8 @@ test "a new group resets the tallies, the door and the brake, but not the pause 
   }
 
   tab.press("p")
-  mouse.slide(hugo, Vector { x: -511.0, y: -252.0 })
-  expect numbers_shown(tab, ".mishaps dd")[0] == 1 and door_degrees(tab) != 45.0
+  mouse.slide(hugo, hugos_corner)
+  expect grips_lost(tab) == 1 and door_degrees(tab) != 45.0
   for label in ["New group", "A minibus of 9"] { tab.click(label) }
   expect numbers_shown(tab, "#outside, .mishaps dd") == [9, 0, 0, 0, 0]
   expect door_degrees(tab) == 45.0 and tab.attribute("Brake", "aria-pressed") == "false"
@@ -152,7 +154,7 @@ test "holding a key down doesn't flip the brake on and off, but does keep flingi
 test "a key moves the guide to another spot on her side" {
   tab = open_tab("/")
   tab.press("s")
-  expect numbers_of(tab, ".meeting-point", "transform") == [430.0, 110.0]
+  expect meeting_point(tab) == Vector { x: 430.0, y: 110.0 }
 }
 
 test "wherever a tap can send the guide, the keys can send her within a meter of it" {
@@ -160,8 +162,7 @@ test "wherever a tap can send the guide, the keys can send her within a meter of
   var by_keys = List<Vector>()
   for key in "s s s s s g s s s s s".words() {
     tab.press(key)
-    shown = numbers_of(tab, ".meeting-point", "transform")
-    by_keys.push(Vector { x: shown[0], y: shown[1] })
+    by_keys.push(meeting_point(tab))
   }
 
   for x in -620..=620 by 20 {

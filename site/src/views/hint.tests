@@ -1,7 +1,7 @@
 import test_tabs { css, open_tab, wait }
 import ../helpers/mouse { Mouse }
 import ../helpers/picture { laid_out, shape_of, turned }
-import ../helpers/reading { is_legible, meeting_point, rpm }
+import ../helpers/reading { is_legible, meeting_point, pixel_size, rpm }
 import ../helpers/windows { is_within }
 import ../sim/space { Vector }
 
@@ -31,7 +31,7 @@ test "a drag turns the door from anywhere on the arrow, even if it's 5 pixels ou
   (width, height) = each((320, 480), (568, 280), (1280, 800))
   var mouse = Mouse(width, height, frame_rate: 60)
   tab = mouse.tab
-  pixel = 400.0 / tab.bounding_box(css(".handle")).width
+  pixel = pixel_size(tab)
   for point in shape_of(tab, ".hint path").points {
     for miss in [-5.0, 5.0] {
       tab.reload()
