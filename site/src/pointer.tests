@@ -1,14 +1,12 @@
+// Turning and holding the door, and the taps that leave it alone.
 import test_tabs { becomes_true, css, wait }
 import ./helpers/mouse { Mouse }
 import ./helpers/picture { turned }
+import ./helpers/playing { on_door }
 import ./helpers/reading { door_degrees, meeting_point, pixel_size, position_of, rpm }
-import ./helpers/twin { Key, Twin }
-import ./sim/person { Person }
+import ./helpers/twin { Twin }
 
 with test_tabs
-
-// Nobody is on this part of the door as the page opens.
-const on_door = Vector { y: -150.0 }
 
 test "a flick across the top spins the door that way, in a wide window or a tall one" {
   set_time_limit(120s)
@@ -72,28 +70,6 @@ test "the crowd inches the door along under a still hand, and not under the brak
   expect if is_braked { turned == 0.0 } else { 20.0 < turned < 35.0 }
 }
 
-test "a hand that stays on the door holds it again after the brake, a fling or a new group" {
-  set_time_limit(120s)
-  var mouse = Mouse(1280, 800)
-  tab = mouse.tab
-  mouse.press_at(on_door)
-  match each("brake", "fling", "new group") {
-    "brake" => for _ in 0..2 { tab.press("b") }
-    "fling" => tab.press("left")
-    else => {
-      tab.press_in("New group", "enter")
-      tab.press_in("A cruise of 33", "enter")
-      expect tab.count(css(".person")) == 33
-    }
-  }
-
-  wait(4s)
-  expect tab.count(css(".grabbing")) == 1 and rpm(tab).abs() <= 1.0
-  tab.pointer_up()
-  wait(2s)
-  expect rpm(tab).abs() > 2.0
-}
-
 test "a tap on the door leaves the brake on, and a drag from the street does nothing" {
   set_time_limit(120s)
   var mouse = Mouse(1280, 800, frame_rate: 60)
@@ -105,60 +81,12 @@ test "a tap on the door leaves the brake on, and a drag from the street does not
   expect door_degrees(tab) == 45.0 and tab.attribute("Brake", "aria-pressed") == "true"
 }
 
-test "a second finger can't take the door, and an interrupted touch lets go of it" {
-  set_time_limit(120s)
-  var mouse = Mouse(1280, 800, frame_rate: 60)
-  tab = mouse.tab
-  mouse.put_finger_at(on_door)
-  mouse.put_finger_at(Vector { x: -60.0, y: 150.0 }, finger: 2)
-  mouse.move_finger_to(Vector { x: 60.0, y: 150.0 }, finger: 2)
-  tab.finger_up(finger: 2)
-  wait(200ms)
-  expect rpm(tab) == 0.0 and tab.count(css(".grabbing")) == 1
-
-  tab.cancel_touch()
-  wait(4s)
-  expect rpm(tab) < -2.0 and tab.count(css(".grabbing")) == 0
-}
-
 test "a tap on the sidewalk sends the guide there, in a wide window or a tall one" {
   set_time_limit(120s)
   var mouse = Mouse(each(1280, 390), 800)
   there = Vector { x: -400.0, y: -215.0 }
   mouse.click_at(there)
   expect becomes_true(6s, () => position_of(mouse.tab, 0).distance_to(there) < 25.0)
-}
-
-test "a palm that brushes the screen doesn't make the mouse let go" {
-  set_time_limit(120s)
-  var mouse = Mouse(1280, 800, frame_rate: 60)
-  tab = mouse.tab
-  mouse.press_at(on_door)
-  mouse.put_finger_at(Vector { x: 400.0, y: 200.0 })
-  tab.cancel_touch()
-  expect tab.count(css(".grabbing")) == 1
-}
-
-test "wherever a second pointer lands, and however it goes, it changes nothing" {
-  set_time_limit(120s)
-  var mouse = Mouse(1280, 800, frame_rate: 60)
-  tab = mouse.tab
-  tab.click("Brake")
-  tab.click("Pause")
-  mouse.press_at(on_door)
-  before = tab.screen()
-
-  // These are on the door, the guide and the sidewalk.
-  for (x, y) in [(0.0, 150.0), (-245.0, 0.0), (-400.0, -250.0)] {
-    for slide in [0.0, 80.0] {
-      for is_canceled in [false, true] {
-        mouse.put_finger_at(Vector { x, y })
-        if slide > 0.0 { mouse.move_finger_to(Vector { x: x + slide, y }) }
-        if is_canceled { tab.cancel_touch() } else { tab.finger_up() }
-        expect tab.count(css(".grabbing")) == 1 and tab.screen() == before
-      }
-    }
-  }
 }
 
 test "on a phone, a tap that wobbles by three pixels leaves the brake on" {
@@ -200,57 +128,10 @@ test "at any size of picture, a tap may be 5 pixels out, and 15 is a drag or a m
   expect tab.attribute("Brake", "aria-pressed") == "false"
 }
 
-test "turning the screen under a resting hand doesn't spin the door" {
-  set_time_limit(120s)
-  var mouse = Mouse(800, 700, frame_rate: 60)
-  tab = mouse.tab
-  tab.click("Brake")
-  mouse.press_at(on_door)
-  mouse.resize(700, 800)
-  mouse.jump_to(mouse.in_world(Vector { x: 1.0, y: -150.0 }))
-  wait(200ms)
-  expect rpm(tab) == 0.0
-}
-
-test "any change of the window's size ends a press, with no drag and no tap" {
-  set_time_limit(120s)
-  var mouse = Mouse(1280, 800, frame_rate: 60)
-  tab = mouse.tab
-  for key in ["b", "p"] { tab.press(key) }
-  for (width, height) in [(700, 800), (390, 800), (800, 390), (1280, 800)] {
-    for y in [-150.0, -280.0] {
-      mouse.resize(800, 700)
-      mouse.press_at(Vector { x: -40.0, y })
-      mouse.resize(width, height)
-      expect tab.count(css(".grabbing")) == 0
-      mouse.jump_to(mouse.in_world(Vector { x: -39.0, y }))
-      tab.pointer_up()
-      expect tab.attribute("Brake", "aria-pressed") == "true"
-        and meeting_point(tab) == Vector { x: 430.0 }
-    }
-  }
-}
-
-fn deepest_rider(both: Twin) -> Person {
-  rider = both.scene.people.min_by(person => person.spot.distance) else panic("there's nobody")
-  expect rider.place is :door(_)
-  rider
-}
-
-// Flings the door, and presses someone who's in it. The world with no page isn't pressed.
-fn press_flung_rider(edit both: Twin) -> Person {
-  both.play(60)
-  both.press(:left)
-  both.play(3)
-  rider = deepest_rider(both)
-  both.mouse.press_at(rider.position())
-  rider
-}
-
 test "a quick tap on a rider opens their card, and the ride goes on just as it would have" {
   set_time_limit(120s)
   var both = Twin(1280, 800)
-  rider = press_flung_rider(edit both)
+  rider = both.press_flung_rider()
   both.play(2)
   both.tab.pointer_up()
   expect both.tab.texts(css(".tourist h2")) == [rider.profile.name]
@@ -258,50 +139,10 @@ test "a quick tap on a rider opens their card, and the ride goes on just as it w
   both.check_in_step()
 }
 
-type Ending = lifted | canceled | resized
-
-test "the door never feels a short press on anyone, whatever it's doing and however that ends" {
-  set_time_limit(240s)
-  var both = Twin(1280, 800), riders = 0
-  ending = each(Ending.lifted, Ending.canceled, Ending.resized)
-  keys: List<Key> = [:left, :b, :b, :right, :r, :left, :left]
-  both.play(50)
-
-  // Each press follows the last at once, so that the wait for one runs out during the next.
-  for who in 0..21 {
-    if who % 3 == 0 { both.press(keys[who / 3]) }
-    if both.scene.people[who].place is :door(_) { riders += 1 }
-    both.mouse.put_finger_at(both.spot_of(who))
-    both.play(2)
-    if ending == :resized { both.tab.resize(1281 + who, 800) }
-    if ending == :canceled { both.tab.cancel_touch() } else { both.tab.finger_up() }
-    if ending == :lifted { both.tab.click("Stop following") }
-    expect both.tab.count(css(".tourist")) == 0
-    both.check_in_step()
-  }
-
-  both.play(10)
-  both.check_in_step()
-  expect riders >= 5
-}
-
-test "a resize during the wait ends the press, so the door is never held and no card opens" {
-  set_time_limit(120s)
-  var both = Twin(1280, 800)
-  _ = press_flung_rider(edit both)
-  both.play(1)
-  both.tab.resize(1200, 800)
-  both.play(9)
-  expect both.tab.count(css(".grabbing")) == 0
-  both.tab.pointer_up()
-  expect both.tab.count(css(".tourist")) == 0
-  both.check_in_step()
-}
-
 test "a still press on a rider takes hold after 0.3 seconds, and opens their card as it ends" {
   set_time_limit(120s)
   var both = Twin(1280, 800)
-  (rider, tab) = (press_flung_rider(edit both), both.tab)
+  (rider, tab) = (both.press_flung_rider(), both.tab)
   wait(299ms)
   expect tab.count(css(".grabbing")) == 0 and rpm(tab) < -10.0
   wait(1ms)
@@ -320,7 +161,7 @@ test "a drag that starts on a rider takes hold at once, and pulls by its whole a
   both.play(60)
   both.press(:b)
   both.play(3)
-  start = deepest_rider(both).position()
+  start = both.deepest_rider().position()
   both.mouse.press_at(start)
 
   // The first of these moves is too small to be a drag.

@@ -1,25 +1,15 @@
-// The ticket's cases and the other rules for sliding, on the page.
+// The rules for sliding, on the page. What interrupts a press is in interrupting.tests.
 import test_tabs { BrowserTab, becomes_true, css, wait }
 import ./helpers/mouse { Mouse, open_card }
-import ./helpers/playing {
-  ada, bao, greta, gretas_corner, gretas_start, hugo, hugos_corner, hugos_start, in_c,
-}
+import ./helpers/playing { ada, bao, greta, gretas_corner, hugo, hugos_corner, hugos_start, in_c }
 import ./helpers/reading {
-  bowled_over, door_degrees, everyone, grips_lost, meeting_point, numbers_shown, people_under,
-  position_of, rpm, story,
+  all_but, bowled_over, door_degrees, everyone, grips_lost, is_at, numbers_shown, people_under,
+  position_of, story,
 }
-import ./sim/cast { guide }
+import ./sim/cast
 import ./sim/space { Vector }
 
 with test_tabs
-
-fn is_at(tab: BrowserTab, who: Int, point: Vector) -> Bool {
-  position_of(tab, who).distance_to(point) < 2.0
-}
-
-fn all_but(tab: BrowserTab, slid: Int) -> List<Vector> {
-  List.filled_by(21, who => who).filter(who => who != slid).map(who => position_of(tab, who))
-}
 
 fn figures(tab: BrowserTab) -> List<Text> { tab.texts(css("header dd, .speed")) }
 fn headcount(tab: BrowserTab) -> List<Int> { numbers_shown(tab, "#outside, .riders b, #inside") }
@@ -117,27 +107,6 @@ test "Greta is dropped on Ada, they squash apart, and the whole group gets to th
   expect bowled_over(tab) == 0
 }
 
-test "P lets go of the guide where she is, the rest of that drag does nothing, and the next tugs" {
-  set_time_limit(120s)
-  var mouse = Mouse(1280, 800, starts_paused: true)
-  (tab, there) = (mouse.tab, Vector { x: -245.0, y: 150.0 })
-  mouse.press_on(guide)
-  mouse.glide_to(there, 300ms)
-  tab.press("p")
-  expect is_at(tab, guide, there) and tab.is_visible("Pause")
-  for point in [Vector { x: -500.0, y: 260.0 }, Vector { x: -100.0 }, Vector { y: -100.0 }] {
-    mouse.glide_to(point, 100ms)
-    expect position_of(tab, guide).distance_to(there) < 45.0 and door_degrees(tab) == 45.0
-    expect tab.count(css(".band, .grabbing, .sliding")) == 0
-  }
-
-  tab.pointer_up()
-  expect meeting_point(tab) == Vector { x: 430.0 }
-  mouse.press_on(greta)
-  mouse.jump_to(gretas_corner)
-  expect tab.count(css(".band")) == 1 and not is_at(tab, greta, gretas_corner)
-}
-
 test "a drag right across the door leaves Greta in the compartment that she went into" {
   set_time_limit(120s)
   var mouse = Mouse(1280, 800, starts_paused: true)
@@ -167,66 +136,6 @@ test "T does nothing to someone who's being slid, and the keys that leave the pa
   tab.pointer_up()
   tab.press("t")
   expect tab.is_visible("Pause") and story(tab) == "Tumbling along."
-}
-
-type Ending = play | fling | reverse | toss_another | resize | help | hide | context_menu
-
-test "whatever ends the pause or interrupts a tug lets go, and a new pause doesn't take hold again" {
-  set_time_limit(240s)
-  var mouse = Mouse(1280, 800, starts_paused: true)
-  (tab, ending) = (mouse.tab, each(Ending.all))
-  mouse.press_on(greta)
-  mouse.jump_to(gretas_corner)
-  match ending {
-    :play => tab.press_in("Play", "enter")
-    :fling => tab.press("left")
-    :reverse => tab.press("r")
-    :toss_another => for key in ["m", "t"] { tab.press(key) }
-    :resize => tab.resize(1200, 800)
-    :help => for key in ["?", "escape"] { tab.press(key) }
-    :hide => {
-      tab.hide()
-      tab.show()
-    }
-    :context_menu => tab.fire_event(css("#stage"), "contextmenu")
-  }
-
-  ends_pause = ending is :play | :fling | :reverse | :toss_another
-  expect tab.is_visible("Pause") == ends_pause
-  mouse.jump_to(Vector { x: -300.0, y: 252.0 })
-  expect tab.count(css(".band, .grabbing, .sliding")) == 0
-  if ends_pause { tab.press("p") }
-  mouse.glide_to(Vector { x: -100.0, y: 100.0 }, 100ms)
-  tab.pointer_up()
-  expect is_at(tab, greta, gretas_corner) and tab.is_visible("Play")
-}
-
-test "a new group lets go, and the rest of that drag slides none of them" {
-  set_time_limit(120s)
-  var mouse = Mouse(1280, 800, starts_paused: true)
-  tab = mouse.tab
-  mouse.press_on(each(guide, hugo))
-  mouse.jump_to(gretas_corner)
-  for label in ["New group", "A minibus of 9"] { tab.press_in(label, "enter") }
-  places = List.filled_by(9, who => position_of(tab, who))
-  mouse.glide_to(Vector { x: -300.0, y: 252.0 }, 100ms)
-  expect List.filled_by(9, who => position_of(tab, who)) == places and tab.is_visible("Play")
-}
-
-test "a finger can slide, a second one changes nothing, and a canceled touch lets go" {
-  set_time_limit(120s)
-  mouse = Mouse(1280, 800, starts_paused: true)
-  tab = mouse.tab
-  others = all_but(tab, greta)
-  mouse.put_finger_at(gretas_start)
-  mouse.move_finger_to(Vector { x: -511.0, y: 200.0 })
-  mouse.put_finger_at(Vector { x: -100.0, y: 0.0 }, finger: 2)
-  mouse.move_finger_to(Vector { x: -100.0, y: -80.0 }, finger: 2)
-  tab.finger_up(finger: 2)
-  mouse.move_finger_to(gretas_corner)
-  tab.cancel_touch()
-  expect is_at(tab, greta, gretas_corner) and tab.count(css(".sliding")) == 0
-  expect all_but(tab, greta) == others and door_degrees(tab) == 45.0 and tab.is_visible("Play")
 }
 
 test "Greta is left in compartment C, and a new drag slides her out again" {
@@ -280,59 +189,4 @@ test "a drag on someone who's under the hint's arrow slides them" {
   tab.pointer_up()
   expect is_at(tab, who, start.with_length(80.0)) and all_but(tab, who) == others
   expect tab.is_visible("Play") and door_degrees(tab) == angle and tab.count(css("g.hint")) == 1
-}
-
-// What a press on a rider has done, during play, by the time that the pause begins.
-type Start = not_yet | landed | held | dragged
-
-test "however a press on a rider began, it leaves the door and the rest alone during a pause" {
-  set_time_limit(240s)
-  var mouse = Mouse(1280, 800, starts_paused: true)
-  (tab, start, is_drag) = (mouse.tab, each(Start.all), each(false, true))
-  mouse.slide(greta, in_c)
-  if start != :not_yet { tab.press("p") }
-  mouse.press_on(greta)
-  if start == :held { wait(300ms) }
-  if start == :dragged { mouse.jump_to(Vector { x: -110.0, y: 20.0 }) }
-  expect tab.count(css(".grabbing")) == if start is :held | :dragged { 1 } else { 0 }
-  if start != :not_yet { tab.press("p") }
-
-  (hers, others, angle) = (position_of(tab, greta), all_but(tab, greta), door_degrees(tab))
-  wait(1s)
-  if is_drag { mouse.glide_to(gretas_corner, 200ms) }
-  expect tab.count(css(".grabbing, .band")) == 0
-  tab.pointer_up()
-  expect tab.is_visible("Play") and door_degrees(tab) == angle and all_but(tab, greta) == others
-  expect is_at(tab, greta, if is_drag and start != :dragged { gretas_corner } else { hers })
-  expect tab.count(css(".tourist")) == if is_drag or start == :dragged { 0 } else { 1 }
-}
-
-test "once play goes on, a press that has kept still on a rider has the door, and not their collar" {
-  set_time_limit(120s)
-  var mouse = Mouse(1280, 800, starts_paused: true)
-  tab = mouse.tab
-  mouse.slide(greta, in_c)
-  mouse.press_on(greta)
-  wait(1s)
-  tab.press("p")
-  if each(false, true) {
-    wait(300ms)
-    expect tab.count(css(".grabbing")) == 1
-  }
-
-  mouse.glide_to(Vector { x: -100.0, y: -60.0 }, 200ms)
-  expect tab.count(css(".grabbing")) == 1 and tab.count(css(".band")) == 0 and rpm(tab) > 2.0
-}
-
-test "a drag on a rider whose group has left since the press doesn't end the pause" {
-  set_time_limit(120s)
-  var mouse = Mouse(1280, 800, starts_paused: true)
-  tab = mouse.tab
-  mouse.slide(greta, in_c)
-  mouse.press_on(greta)
-  for label in ["New group", "A coach of 21"] { tab.press_in(label, "enter") }
-  places = everyone(tab)
-  wait(1s)
-  mouse.glide_to(Vector { y: -110.0 }, 200ms)
-  expect tab.is_visible("Play") and tab.count(css(".grabbing")) == 0 and everyone(tab) == places
 }

@@ -1,9 +1,9 @@
-// The ticket's cases and the other rules for tossing, on the page.
+// The rules for tossing, on the page. What interrupts a press is in interrupting.tests.
 import test_tabs { BrowserTab, css, open_tab, wait }
 import ./helpers/mouse { Mouse, open_card }
 import ./helpers/picture { laid_out }
-import ./helpers/playing { greta, gretas_corner, run_for }
-import ./helpers/reading { bowled_over, numbers_of, numbers_shown, position_of, story }
+import ./helpers/playing { greta, run_for }
+import ./helpers/reading { bowled_over, numbers_of, position_of, story }
 import ./sim/cast { guide }
 import ./sim/space { Vector }
 import ./sim/world { World }
@@ -50,22 +50,6 @@ test "T does nothing with no card open, or for someone who's riding or held" {
   expect tab.has_text(css(".verdict"), "In compartment")
   for key in ["p", "t"] { tab.press(key) }
   expect tab.is_visible("Play") and tab.count(css(".mood-startled")) == 0
-}
-
-test "Greta bowls people over if she's released at 6 m/s, but not after a resize or Help" {
-  set_time_limit(120s)
-  var mouse = Mouse(1280, 800)
-  (tab, interruption) = (mouse.tab, each("none", "resize", "help"))
-  mouse.press_on(greta)
-  mouse.glide_to(gretas_corner, 100ms)
-  wait(1500ms)
-  mouse.glide_to(Vector { x: -384.0, y: 125.0 }, 300ms)
-  if interruption == "resize" { tab.resize(1200, 800) }
-  if interruption == "help" { tab.press("?") }
-  tab.pointer_up()
-  expect tab.count(css(".band")) == 0
-  wait(2s)
-  expect (bowled_over(tab) == 0) == (interruption != "none")
 }
 
 test "Greta tumbles back if she's released in the tick when she gets to the end of the street" {

@@ -1,12 +1,10 @@
-// The ticket's cases and the other rules for tugging, on the page.
-import test_tabs { BrowserTab, becomes_true, css, wait }
+// The rules for tugging, on the page. What interrupts a press is in interrupting.tests.
+import test_tabs { becomes_true, css, wait }
 import ./helpers/mouse { Mouse, open_card }
-import ./helpers/playing {
-  ada, bao, greta, gretas_corner, gretas_start, hugo, hugos_corner, hugos_start,
-}
+import ./helpers/playing { ada, bao, greta, gretas_corner, hugo }
 import ./helpers/reading {
-  bowled_over, door_degrees, grips_lost, meeting_point, numbers_of, numbers_shown, people_under,
-  position_of, rpm, story,
+  bowled_over, door_degrees, grips_lost, is_held, is_nobody_held, meeting_point, numbers_of,
+  numbers_shown, people_under, position_of, rpm, story,
 }
 import ./helpers/twin { Twin }
 import ./picking
@@ -14,12 +12,6 @@ import ./sim/cast { guide }
 import ./sim/space { Vector }
 
 with test_tabs
-
-fn is_held(tab: BrowserTab, who: Int) -> Bool {
-  tab.count(css(".band")) == 1 and tab.count(css("#person-{who} .mood-startled")) == 1
-}
-
-fn is_nobody_held(tab: BrowserTab) -> Bool { tab.count(css(".band, .mood-startled")) == 0 }
 
 test "Greta follows the pointer, and once she's let go she gets to the lobby with the rest" {
   set_time_limit(240s)
@@ -181,58 +173,4 @@ test "a drag from outside the drum that picks a rider still turns the door" {
   both.mouse.press_at(start)
   both.mouse.jump_to(start + Vector { y: 40.0 })
   expect both.tab.count(css(".grabbing")) == 1 and is_nobody_held(both.tab)
-}
-
-test "a finger can tug, a second one changes nothing, and a canceled touch lets go" {
-  set_time_limit(120s)
-  var mouse = Mouse(1280, 800, frame_rate: 60)
-  tab = mouse.tab
-  mouse.put_finger_at(gretas_start)
-  mouse.move_finger_to(gretas_corner)
-  mouse.put_finger_at(hugos_start, finger: 2)
-  mouse.move_finger_to(hugos_corner, finger: 2)
-  tab.finger_up(finger: 2)
-  wait(1s)
-  expect is_held(tab, greta) and position_of(tab, greta).y > 240.0
-  tab.cancel_touch()
-  expect is_nobody_held(tab)
-}
-
-type Interruption = pause | new_group | resize | help | hide | context_menu
-
-test "an interruption lets go without a toss, and the rest of that drag does nothing" {
-  set_time_limit(120s)
-  var mouse = Mouse(1280, 800)
-  (tab, interruption) = (mouse.tab, each(Interruption.all))
-  mouse.press_on(greta)
-  mouse.glide_to(gretas_corner, 300ms)
-  mouse.glide_to(Vector { x: -331.0, y: 252.0 }, 300ms)
-  expect is_held(tab, greta)
-  match interruption {
-    :pause => tab.press("p")
-    :new_group => for label in ["New group", "A minibus of 9"] { tab.press_in(label, "enter") }
-    :resize => tab.resize(1200, 800)
-    :help => for key in ["?", "escape"] { tab.press(key) }
-    :hide => {
-      tab.hide()
-      tab.show()
-    }
-    :context_menu => tab.fire_event(css("#stage"), "contextmenu")
-  }
-
-  expect is_nobody_held(tab)
-  mouse.glide_to(Vector { x: -100.0, y: 100.0 }, 100ms)
-  expect is_nobody_held(tab) and tab.count(css(".grabbing")) == 0
-  tab.pointer_up()
-  expect is_nobody_held(tab) and tab.count(css(".tourist")) == 0
-  expect tab.is_visible("Play") == (interruption == :pause)
-}
-
-test "a drag on someone whose group has left since the press takes nobody's collar" {
-  set_time_limit(120s)
-  var mouse = Mouse(1280, 800)
-  mouse.press_on(hugo)
-  for label in ["New group", "A minibus of 9"] { mouse.tab.press_in(label, "enter") }
-  mouse.glide_to(Vector { x: -300.0 }, 100ms)
-  expect is_nobody_held(mouse.tab)
 }

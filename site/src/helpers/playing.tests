@@ -15,6 +15,9 @@ pub const gretas_corner = Vector { x: -511.0, y: 252.0 }
 pub const hugos_start = Vector { x: -511.0, y: -132.0 }
 pub const hugos_corner = Vector { x: -511.0, y: -252.0 }
 
+// Nobody is on this part of the door as the page opens.
+pub const on_door = Vector { y: -150.0 }
+
 // This is in compartment C, which faces the street until the door turns.
 pub const in_c = Vector { x: -110.0 }
 

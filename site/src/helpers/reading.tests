@@ -27,8 +27,18 @@ pub fn position_of(tab: BrowserTab, who: Int) -> Vector {
   Vector { x: drawn_at[0], y: drawn_at[1] }
 }
 
+pub fn is_at(tab: BrowserTab, who: Int, point: Vector) -> Bool {
+  position_of(tab, who).distance_to(point) < 2.0
+}
+
 pub fn everyone(tab: BrowserTab) -> List<Vector> {
   List.filled_by(tab.count(css(".person")), who => position_of(tab, who))
+}
+
+pub fn all_but(tab: BrowserTab, left_out: Int) -> List<Vector> {
+  var places = everyone(tab)
+  _ = places.remove(left_out)
+  places
 }
 
 // Whom the captions of a class are over, in a wide window. They're about 18 cm above the middle.
@@ -58,3 +68,9 @@ pub fn story(tab: BrowserTab) -> Text { tab.texts(css(".story"))[0] }
 pub fn is_legible(tab: BrowserTab, selector: Str) -> Bool {
   tab.bounding_boxes(css(selector)).all(box => box.height >= 12.0)
 }
+
+pub fn is_held(tab: BrowserTab, who: Int) -> Bool {
+  tab.count(css(".band")) == 1 and tab.count(css("#person-{who} .mood-startled")) == 1
+}
+
+pub fn is_nobody_held(tab: BrowserTab) -> Bool { tab.count(css(".band, .mood-startled")) == 0 }

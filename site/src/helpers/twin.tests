@@ -2,6 +2,7 @@
 // has things, so a test can hold the picture against it.
 import test_tabs { BrowserTab, wait }
 import ../hotel { Booking }
+import ../sim/person { Person }
 import ../sim/space { Vector }
 import ../sim/world { World }
 import ./mouse { Mouse }
@@ -54,6 +55,22 @@ pub fn Twin.press(edit self, key: Key) {
 pub fn Twin.put_hand_on(edit self, pull: F64 = 0.0) {
   @scene.flywheel.grab()
   @scene.flywheel.drag(pull)
+}
+
+pub fn Twin.deepest_rider(self) -> Person {
+  rider = @scene.people.min_by(person => person.spot.distance) else panic("there's nobody")
+  expect rider.place is :door(_)
+  rider
+}
+
+// Flings the door, and presses someone who's in it.
+pub fn Twin.press_flung_rider(edit self) -> Person {
+  @play(60)
+  @press(:left)
+  @play(3)
+  rider = @deepest_rider()
+  @mouse.press_at(rider.position())
+  rider
 }
 
 // Where a point of the floor plan belongs in the view box. In a tall window, north is to the left.

@@ -111,19 +111,6 @@ test "a tap is on whoever was under it as it landed, wherever they are and howev
   }
 }
 
-test "a tap on someone whose group leaves before it ends follows nobody" {
-  set_time_limit(120s)
-  var mouse = Mouse(1280, 800)
-  tab = mouse.tab
-  tab.click("Pause")
-  mouse.press_on(20)
-  tab.press_in("New group", "enter")
-  tab.press_in("A minibus of 9", "enter")
-  tab.pointer_up()
-  expect tab.count(css(".tourist, .halo")) == 0 and tab.count(css(".person")) == 9
-  expect meeting_point(tab) == Vector { x: 430.0 }
-}
-
 // The square round the door and its frame, which reaches 7 cm past the drum's 200.
 fn door_box(tab: BrowserTab) -> BoundingBox {
   drum = tab.bounding_box(css(".handle"))

@@ -2,7 +2,7 @@ import test_tabs { css, open_tab, wait }
 import ../helpers/mouse { Mouse }
 import ../helpers/playing { hugo, hugos_corner }
 import ../helpers/reading {
-  door_degrees, grips_lost, meeting_point, numbers_of, numbers_shown, position_of, rpm,
+  door_degrees, grips_lost, meeting_point, numbers_shown, position_of, rpm,
 }
 import ../helpers/twin { Twin }
 import ../rules/plan
