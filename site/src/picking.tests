@@ -1,10 +1,10 @@
-// Whom a press picks, held against the picture.
+// Whom or what a press picks, held against the picture.
 import math { tau }
 import random
-import test_tabs { BrowserTab, css, wait }
+import test_tabs { BrowserTab, becomes_true, css, wait }
 import ./helpers/mouse { Mouse }
 import ./helpers/picture { shapes_of }
-import ./helpers/playing { ada, greta, hugo }
+import ./helpers/playing { ada, greta, hugo, on_door }
 import ./helpers/reading { everyone, meeting_point, pixel_size, position_of }
 import ./sim/cast { guide }
 import ./sim/space { Vector, angle_between }
@@ -100,18 +100,52 @@ test "a tap picks the body that's on top, or else the nearest within 10 pixels, 
   expect kinds.size == 3
 }
 
-test "a right click on someone, on the door or on the floor does nothing" {
+test "a tap on a tourist follows them, and doesn't send the guide" {
   set_time_limit(120s)
-  var mouse = Mouse(1280, 800, starts_paused: true)
+  var mouse = Mouse(1280, 800)
   tab = mouse.tab
-  before = everyone(tab)
-  for point in [before[greta], Vector { x: -100.0 }, Vector { x: -250.0, y: 280.0 }] {
-    mouse.jump_to(point)
-    tab.right_click(css("#stage"))
+  tab.click("Pause")
+  mouse.click_at(position_of(tab, 9) + Vector { x: 10.0 })
+  expect tab.texts(css(".tourist h2")) == [World(21, 1).people[9].profile.name]
+  expect meeting_point(tab) == Vector { x: 430.0 } and tab.is_visible("Play")
+  tab.click("Stop following")
+  expect tab.count(css(".tourist, .halo")) == 0
+}
+
+test "an unhurried click on someone who's walking follows them" {
+  set_time_limit(120s)
+  var mouse = Mouse(1280, 800)
+  tab = mouse.tab
+  wait(400ms)
+  mouse.press_on(0)
+  wait(400ms)
+  tab.pointer_up()
+  expect tab.texts(css(".tourist h2")) == ["Marguerite"]
+}
+
+test "a tap is on whoever was under it as it landed, wherever they are and however they move" {
+  set_time_limit(240s)
+  var mouse = Mouse(1280, 800)
+  tab = mouse.tab
+  wait(4s)
+  for who, person in World(21, 1).people {
+    if who % 4 == 0 { tab.press("left") }
+    wait(200ms)
+    mouse.press_on(who)
     wait(400ms)
-    expect tab.count(css(".tourist, .grabbing")) == 0 and everyone(tab) == before
-    expect meeting_point(tab) == Vector { x: 430.0 } and tab.is_visible("Play")
+    tab.pointer_up()
+    expect tab.texts(css(".tourist h2")) == [person.profile.name]
+    expect meeting_point(tab) == Vector { x: 430.0 }
+    tab.click("Stop following")
   }
+}
+
+test "a tap on the sidewalk sends the guide there, in a wide window or a tall one" {
+  set_time_limit(120s)
+  var mouse = Mouse(each(1280, 390), 800)
+  there = Vector { x: -400.0, y: -215.0 }
+  mouse.click_at(there)
+  expect becomes_true(6s, () => position_of(mouse.tab, 0).distance_to(there) < 25.0)
 }
 
 test "a tap on the floor sets a meeting point that's clear of the door and the edges" {
@@ -126,5 +160,47 @@ test "a tap on the floor sets a meeting point that's clear of the door and the e
     mouse.click_at(tapped)
     wait(400ms)
     expect meeting_point(tab) == expected and everyone(tab) == before and tab.is_visible("Play")
+  }
+}
+
+test "at any size of picture, a tap may be 5 pixels out, and 15 is a drag or a miss" {
+  set_time_limit(240s)
+  (width, height) = each((320, 480), (568, 280), (1280, 800), (2560, 1440))
+  var mouse = Mouse(width, height, frame_rate: 60)
+  tab = mouse.tab
+  for key in ["b", "p"] { tab.press(key) }
+  pixel = pixel_size(tab)
+
+  // The guide stands alone at x = -245, and is 64 cm wide. The rows behind her end by y = 165.
+  near = Vector { x: -245.0, y: 32.0 + 5.0 * pixel }
+  wide = Vector { x: -379.0, y: 165.0 + 15.0 * pixel }
+
+  // These go across the top of the picture, however it's turned.
+  (top, rightward) = (mouse.in_world(on_door), mouse.in_world(Vector { x: pixel }))
+
+  mouse.flick([near, near + rightward * 5.0])
+  expect tab.count(css(".tourist")) == 1 and meeting_point(tab) == Vector { x: 430.0 }
+  tab.click("Stop following")
+
+  mouse.click_at(wide)
+  expect tab.count(css(".tourist")) == 0 and meeting_point(tab).x < 0.0
+
+  mouse.flick([top, top + rightward * 5.0])
+  expect tab.attribute("Brake", "aria-pressed") == "true"
+  mouse.flick([top, top + rightward * 15.0])
+  expect tab.attribute("Brake", "aria-pressed") == "false"
+}
+
+test "a right click on someone, on the door or on the floor does nothing" {
+  set_time_limit(120s)
+  var mouse = Mouse(1280, 800, starts_paused: true)
+  tab = mouse.tab
+  before = everyone(tab)
+  for point in [before[greta], Vector { x: -100.0 }, Vector { x: -250.0, y: 280.0 }] {
+    mouse.jump_to(point)
+    tab.right_click(css("#stage"))
+    wait(400ms)
+    expect tab.count(css(".tourist, .grabbing")) == 0 and everyone(tab) == before
+    expect meeting_point(tab) == Vector { x: 430.0 } and tab.is_visible("Play")
   }
 }

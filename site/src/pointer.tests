@@ -1,9 +1,9 @@
 // Turning and holding the door, and the taps that leave it alone.
-import test_tabs { becomes_true, css, wait }
+import test_tabs { css, wait }
 import ./helpers/mouse { Mouse }
 import ./helpers/picture { turned }
 import ./helpers/playing { on_door }
-import ./helpers/reading { door_degrees, meeting_point, pixel_size, position_of, rpm }
+import ./helpers/reading { door_degrees, rpm }
 import ./helpers/twin { Twin }
 
 with test_tabs
@@ -81,14 +81,6 @@ test "a tap on the door leaves the brake on, and a drag from the street does not
   expect door_degrees(tab) == 45.0 and tab.attribute("Brake", "aria-pressed") == "true"
 }
 
-test "a tap on the sidewalk sends the guide there, in a wide window or a tall one" {
-  set_time_limit(120s)
-  var mouse = Mouse(each(1280, 390), 800)
-  there = Vector { x: -400.0, y: -215.0 }
-  mouse.click_at(there)
-  expect becomes_true(6s, () => position_of(mouse.tab, 0).distance_to(there) < 25.0)
-}
-
 test "on a phone, a tap that wobbles by three pixels leaves the brake on" {
   set_time_limit(120s)
   var mouse = Mouse(568, 280, frame_rate: 60)
@@ -98,34 +90,6 @@ test "on a phone, a tap that wobbles by three pixels leaves the brake on" {
   mouse.move_finger_to(on_door + Vector { x: 12.0 })
   tab.finger_up()
   expect tab.attribute("Brake", "aria-pressed") == "true"
-}
-
-test "at any size of picture, a tap may be 5 pixels out, and 15 is a drag or a miss" {
-  set_time_limit(240s)
-  (width, height) = each((320, 480), (568, 280), (1280, 800), (2560, 1440))
-  var mouse = Mouse(width, height, frame_rate: 60)
-  tab = mouse.tab
-  for key in ["b", "p"] { tab.press(key) }
-  pixel = pixel_size(tab)
-
-  // The guide stands alone at x = -245, and is 64 cm wide. The rows behind her end by y = 165.
-  near = Vector { x: -245.0, y: 32.0 + 5.0 * pixel }
-  wide = Vector { x: -379.0, y: 165.0 + 15.0 * pixel }
-
-  // These go across the top of the picture, however it's turned.
-  (top, rightward) = (mouse.in_world(on_door), mouse.in_world(Vector { x: pixel }))
-
-  mouse.flick([near, near + rightward * 5.0])
-  expect tab.count(css(".tourist")) == 1 and meeting_point(tab) == Vector { x: 430.0 }
-  tab.click("Stop following")
-
-  mouse.click_at(wide)
-  expect tab.count(css(".tourist")) == 0 and meeting_point(tab).x < 0.0
-
-  mouse.flick([top, top + rightward * 5.0])
-  expect tab.attribute("Brake", "aria-pressed") == "true"
-  mouse.flick([top, top + rightward * 15.0])
-  expect tab.attribute("Brake", "aria-pressed") == "false"
 }
 
 test "a quick tap on a rider opens their card, and the ride goes on just as it would have" {

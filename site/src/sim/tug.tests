@@ -4,12 +4,6 @@ import ../helpers/playing {
 import ./cast { guide }
 import ./world { World }
 
-test "the cases' people are where the ticket says" {
-  people = World(21, 1).people
-  expect [greta, ada, bao, hugo].map(who => people[who].profile.name)
-    == ["Greta", "Ada", "Bao", "Hugo"]
-}
-
 test "on clear floor, a second brings someone within 40 cm of the pointer, and they stay there" {
   ends: List<Vector> = [
     Vector { x: -540.0, y: -285.0 }, Vector { x: -540.0, y: 285.0 }, Vector { x: -250.0, y: 0.0 },

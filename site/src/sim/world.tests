@@ -1,4 +1,4 @@
-import ../helpers/playing { run_for, run_until }
+import ../helpers/playing { ada, bao, greta, gretas_start, hugo, hugos_start, run_for, run_until }
 
 test "a group of any size starts outside, with different names and room to breathe" {
   size = each(1..=33)
@@ -7,6 +7,14 @@ test "a group of any size starts outside, with different names and room to breat
   expect world.floor.headcount().outside == size and world.people.size == size
   expect Set.of(world.people.map(person => person.profile.name)).size == size
   expect world.people.all(person => person.body.squash() < 0.01)
+}
+
+test "the people whom the tests name are in the group that the page starts with" {
+  people = World(21, 1).people
+  expect [greta, ada, bao, hugo].map(who => people[who].profile.name)
+    == ["Greta", "Ada", "Bao", "Hugo"]
+  expect people[greta].position().distance_to(gretas_start) < 0.1
+  expect people[hugo].position().distance_to(hugos_start) < 0.1
 }
 
 test "left alone, the group pushes the door round, gets in, and is led back out" {

@@ -2,7 +2,7 @@ import test_tabs { BoundingBox, BrowserTab, becomes_true, css, open_tab, wait }
 import ../helpers/mouse { Mouse }
 import ../helpers/picture { laid_out }
 import ../helpers/playing { greta, gretas_corner, hugo }
-import ../helpers/reading { is_legible, meeting_point, numbers_in, numbers_of, position_of, rpm }
+import ../helpers/reading { is_legible, numbers_in, numbers_of, position_of, rpm }
 import ../helpers/twin { Twin }
 import ../helpers/windows { is_within }
 import ../hotel { Booking }
@@ -69,46 +69,6 @@ test "meeting people goes round the whole group, and a smaller group closes the 
   tab.click("New group")
   tab.click("A minibus of 9")
   expect tab.count(css(".tourist, .halo")) == 0 and tab.count(css(".person")) == 9
-}
-
-test "a tap on a tourist follows them, and doesn't send the guide" {
-  set_time_limit(120s)
-  var mouse = Mouse(1280, 800)
-  tab = mouse.tab
-  tab.click("Pause")
-  mouse.click_at(position_of(tab, 9) + Vector { x: 10.0 })
-  expect tab.texts(css(".tourist h2")) == [World(21, 1).people[9].profile.name]
-  expect meeting_point(tab) == Vector { x: 430.0 } and tab.is_visible("Play")
-  tab.click("Stop following")
-  expect tab.count(css(".tourist, .halo")) == 0
-}
-
-test "an unhurried click on someone who's walking follows them" {
-  set_time_limit(120s)
-  var mouse = Mouse(1280, 800)
-  tab = mouse.tab
-  wait(400ms)
-  mouse.press_on(0)
-  wait(400ms)
-  tab.pointer_up()
-  expect tab.texts(css(".tourist h2")) == ["Marguerite"]
-}
-
-test "a tap is on whoever was under it as it landed, wherever they are and however they move" {
-  set_time_limit(240s)
-  var mouse = Mouse(1280, 800)
-  tab = mouse.tab
-  wait(4s)
-  for who, person in World(21, 1).people {
-    if who % 4 == 0 { tab.press("left") }
-    wait(200ms)
-    mouse.press_on(who)
-    wait(400ms)
-    tab.pointer_up()
-    expect tab.texts(css(".tourist h2")) == [person.profile.name]
-    expect meeting_point(tab) == Vector { x: 430.0 }
-    tab.click("Stop following")
-  }
 }
 
 // The square round the door and its frame, which reaches 7 cm past the drum's 200.
