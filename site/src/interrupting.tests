@@ -70,44 +70,18 @@ fn move_behind_help(tab: BrowserTab, point: Vector) {
   tab.point_at(css("dialog"), drum.x + pixels.x - help.x, drum.y + pixels.y - help.y)
 }
 
-// Opens Help, moves the mouse, closes Help, and moves it again.
-fn wander_behind_help(edit mouse: Mouse) {
-  mouse.tab.press("?")
-  move_behind_help(mouse.tab, Vector { x: -100.0, y: 250.0 })
-  expect mouse.tab.count(css("dialog")) == 1 and mouse.tab.count(css(".band")) == 0
-  mouse.tab.press("escape")
-  mouse.glide_to(Vector { x: -300.0, y: 250.0 }, 100ms)
-  expect mouse.tab.count(css("dialog, .band")) == 0
-}
-
-test "Help ends a still press on Greta or on the door, and on Greta during play" {
-  set_time_limit(120s)
-  var mouse = Mouse(1280, 800, starts_paused: true)
-  (tab, hers) = (mouse.tab, position_of(mouse.tab, greta))
-  for point in [hers, Vector { x: -100.0 }] {
-    mouse.press_at(point)
-    wander_behind_help(edit mouse)
-    tab.pointer_up()
-    expect position_of(tab, greta) == hers and door_degrees(tab) == 45.0
-    expect tab.count(css(".tourist")) == 0 and tab.is_visible("Play")
-  }
-
-  tab.press("p")
-  mouse.press_on(greta)
-  wander_behind_help(edit mouse)
-}
-
 type Pressed = walker | rider | door | floor
 
 // What the press goes on to do, once Help is open.
 type Sequel = ends_behind_help | ends_after_help | wanders
 
 // A drag on the door would take the brake off, and anyone who's tugged or tossed looks startled.
-fn traces_of_press(tab: BrowserTab) -> (List<Vector>, List<Int>) {
+fn traces_of_press(tab: BrowserTab) -> (List<Vector>, List<Int>, F64) {
   signs = [".tourist", ".mood-startled", "[aria-pressed=true]", "[aria-label=Play]"]
   (
     [position_of(tab, hugo), position_of(tab, greta), meeting_point(tab)],
     signs.map(sign => tab.count(css(sign))),
+    door_degrees(tab),
   )
 }
 
@@ -129,14 +103,19 @@ test "Help ends any press, moved or not, paused or playing, and the rest of it d
       mouse.press_at(point)
       if has_moved { mouse.glide_to(point + Vector { y: 12.0 }, 100ms) }
       if tab.attribute("Brake", "aria-pressed") == "false" { tab.press("b") }
-      tab.press("?")
+      at_press = traces_of_press(tab)
+      interrupt(edit mouse, :help_left_open)
+      is_still_paused = tab.is_visible("Play")
+      expect is_still_paused == (is_paused and not (pressed == :door and has_moved))
 
       // This outlasts the wait before a press on a person takes hold of the door.
       wait(400ms)
-      expect tab.count(css(".band, .grabbing, .sliding")) == 0
+      expect tab.count(css(".band, .grabbing, .sliding, .tourist")) == 0
       before = traces_of_press(tab)
+      if is_still_paused { expect before == at_press }
       if sequel == :ends_behind_help { tab.pointer_up() }
       if sequel == :wanders { move_behind_help(tab, Vector { x: -100.0, y: 250.0 }) }
+      expect tab.count(css("dialog")) == 1 and tab.count(css(".band")) == 0
       tab.press("escape")
       if sequel == :wanders { mouse.jump_to(Vector { x: -300.0, y: 250.0 }) }
       expect tab.count(css("dialog, .band, .grabbing, .sliding")) == 0
@@ -144,6 +123,15 @@ test "Help ends any press, moved or not, paused or playing, and the rest of it d
       expect traces_of_press(tab) == before
     }
   }
+}
+
+test "the browser's menu doesn't let go of the door" {
+  set_time_limit(120s)
+  var mouse = Mouse(1280, 800)
+  mouse.press_at(on_door)
+  interrupt(edit mouse, :browser_menu)
+  mouse.glide_to(on_door + Vector { x: 60.0 }, 200ms)
+  expect mouse.tab.count(css(".grabbing")) == 1 and rpm(mouse.tab) > 2.0
 }
 
 test "another tab or the browser's menu ends the mouse's still press on someone too" {
@@ -175,23 +163,12 @@ test "a finger's long press, which asks for the browser's menu, still opens a ca
   expect tab.count(css(".tourist")) == if is_drag { 0 } else { 1 }
 }
 
-test "turning the screen under a resting hand doesn't spin the door" {
-  set_time_limit(120s)
-  var mouse = Mouse(800, 700, frame_rate: 60)
-  tab = mouse.tab
-  tab.click("Brake")
-  mouse.press_at(on_door)
-  mouse.resize(700, 800)
-  mouse.jump_to(mouse.in_world(Vector { x: 1.0, y: -150.0 }))
-  wait(200ms)
-  expect rpm(tab) == 0.0
-}
-
 test "any change of the window's size ends a press, with no drag and no tap" {
   set_time_limit(120s)
   var mouse = Mouse(1280, 800, frame_rate: 60)
   tab = mouse.tab
-  for key in ["b", "p"] { tab.press(key) }
+  tab.press("b")
+  if each(false, true) { tab.press("p") }
   for (width, height) in [(700, 800), (390, 800), (800, 390), (1280, 800)] {
     for y in [-150.0, -280.0] {
       mouse.resize(800, 700)
@@ -199,6 +176,8 @@ test "any change of the window's size ends a press, with no drag and no tap" {
       mouse.resize(width, height)
       expect tab.count(css(".grabbing")) == 0
       mouse.jump_to(mouse.in_world(Vector { x: -39.0, y }))
+      wait(200ms)
+      expect rpm(tab) == 0.0
       tab.pointer_up()
       expect tab.attribute("Brake", "aria-pressed") == "true"
         and meeting_point(tab) == Vector { x: 430.0 }
@@ -448,27 +427,17 @@ test "a second finger can't take the door, and an interrupted touch lets go of i
   expect rpm(tab) < -2.0 and tab.count(css(".grabbing")) == 0
 }
 
-test "a palm that brushes the screen doesn't make the mouse let go" {
-  set_time_limit(120s)
-  var mouse = Mouse(1280, 800, frame_rate: 60)
-  tab = mouse.tab
-  mouse.press_at(on_door)
-  mouse.put_finger_at(Vector { x: 400.0, y: 200.0 })
-  interrupt(edit mouse, :canceled_touch)
-  expect tab.count(css(".grabbing")) == 1
-}
-
 test "wherever a second pointer lands, and however it goes, it changes nothing" {
   set_time_limit(120s)
   var mouse = Mouse(1280, 800, frame_rate: 60)
   tab = mouse.tab
   tab.click("Brake")
-  tab.click("Pause")
+  if each(false, true) { tab.click("Pause") }
   mouse.press_at(on_door)
   before = tab.screen()
 
-  // These are on the door, the guide and the sidewalk.
-  for (x, y) in [(0.0, 150.0), (-245.0, 0.0), (-400.0, -250.0)] {
+  // These are on the door, the guide, the sidewalk and the lobby's floor.
+  for (x, y) in [(0.0, 150.0), (-245.0, 0.0), (-400.0, -250.0), (400.0, 200.0)] {
     for slide in [0.0, 80.0] {
       for is_canceled in [false, true] {
         mouse.put_finger_at(Vector { x, y })

@@ -112,17 +112,6 @@ test "a tap on a tourist follows them, and doesn't send the guide" {
   expect tab.count(css(".tourist, .halo")) == 0
 }
 
-test "an unhurried click on someone who's walking follows them" {
-  set_time_limit(120s)
-  var mouse = Mouse(1280, 800)
-  tab = mouse.tab
-  wait(400ms)
-  mouse.press_on(0)
-  wait(400ms)
-  tab.pointer_up()
-  expect tab.texts(css(".tourist h2")) == ["Marguerite"]
-}
-
 test "a tap is on whoever was under it as it landed, wherever they are and however they move" {
   set_time_limit(240s)
   var mouse = Mouse(1280, 800)

@@ -79,15 +79,6 @@ fn door_box(tab: BrowserTab) -> BoundingBox {
   BoundingBox { x: drum.x - frame, y: drum.y - frame, width: size, height: size }
 }
 
-test "on the smallest phones, the card doesn't hide the door" {
-  set_time_limit(120s)
-  (width, height) = each((320, 480), (568, 280))
-  tab = open_tab("/")
-  tab.resize(width, height)
-  tab.press("m")
-  expect not tab.bounding_box(css(".tourist")).overlaps(door_box(tab))
-}
-
 // The side of the door that the whole card is on. In a tall window, the lobby is on top.
 fn side_of_card(tab: BrowserTab, is_upright: Bool) -> plan.Side {
   (card, door) = (tab.bounding_box(css(".tourist")), door_box(tab))

@@ -43,14 +43,6 @@ test "a drag turns the door from anywhere on the arrow, even if it's 5 pixels ou
   }
 }
 
-test "on a small phone, the words can be read, and aren't in front of the lobby's mouth" {
-  set_time_limit(120s)
-  tab = open_tab("/")
-  tab.resize(320, 568)
-  expect is_legible(tab, lettering)
-  expect laid_out(tab, lettering).all(box => box[1].x < -134.0 or box[0].x > 134.0)
-}
-
 test "in every window, the words can be read, and are clear of the door and both its mouths" {
   set_time_limit(240s)
   tab = open_tab("/")
