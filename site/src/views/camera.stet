@@ -16,14 +16,15 @@ pub fn Camera.to_screen(self, point: Vector) -> Vector {
   if self == :tall { -point.to_right() } else { point }
 }
 
-// How many centimeters a pixel covers. The view box is centered, and scaled to fit.
-pub fn Camera.pixel_size(self, event: PointerEvent) -> F64 {
-  max(@width / event.width, @height / event.height)
+// How many centimeters a pixel covers, on a stage of this many pixels. The view box is centered,
+// and scaled to fit.
+pub fn Camera.pixel_size(self, stage_width: F64, stage_height: F64) -> F64 {
+  max(@width / stage_width, @height / stage_height)
 }
 
 // The point of the world that's under a pointer.
 pub fn Camera.to_world(self, event: PointerEvent) -> Vector {
   pixels = Vector { x: event.x - event.width / 2.0, y: event.y - event.height / 2.0 }
-  seen = pixels * @pixel_size(event)
+  seen = pixels * @pixel_size(event.width, event.height)
   if self == :tall { seen.to_right() } else { seen }
 }

@@ -11,10 +11,11 @@
   line-height: 1.35;
 }
 
-/* The card is beside the door in a wide picture, and above or below it in a tall one. */
+/* The card is over the street unless it says otherwise. The lobby is on the right of a wide
+   picture, and at the top of a tall one. */
 .wide-shot { max-width: calc(50% - var(--door-radius) - 2 * var(--margin)) }
-.makes-way { right: var(--margin); left: auto }
-.tall-shot.makes-way { top: var(--margin); bottom: auto }
+.over-lobby { right: var(--margin); left: auto }
+.tall-shot.over-lobby { top: var(--margin); bottom: auto }
 
 h2 { width: fit-content; margin: 0; color: var(--coat); font-size: 1.35rem }
 p { margin: 0 }

@@ -21,7 +21,7 @@ pub view Card(scene: World, who: Int, shot: Camera, on.close) {
 
   <section
     class="tourist {shot.name}-shot coat-{person.profile.party}"
-    class.makes-way={person.last_side() == :outside}
+    class.over-lobby={person.last_side() == :outside}
     aria-label="About {person.profile.name}"
   >
     <h2>{person.profile.name}</h2>

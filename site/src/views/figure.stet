@@ -1,5 +1,6 @@
 // The shapes of a squashed person. They all stop at whatever the body touches, so that the picture
-// keeps to its side of the glass as the rules do. Points are relative to the middle of the body.
+// keeps to its side of the glass as the rules do. Points are relative to the middle of the body,
+// except for the arms that go to the hub, at the end of this file.
 import math { tau }
 import ../sim/body { Body }
 import ../sim/person { Person }
@@ -49,11 +50,6 @@ pub fn free_hands(person: Person, companions: [Vector]) -> List<Vector> {
   free_sides(person, Vector.toward(person.facing), companions).map(side => hand(person, side))
 }
 
-// The same for someone who hangs on, whose free arms all go to the hub.
-pub fn arms_to_hub(person: Person, companions: [Vector]) -> List<(Vector, Vector)> {
-  free_sides(person, person.position(), companions).map(side => arm_to_hub(person, side))
-}
-
 // Each companion takes an arm, and a single one takes whichever is on their side of `ahead`.
 fn free_sides(person: Person, ahead: Vector, companions: [Vector]) -> List<F64> {
   claim result.size == max(2 - companions.size, 0)
@@ -69,14 +65,6 @@ pub fn hand(person: Person, side: F64) -> Vector {
   limb(person, side * 1.4 + 0.3 * swing(person), 1.04)
 }
 
-// The shoulder and the hand of someone who hangs on, from the axle and not from their middle. The
-// hand is in line between the two, so the arm is in the same compartment as the shoulder.
-pub fn arm_to_hub(person: Person, side: F64) -> (Vector, Vector) {
-  across = person.position().to_right().with_length(side)
-  shoulder = person.position() + across * (person.body.extent(across) * 0.7)
-  (shoulder, shoulder.limited_to(grip_distance))
-}
-
 fn swing(person: Person) -> F64 {
   (person.gait * 2.4 / person.body.radius).sin() * min(person.wanted.length() / 60.0, 1.0)
 }
@@ -86,4 +74,17 @@ fn limb(person: Person, angle: F64, share: F64) -> Vector {
   direction = Vector.toward(person.facing + angle)
   length = min(person.body.extent(direction) * share, person.body.reach())
   direction * person.body.room_along(direction, length, margin: limb_radius)
+}
+
+// Someone who hangs on gives the hub the arms that no companion has. Each is a shoulder and a hand,
+// and both are relative to the axle.
+pub fn arms_to_hub(person: Person, companions: [Vector]) -> List<(Vector, Vector)> {
+  free_sides(person, person.position(), companions).map(side => arm_to_hub(person, side))
+}
+
+// The hand is in line between the shoulder and the axle, so the arm is all in one compartment.
+pub fn arm_to_hub(person: Person, side: F64) -> (Vector, Vector) {
+  across = person.position().to_right().with_length(side)
+  shoulder = person.position() + across * (person.body.extent(across) * 0.7)
+  (shoulder, shoulder.limited_to(grip_distance))
 }

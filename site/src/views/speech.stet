@@ -22,7 +22,7 @@ pub data Room { stage: Rect, covered: List<Rect>, zoom: F64 }
 
 // `stage` and `covers` are in the window's pixels.
 pub fn Room.measured(shot: Camera, stage: Rect, covers: [Rect]) -> Room {
-  pixel = max(shot.width / stage.width, shot.height / stage.height)
+  pixel = shot.pixel_size(stage.width, stage.height)
   Room {
     stage: in_view_box(stage, stage, pixel),
     covered: covers.map(cover => in_view_box(cover, stage, pixel)),

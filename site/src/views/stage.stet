@@ -59,7 +59,8 @@ pub view Stage() {
       on.pointerdown={
         if event.button != 0 { return }
         device: Device = if event.touch or event.pen { :finger } else { :mouse }
-        pointer.down(event.id, device, @shot.to_world(event), @shot.pixel_size(event))
+        pixel_size = @shot.pixel_size(event.width, event.height)
+        pointer.down(event.id, device, @shot.to_world(event), pixel_size)
       }
       on.pointermove={pointer.move(event.id, @shot.to_world(event))}
       on.pointerup={pointer.up(event.id)}
