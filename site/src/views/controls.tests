@@ -133,6 +133,7 @@ test "the help lists the keys, which do nothing until it's closed" {
   expect tab.has_text(css("dialog"), "Reverse the door")
   topics = ["by the collar", "bowled over", "hang on", "slides them", "Toss whoever's card is open"]
   for words in topics { expect tab.has_text(css("dialog"), words) }
+  expect tab.has_text(css("dialog"), "and the pause goes on. They stand still where you let go")
 
   tab.press("b")
   tab.click("Back to the door")

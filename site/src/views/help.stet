@@ -46,11 +46,11 @@ pub view Help(children: view(), on.close) {
       <h3>"Setting up a shot"</h3>
       <p>
         "While it's paused, dragging anyone slides them, riding or not, and the pause goes on. "
-        "A rider stays in their compartment until you lead them out by its mouth. "
-        "To turn the door, drag a bare part of it, which ends the pause. "
         "They stand still where you let go, and sliding a tumbler ends their toss. "
         "Walls, glass and an opening that looks too narrow stop them, but other people don't. "
-        "Any who overlap squash apart once play goes on."
+        "Any who overlap squash apart once play goes on. "
+        "A rider stays in their compartment until you lead them out by its mouth. "
+        "To turn the door, drag a bare part of it, which ends the pause."
       </p>
       <p>
         "Companions stay where they are, and lose their grip if it's stretched too far. "
