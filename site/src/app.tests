@@ -1,8 +1,35 @@
-import test_tabs { BoundingBox, BrowserTab, css, open_tab, wait }
+import test_tabs { BoundingBox, BrowserTab, becomes_true, css, open_tab, wait }
+import ./helpers/mouse { Mouse }
+import ./helpers/reading { position_of, rpm }
 import ./helpers/twin { Twin }
 import ./helpers/windows { is_within }
+import ./sim/cast { guide }
 
 with test_tabs
+
+test "the example in README.md works as shown, for a quick player or a slow one" {
+  set_time_limit(120s)
+  tab = Mouse(1280, 800, starts_paused: true).tab
+  tab.press("p")
+  expect becomes_true(6s, () => position_of(tab, guide).x > 200.0)
+  thinking = each(500ms, 2s, 5s)
+  wait(thinking)
+  tab.press("m")
+  expect tab.texts(css(".tourist h2, .build"))
+    == ["Marguerite", "64 cm wide · 150 cm/s · 90% nerve"]
+
+  wait(thinking)
+  for _ in 0..4 {
+    tab.press("right")
+    wait(200ms)
+  }
+
+  expect becomes_true(500ms, () => rpm(tab) > 50.0) and tab.has_text(css(".verdict"), "Too narrow.")
+  wait(thinking)
+  tab.press("b")
+  wait(1s)
+  expect rpm(tab) == 0.0 and tab.has_text(css(".verdict"), "needs 71 cm")
+}
 
 fn check_fit(tab: BrowserTab, width: Int, height: Int) {
   tab.resize(width, height)

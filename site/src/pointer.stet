@@ -78,7 +78,7 @@ fn angle_dragged(from: Vector, to: Vector) -> F64 {
   angle_between(from.bearing(), to.bearing()) * leverage
 }
 
-// This is the only way to a tap or a toss.
+// Of all the ways for a press to end, only this one can be a tap or a toss.
 pub fn up(id: Int) {
   last = @active else return
   if last.id != id { return }
